@@ -1,0 +1,75 @@
+// A course is a coat together with the way in which it has slipped. It's the same for everyone, so
+// that times and ghosts can be compared.
+import random
+import ./coat { Coat }
+import ./pattern { places_in }
+import ./shift { Shift, Slant, Strip }
+import ./wardrobe { Design }
+
+// A shorter strip is too easy to overlook.
+const shortest_slipped_strip = 4
+
+const daily_designs: List<Design> = [:scaramouche, :innamorata, :pantalone, :finale, :pierrot]
+
+// A day is counted from the start of 1970.
+pub type Course = wardrobe(Design) | daily(day: u32)
+
+pub fn Course.design(self) -> Design {
+  match self {
+    :wardrobe(design) => design
+    :daily(day) => daily_designs[Int(day) % daily_designs.size]
+  }
+}
+
+// The coat as the player first finds it. It starts whole, and only shifts are made to it.
+pub fn Course.slipped_coat(self) -> Coat {
+  var coat = Coat(@design().pattern())
+  var rng = random.new(@seed())
+  var slipped = List<Strip>()
+  for count in 0..@design().slips {
+    // The slants take turns, so that the strips cross and their order matters.
+    slant = Slant.all[(@seed() + count) % 2]
+    choices = worsening_shifts(coat, slant).filter(shift => not slipped.has(shift.strip))
+    shift = rng.choice(choices) else continue
+    coat.shove(shift)
+    slipped.push(shift.strip)
+  }
+
+  coat
+}
+
+// The course's name in a link, and in the saved records.
+pub fn Course.key(self) -> Text {
+  match self {
+    :wardrobe(design) => design.name
+    :daily(day) => "day{day}"
+  }
+}
+
+pub fn Course.from_key(key: Str) -> Course? {
+  if Design.from_name(key) is some(design) { return :wardrobe(design) }
+  digits = try key.strip_prefix("day")
+  :daily(try u32.of(try digits.parse_digits(10)))
+}
+
+fn Course.seed(self) -> Int {
+  match self {
+    :wardrobe(design) => Int(design)
+    :daily(day) => Design.all.size + day
+  }
+}
+
+// The shifts of long strips that would leave more diamonds astray than there are now.
+fn worsening_shifts(coat: Coat, slant: Slant) -> List<Shift> {
+  spots = coat.worn.spots
+  var shifts = List<Shift>()
+  for strip in Set.of(spots.map(spot => Strip.through(spot, slant))) {
+    if places_in(spots, strip).size < shortest_slipped_strip { continue }
+    shifts.push(Shift { strip, is_downward: true })
+    shifts.push(Shift { strip, is_downward: false })
+  }
+
+  shifts.filter(shift => {
+    coat.worn.shifted(shift).count_differences(coat.wanted) > coat.astray_count()
+  })
+}

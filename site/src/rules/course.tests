@@ -1,0 +1,41 @@
+fn expect_fairly_slipped(course: Course) {
+  var coat = course.slipped_coat()
+  expect not coat.is_mended()
+  expect coat.way_home.size == course.design().slips
+  for shift in copy coat.way_home { coat.shove(shift) }
+  expect coat.worn == course.design().pattern()
+}
+
+test "every coat in the wardrobe starts astray, and can be mended in par" {
+  expect_fairly_slipped(:wardrobe(each(Design.all)))
+}
+
+test "so can the coat of every day for three years" {
+  for day in 20_800..21_900 { expect_fairly_slipped(:daily(u32(day))) }
+}
+
+test "so can the coat of any day that a link could name" (day: u32) {
+  expect_fairly_slipped(:daily(day))
+}
+
+test "a design that comes round again has slipped in another way" {
+  (first, again) = (Course.daily(20_827), Course.daily(20_832))
+  expect first.design() == again.design()
+  expect first.slipped_coat().worn != again.slipped_coat().worn
+}
+
+test "a course is found by its key" (course: Course) {
+  expect Course.from_key(course.key()) == course
+}
+
+test "a key that names no course is refused" {
+  expect Course.from_key(each("", "day", "day-1", "day4294967296", "Pierrot")) is none
+}
+
+test "every drawing fills a rectangle, with no gaps and no corners" {
+  spots = each(Design.all).pattern().spots
+  last = spots.last() else panic("a drawing has diamonds")
+  (columns, rows) = (Int(last.column) + 2, Int(last.row) + 1)
+  expect spots.size == columns * rows / 2
+  expect spots.all(spot => (spot.column + spot.row) % 2 == 1 and spot.column < columns)
+}
