@@ -1,0 +1,30 @@
+// What the player is asking of the button during one tick.
+import ./vector { Vector }
+
+// A point of a compass that starts at the right and goes clockwise. There are only sixteen, so that
+// a whole run can be written into a link.
+pub type Heading = Int where 0 <= it < 16
+
+pub data Input { heading: Heading? = none, is_braking: Bool = false }
+
+// These are whole numbers and not sines, since a ghost has to skate the same in every browser.
+const compass: List<(Int, Int)> = [
+  (1, 0), (5, 2), (1, 1), (2, 5), (0, 1), (-2, 5), (-1, 1), (-5, 2),
+  (-1, 0), (-5, -2), (-1, -1), (-2, -5), (0, -1), (2, -5), (1, -1), (5, -2),
+]
+
+pub fn compass_point(heading: Heading) -> Vector {
+  (x, y) = compass[heading]
+  Vector { x: F64(x), y: F64(y) }.with_length(1.0)
+}
+
+// The heading that's nearest to a push, or none if there's no push.
+pub fn heading_toward(push: Vector) -> Heading? {
+  if push.length() == 0.0 { return none }
+  var nearest: Heading = 0
+  for heading in 1..compass.size {
+    if compass_point(heading).dot(push) > compass_point(nearest).dot(push) { nearest = heading }
+  }
+
+  nearest
+}
