@@ -1,0 +1,153 @@
+// One attempt at a coat. It depends on nothing but the inputs that it's given, tick by tick, so the
+// same inputs always play out the same way.
+import ./cloth { Color, Fabric }
+import ./coat { Coat }
+import ./input { Input }
+import ./rink { Rink }
+import ./shift { Shift, Spot }
+import ./skater { Skater, biting_speed, is_sharp_turn, skid_way }
+import ./skid { Skid, skid_ticks }
+import ./vector { Vector }
+
+// A button that's slower than this doesn't stir the cloth at all.
+const stirring_speed = 30.0
+
+// The share of its speed that the button carries out of a sharp turn.
+const turn_carry = 0.7
+
+// The button has come off the collar.
+const starting_point = Vector { x: rink.side / 2.0, y: 20.0 }
+
+pub type Run {
+  pub readonly coat: Coat,
+  pub readonly rink: Rink,
+  pub readonly skater: Skater,
+  pub readonly skid: Skid? = none,
+  pub readonly ticks: Int = 0,
+  pub readonly shoves: Int = 0,
+}
+
+pub fn Run.new(coat: Coat) -> Run {
+  Run { coat, rink: Rink.for_pattern(coat.wanted), skater: Skater { position: starting_point } }
+}
+
+// Starts somewhere else than at the collar.
+pub fn Run.with_skater(coat: Coat, skater: Skater) -> Run { Run { ..Run(coat), skater } }
+
+pub fn Run.is_finished(self) -> Bool { @coat.is_mended() }
+
+// The diamond under the button and its color, or none on the lining.
+pub fn Run.diamond_under(self) -> (Spot, Color)? {
+  spot = try @rink.spot_under(@skater.position)
+  (spot, @coat.worn.colors[try @coat.worn.spots.find(spot)])
+}
+
+// The lining is velvet.
+pub fn Run.fabric_under(self) -> Fabric {
+  if @diamond_under() is some((_, color)) { color.fabric } else { :velvet }
+}
+
+// The shift that digging in would make right now, if the button is fast enough to make one.
+pub fn Run.aim(self) -> Shift? {
+  if @skid is not none { return none }
+  dug = try @skid_from_here()
+  if dug.bites { dug.shift } else { none }
+}
+
+pub fn Run.step(edit self, input: Input) {
+  claim @coat.wanted == old @coat.wanted
+  claim if (old self).is_finished() { identical(self, old self) }
+
+  // Whatever the player does, a skid runs its course. Only its last tick changes the pattern, by
+  // one whole diamond if the edge bit, and otherwise not at all.
+  claim if old @skid is some(dug) and not (old self).is_finished() {
+    if dug.age + 1 < skid_ticks {
+      identical(@skid, some(Skid { ..dug, age: dug.age + 1 })) and @coat == old @coat
+    } else if dug.bites {
+      @skid is none and @coat.worn == (old @coat.worn).shifted(dug.shift)
+    } else {
+      @skid is none and @coat == old @coat
+    }
+  }
+
+  claim if old @skid is none { @coat == old @coat }
+
+  // A skid pushes the strip that runs its way through the diamond underneath.
+  claim if old @skid is none and @skid is some(dug) {
+    (old @rink).spot_under(old @skater.position) is some(spot)
+      and dug.shift == Shift.through(spot, skid_way(old @skater.velocity))
+  }
+
+  // Braking makes the shift that the player was shown, and gliding never digs in.
+  claim if input.is_braking and not (old self).is_finished() and (old self).aim() is some(shown) {
+    @skid is some(dug) and dug.bites and dug.shift == shown
+  }
+
+  claim if old @skid is none and input == Input {} { @skid is none }
+
+  if @is_finished() { return }
+  @ticks += 1
+  if @skid is some(dug) {
+    @ride(dug, input)
+  } else if @skid_from_here() is some(dug) and @digs_in(dug, input) {
+    @skid = dug
+  } else if input.is_braking {
+    @skater.brake()
+  } else {
+    @skater.glide(@fabric_under(), @steering(input))
+  }
+}
+
+fn Run.steering(self, input: Input) -> Vector? { @rink.direction(try input.heading) }
+
+fn Run.skid_from_here(self) -> Skid? {
+  if @skater.speed() < stirring_speed { return none }
+  (spot, color) = try @diamond_under()
+  Skid {
+    shift: Shift.through(spot, skid_way(@skater.velocity)),
+    bites: @skater.speed() >= biting_speed,
+    fabric: color.fabric,
+    start: @skater.position,
+    velocity: @skater.velocity,
+  }
+}
+
+// A slow button can turn as it likes.
+fn Run.digs_in(self, dug: Skid, input: Input) -> Bool {
+  if input.is_braking { return true }
+  direction = @steering(input) else return false
+  dug.bites and is_sharp_turn(dug.velocity, direction)
+}
+
+// The button rides on its diamond while the strip slides.
+fn Run.ride(edit self, dug: Skid, input: Input) {
+  stride = @rink.stride(dug.shift.way())
+  if dug.age + 1 < skid_ticks {
+    later = Skid { ..dug, age: dug.age + 1 }
+    @skater.position = rink.kept_inside(dug.start + stride * later.offset())
+    @skid = later
+    return
+  }
+
+  @skid = none
+  if dug.bites {
+    @coat.shove(dug.shift)
+    @shoves += 1
+    position = rink.kept_inside(dug.start + stride)
+    @skater = Skater { position, velocity: @exit_velocity(dug, input) }
+  } else {
+    @skater = Skater { position: dug.start }
+  }
+}
+
+// On silk, an edge that's kept in skids on into another diamond. A sharp turn springs away.
+fn Run.exit_velocity(self, dug: Skid, input: Input) -> Vector {
+  if input.is_braking {
+    if dug.speed_left() < biting_speed { return Vector {} }
+    return @rink.stride(dug.shift.way()).with_length(dug.speed_left())
+  }
+
+  direction = @steering(input) else return Vector {}
+  if not is_sharp_turn(dug.velocity, direction) { return Vector {} }
+  direction * (dug.velocity.length() * turn_carry)
+}

@@ -1,0 +1,103 @@
+import ./course { Course }
+import ./input { Heading }
+import ./shift { Way }
+import ./wardrobe { Design }
+
+const brake = Input { is_braking: true }
+const steer_down_left = Input { heading: 6 }
+const steer_up_left = Input { heading: 10 }
+
+// The coat below has silk at the first of these, and velvet at the second.
+const silk = Spot { column: 1, row: 2 }
+const velvet = Spot { column: 6, row: 1 }
+
+fn pierrot() -> Coat {
+  var coat = Coat(Design.pierrot.pattern())
+  coat.shove(Shift.through(Spot { column: 8, row: 1 }, :down_left))
+  coat
+}
+
+fn passing(spot: Spot, way: Way, speed: F64) -> Run {
+  panel = Rink.for_pattern(pierrot().wanted)
+  velocity = panel.stride(way).with_length(speed)
+  Run.with_skater(pierrot(), Skater { position: panel.center(spot), velocity })
+}
+
+fn hold(edit run: Run, input: Input, ticks: Int) {
+  for _ in 0..ticks { run.step(input) }
+}
+
+test "a tap of the brake shoves the strip that the button is traveling along" {
+  way = each(Way.all)
+  var run = passing(silk, way, 390.0)
+  expect run.aim() == Shift.through(silk, way)
+  run.step(brake)
+  hold(edit run, Input {}, 100)
+  expect run.coat.worn == pierrot().worn.shifted(Shift.through(silk, way))
+  expect run.shoves == 1 and run.skater.speed() == 0.0
+}
+
+test "the button rides along with its diamond" {
+  var run = passing(silk, :down_right, 200.0)
+  hold(edit run, brake, 100)
+  expect run.skater.position == run.rink.center(Spot { column: 2, row: 3 })
+}
+
+test "a held brake skids on over silk while its speed lasts, but not over velvet" {
+  (spot, speed, diamonds) = each((silk, 390.0, 3), (silk, 270.0, 2), (velvet, 390.0, 1))
+  var run = passing(spot, :down_right, speed)
+  hold(edit run, brake, 200)
+  expect run.shoves == diamonds
+}
+
+test "a slow brake stirs the strip, which settles back" {
+  var run = passing(silk, :down_right, 140.0)
+  expect run.aim() is none
+  hold(edit run, brake, 15)
+  expect run.skid is some(dug) and 0.1 < dug.offset() < 0.2
+  hold(edit run, brake, 30)
+  expect run.skid is none and run.coat == pierrot() and run.shoves == 0
+}
+
+test "a sharp turn shoves the way that the button was going, and springs away" {
+  var run = passing(silk, :down_right, 300.0)
+  hold(edit run, steer_up_left, 1 + skid_ticks)
+  expect run.coat.worn == pierrot().worn.shifted(Shift.through(silk, :down_right))
+  expect run.aim() is some(next) and next.way() == :up_left
+}
+
+test "a gentle turn and a slow one both leave the cloth alone" {
+  (speed, input) = each((390.0, steer_down_left), (140.0, steer_up_left))
+  var run = passing(velvet, :down_right, speed)
+  hold(edit run, input, 100)
+  expect run.shoves == 0
+}
+
+test "braking on the lining stops the button, and moves nothing" {
+  skater = Skater { position: Vector { x: 5.0, y: 5.0 }, velocity: Vector { x: 300.0 } }
+  var run = Run.with_skater(pierrot(), skater)
+  hold(edit run, brake, 100)
+  expect run.shoves == 0 and run.skater.speed() < 1.0
+}
+
+test "steering into the piping is never taken for a sharp turn" {
+  heading = Heading.of(each(0..16))
+  var run = Run.with_skater(pierrot(), passing(each(silk, velvet), :up_left, 0.0).skater)
+  hold(edit run, Input { heading }, 600)
+  expect run.shoves == 0
+}
+
+test "the clock stops when the coat is mended" {
+  var run = passing(Spot { column: 6, row: 3 }, :up_right, 200.0)
+  hold(edit run, brake, 500)
+  expect run.is_finished() and run.ticks == 1 + skid_ticks
+}
+
+test "however it's steered, the button stays on the coat" (holds: List<(Input, u8)>) {
+  var run = Run(Course.wardrobe(:innamorata).slipped_coat())
+  for (input, ticks) in holds {
+    hold(edit run, input, ticks)
+    expect run.skater.position == rink.kept_inside(run.skater.position)
+    expect run.skater.speed() <= 400.001
+  }
+}
