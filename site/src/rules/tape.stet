@@ -1,0 +1,87 @@
+// The inputs of a run, from which it can be played again as a ghost.
+import ./coat { Coat }
+import ./input { Heading, Input }
+import ./run { Run }
+
+type Ticks = Int where it >= 1
+
+data Hold { input: Input, ticks: Ticks }
+
+pub type Tape { holds: List<Hold> = [] }
+
+pub fn Tape.new() -> Tape { Tape {} }
+
+pub fn Tape.record(edit self, input: Input) {
+  claim @ticks() == old @ticks() + 1
+
+  if edit @holds.last() is some(last) and last.input == input {
+    last.ticks += 1
+  } else {
+    @holds.push(Hold { input, ticks: 1 })
+  }
+}
+
+pub fn Tape.ticks(self) -> Int { @holds.sum(hold => hold.ticks) }
+
+// Plays the whole tape at once.
+pub fn Tape.played_on(self, coat: Coat) -> Run {
+  var run = Run(coat)
+  for hold in @holds {
+    for _ in 0..hold.ticks { run.step(hold.input) }
+  }
+
+  run
+}
+
+// Each hold is written as a letter and a count of ticks, as in "c40Q1". The letters from a to p
+// are the headings and q is none, and a capital means that the brake is on.
+pub fn Tape.text(self) -> Text {
+  @holds.map(hold => "{letter_for(hold.input)}{hold.ticks}").join("")
+}
+
+pub fn Tape.from_text(text: Str) -> Tape? {
+  var holds = List<Hold>(), at = 0
+  while at < text.size {
+    input = try input_for(text[at])
+    end = text.bytes.skip(at + 1, digits)
+
+    // A count is read as a u32 so that the total can't overflow.
+    count = try u32.of(try text.bytes[at + 1..end].parse_digits(10))
+    holds.push(Hold { input, ticks: try Ticks.of(count) })
+    at = end
+  }
+
+  Tape { holds }
+}
+
+// Gives a tape's inputs back one tick at a time.
+pub type Playback { tape: Tape, hold: Int = 0, ticks_played: Int = 0 }
+
+pub fn Playback.new(tape: Tape) -> Playback { Playback { tape } }
+
+// Once the tape has run out, nobody is steering.
+pub fn Playback.next(edit self) -> Input {
+  hold = @tape.holds.get(@hold) else return Input {}
+  input = hold.input
+  @ticks_played += 1
+  if @ticks_played == hold.ticks {
+    @hold += 1
+    @ticks_played = 0
+  }
+
+  input
+}
+
+const digits = ascii_set("0123456789")
+const gliding_letters = "abcdefghijklmnopq"
+const braking_letters = "ABCDEFGHIJKLMNOPQ"
+
+fn letter_for(input: Input) -> Char {
+  letters = if input.is_braking { braking_letters } else { gliding_letters }
+  Char(letters[input.heading else 16])
+}
+
+fn input_for(letter: u8) -> Input? {
+  if gliding_letters.bytes.find(letter) is some(at) { return Input { heading: Heading.of(at) } }
+  Input { heading: Heading.of(try braking_letters.bytes.find(letter)), is_braking: true }
+}
