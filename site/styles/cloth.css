@@ -32,6 +32,13 @@
 }
 .patch .emblem { opacity: 0.9; }
 
+.torn-seam { fill: none; stroke: var(--outline); stroke-width: 7; stroke-linejoin: round; }
+
+.aim { fill: none; stroke: #fff; stroke-width: 4; stroke-linejoin: round; stroke-linecap: round; }
+.aim .under { stroke: var(--outline); stroke-width: 10; }
+.aim .edge { fill: #ffffff24; }
+.aim .arrows { stroke-width: 5; }
+
 .swatch { display: block; background: var(--lining); border-radius: 6%; }
 .swatch path { fill: var(--base); }
 

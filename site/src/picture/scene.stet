@@ -5,25 +5,33 @@ import ../rules/run { Run }
 import ./button { Button }
 import ./diamonds { Diamonds, Dyes, Quilting }
 import ./harlequin { Mood }
+import ./strips { SlidingStrip, StripMark }
 
 // The view box holds only the coat and the head. The arms show if the window has room for them.
-pub view Scene(run: Run) {
-  live wanted = run.coat.wanted
-  live silk = commonest(@wanted, :silk)
-  live velvet = commonest(@wanted, :velvet)
+pub view Scene(run: Run, lead: F64) {
+  // These change far less often than the run does, and only a change redraws what uses them.
+  live coat = run.coat
+  live rink = run.rink
+  live aim = run.aim()
+  live sliding = run.skid?.shift
+  live silk = commonest(@coat.wanted, :silk)
+  live velvet = commonest(@coat.wanted, :velvet)
+  live button = run.button_at(lead)
 
   <svg class="scene" viewBox="-44 -232 688 940" role="img" aria-label="The Harlequin's coat">
     <Dyes/>
     <harlequin.Body silk={@silk} velvet={@velvet} is_cheering={run.is_finished()}/>
-    <Quilting rink={run.rink}/>
-    <Diamonds coat={run.coat} rink={run.rink}/>
-    <harlequin.Head
-      silk={@silk}
-      velvet={@velvet}
-      mood={mood_for(run)}
-      watching={run.skater.position}
-    />
-    <Button id="player" at={run.skater.position}/>
+    <Quilting rink={@rink}/>
+    <Diamonds coat={@coat} rink={@rink}/>
+    if @sliding is some(shift) {
+      offset = run.skid.map(skid => skid.offset(lead: lead)) else 0.0
+      <SlidingStrip pattern={@coat.worn} rink={@rink} shift={shift} offset={offset}/>
+    }
+    if @aim is some(shift) {
+      <StripMark class="aim" pattern={@coat.worn} rink={@rink} shift={shift}/>
+    }
+    <harlequin.Head silk={@silk} velvet={@velvet} mood={mood_for(run)} watching={@button}/>
+    <Button id="player" at={@button}/>
   </svg>
 }
 

@@ -7,6 +7,8 @@ pub fn point(at: Vector) -> Text { "{at.x.to_fixed(1)} {at.y.to_fixed(1)}" }
 
 pub fn moved_to(at: Vector) -> Text { "translate({point(at)})" }
 
+pub fn line(points: [Vector]) -> Text { "M {points.map(point).join(" L ")}" }
+
 // A diamond round the origin, at a share of its full size.
 pub fn diamond(rink: Rink, scale: F64) -> Text {
   (wide, tall) = ((rink.half_width * scale).to_fixed(1), (rink.half_height * scale).to_fixed(1))

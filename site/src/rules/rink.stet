@@ -1,8 +1,8 @@
 // The square panel of the coat that the button skates on, and where each diamond is in it. Between
 // the outermost diamonds and the piping there's plain lining.
-import ./input { Heading, compass_point }
-import ./pattern { Pattern }
-import ./shift { Spot, Way }
+import ./input { Heading, compass_point, heading_toward }
+import ./pattern { Pattern, places_in }
+import ./shift { Shift, Spot, Way }
 import ./vector { Vector }
 
 pub const side = 600.0
@@ -38,6 +38,19 @@ pub fn Rink.stride(self, way: Way) -> Vector {
 pub fn Rink.direction(self, heading: Heading) -> Vector {
   point = compass_point(heading)
   Vector { x: point.x * @half_width, y: point.y * @half_height }.with_length(1.0)
+}
+
+// The heading whose direction is nearest to a push, or none if there's no push.
+pub fn Rink.heading_along(self, push: Vector) -> Heading? {
+  heading_toward(Vector { x: push.x / @half_width, y: push.y / @half_height })
+}
+
+// The middles of a strip's two end diamonds, in the order that the shift passes them.
+pub fn Rink.ends(self, pattern: Pattern, shift: Shift) -> (Vector, Vector) {
+  places = places_in(pattern.spots, shift.strip)
+  top = @center(pattern.spots[places[0]])
+  bottom = @center(pattern.spots[places[places.size - 1]])
+  if shift.is_downward { (top, bottom) } else { (bottom, top) }
 }
 
 pub fn kept_inside(point: Vector) -> Vector {

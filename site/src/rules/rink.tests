@@ -1,4 +1,3 @@
-import ./input { heading_toward }
 import ./wardrobe { Design }
 
 const small = Rink.for_pattern(Design.understudy.pattern())

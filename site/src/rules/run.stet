@@ -54,6 +54,17 @@ pub fn Run.aim(self) -> Shift? {
   if dug.bites { dug.shift } else { none }
 }
 
+// Where to draw the button, `lead` of the way into the next tick.
+pub fn Run.button_at(self, lead: F64) -> Vector {
+  rink.kept_inside(
+    if @skid is some(dug) {
+      dug.start + @rink.stride(dug.shift.way()) * dug.offset(lead: lead)
+    } else {
+      @skater.position + @skater.velocity * (lead * skater.tick_seconds)
+    }
+  )
+}
+
 pub fn Run.step(edit self, input: Input) {
   claim @coat.wanted == old @coat.wanted
   claim if (old self).is_finished() { identical(self, old self) }
@@ -121,11 +132,9 @@ fn Run.digs_in(self, dug: Skid, input: Input) -> Bool {
 
 // The button rides on its diamond while the strip slides.
 fn Run.ride(edit self, dug: Skid, input: Input) {
-  stride = @rink.stride(dug.shift.way())
   if dug.age + 1 < skid_ticks {
-    later = Skid { ..dug, age: dug.age + 1 }
-    @skater.position = rink.kept_inside(dug.start + stride * later.offset())
-    @skid = later
+    @skid = Skid { ..dug, age: dug.age + 1 }
+    @skater.position = @button_at(0.0)
     return
   }
 
@@ -133,7 +142,7 @@ fn Run.ride(edit self, dug: Skid, input: Input) {
   if dug.bites {
     @coat.shove(dug.shift)
     @shoves += 1
-    position = rink.kept_inside(dug.start + stride)
+    position = rink.kept_inside(dug.start + @rink.stride(dug.shift.way()))
     @skater = Skater { position, velocity: @exit_velocity(dug, input) }
   } else {
     @skater = Skater { position: dug.start }

@@ -18,13 +18,13 @@ pub data Skid {
 } where 0 <= age < skid_ticks
 
 // How far the strip has slid, in diamonds. It ends at 1 if the edge bit, and otherwise back at 0.
-pub fn Skid.offset(self) -> F64 {
-  done = F64(@age) / F64(skid_ticks)
-  left = 1.0 - done
-  if not @bites { return 4.0 * give * done * left }
+// `lead` is a part of a tick to look ahead by, for a screen that's between two ticks.
+pub fn Skid.offset(self, lead: F64 = 0.0) -> F64 {
+  done = (F64(@age) + lead) / F64(skid_ticks)
+  if not @bites { return 4.0 * give * done * (1.0 - done) }
 
   // The strip runs a little too far, and is tugged back into place.
-  1.0 - left * left * (2.0 * left - 1.0)
+  done * (1.2 + done * (1.2 - 1.4 * done))
 }
 
 // The speed that's left after a whole diamond, for a player who keeps the edge in.

@@ -1,8 +1,7 @@
 // The Tailor mends a coat with the same controls as the player has. He's a rival to race, and he
 // shows that every shift can really be skated.
 import ./coat { Coat }
-import ./input { Heading, Input, heading_toward }
-import ./pattern { places_in }
+import ./input { Heading, Input }
 import ./run { Run }
 import ./shift { Shift }
 import ./skater { is_sharp_turn, ticks_a_second }
@@ -40,13 +39,13 @@ pub fn tailors_tape(coat: Coat) -> Tape? {
 pub fn input_toward(run: Run, shift: Shift) -> Input {
   if run.aim() == shift { return Input { is_braking: true } }
   correction = wanted_velocity(run, shift) - run.skater.velocity
-  heading = heading_for(run, correction) else return Input {}
+  heading = run.rink.heading_along(correction) else return Input {}
   Input { heading: gentle(run, heading) }
 }
 
 // He skates along the strip if he's on it with room ahead, and otherwise makes for its near end.
 fn wanted_velocity(run: Run, shift: Shift) -> Vector {
-  (first, last) = ends_of(run, shift)
+  (first, last) = run.rink.ends(run.coat.worn, shift)
   along = (last - first).with_length(1.0)
   here = run.skater.position
   progress = (here - first).dot(along)
@@ -59,22 +58,6 @@ fn wanted_velocity(run: Run, shift: Shift) -> Vector {
 
   entry = first + along * progress.clamp(0.0, max((last - first).length() - 120.0, 0.0))
   ((entry - here) * 2.5).limited_to(cruising_speed)
-}
-
-// The middles of the strip's two end diamonds, in the order that the shift passes them.
-fn ends_of(run: Run, shift: Shift) -> (Vector, Vector) {
-  spots = run.coat.worn.spots
-  places = places_in(spots, shift.strip)
-  (top, bottom) = (spots[places[0]], spots[places[places.size - 1]])
-  if shift.is_downward {
-    (run.rink.center(top), run.rink.center(bottom))
-  } else {
-    (run.rink.center(bottom), run.rink.center(top))
-  }
-}
-
-fn heading_for(run: Run, push: Vector) -> Heading? {
-  heading_toward(Vector { x: push.x / run.rink.half_width, y: push.y / run.rink.half_height })
 }
 
 // The nearest heading that won't shove a strip by accident.

@@ -1,0 +1,100 @@
+// Turns keys, a mouse and fingers into the input for each tick.
+import ./rules/input { Input, heading_toward }
+import ./rules/rink { Rink }
+import ./rules/vector { Vector }
+
+// A drag anywhere on the stage works as a joystick. These are in pixels.
+const stick_reach = 42.0
+const stick_slack = 10.0
+
+pub data Stick { pointer: Int, base: Vector, tip: Vector, has_moved: Bool = false }
+
+pub var stick: Stick? = none
+
+// Keys go by their place on the keyboard, so that W, A, S and D suit every layout.
+var held_keys = Set<Text>()
+var is_brake_held = false
+
+// A tap can begin and end between two ticks, so it's remembered until a tick has seen it.
+var is_brake_tapped = false
+
+pub live is_steering = keys_push().length() > 0.0 or stick_push().length() > 0.0
+
+pub fn next_input(rink: Rink) -> Input {
+  is_braking = @is_brake_held or @is_brake_tapped
+  @is_brake_tapped = false
+  heading = heading_toward(keys_push())
+  if heading is not none { return Input { heading, is_braking } }
+  Input { heading: rink.heading_along(stick_push()), is_braking }
+}
+
+pub fn is_steering_key(code: Str) -> Bool { push_of(code) != Vector {} }
+
+pub fn press_key(code: Str) { @held_keys.add(code) }
+pub fn release_key(code: Str) { @held_keys.swap_remove(code) }
+
+pub fn press_brake() {
+  @is_brake_held = true
+  @is_brake_tapped = true
+}
+
+pub fn release_brake() { @is_brake_held = false }
+
+pub fn forget_tap() { @is_brake_tapped = false }
+
+// A second finger digs in while the first goes on steering.
+pub fn touch(event: PointerEvent) {
+  if @stick is some(held) and held.pointer != event.id {
+    @is_brake_tapped = true
+  } else {
+    at = Vector { x: event.x, y: event.y }
+    @stick = Stick { pointer: event.id, base: at, tip: at }
+  }
+}
+
+// The base is pulled along behind a long drag, so that a flick back is always a short one.
+pub fn drag(event: PointerEvent) {
+  held = @stick else return
+  if held.pointer != event.id { return }
+  tip = Vector { x: event.x, y: event.y }
+  lean = (tip - held.base).limited_to(stick_reach)
+  has_moved = held.has_moved or lean.length() > stick_slack
+  @stick = Stick { pointer: event.id, base: tip - lean, tip, has_moved }
+}
+
+// A press that never became a drag is a tap, which digs in.
+pub fn lift(event: PointerEvent) {
+  held = @stick else return
+  if held.pointer != event.id { return }
+  if not held.has_moved { @is_brake_tapped = true }
+  @stick = none
+}
+
+pub fn drop_stick() { @stick = none }
+
+pub fn release_all() {
+  @held_keys = Set<Text>()
+  @is_brake_held = false
+  @is_brake_tapped = false
+  @stick = none
+}
+
+fn keys_push() -> Vector {
+  var push = Vector {}
+  for code in @held_keys { push += push_of(code) }
+  Vector { x: push.x.clamp(-1.0, 1.0), y: push.y.clamp(-1.0, 1.0) }
+}
+
+fn stick_push() -> Vector {
+  held = @stick else return Vector {}
+  lean = held.tip - held.base
+  if lean.length() > stick_slack { lean } else { Vector {} }
+}
+
+table push_of(code: Str) -> Vector {
+  "ArrowLeft" or "KeyA"  => Vector { x: -1.0 }
+  "ArrowRight" or "KeyD" => Vector { x: 1.0 }
+  "ArrowUp" or "KeyW"    => Vector { y: -1.0 }
+  "ArrowDown" or "KeyS"  => Vector { y: 1.0 }
+  else                   => Vector {}
+}

@@ -1,0 +1,111 @@
+import test_tabs { css, open_blank_tab, open_tab, wait }
+import ./helpers { button_place, coat_letters, dig_in, hold, mended, run_up, slipped }
+
+with test_tabs
+
+const stage = css("#stage")
+
+test "skating along the slipped strip and braking mends the first coat" {
+  tab = open_tab("/")
+  expect coat_letters(tab) == slipped and tab.count(css(".patch")) == 4
+  run_up(tab)
+  expect tab.attribute(css(".aim"), "data-way") == "down_right"
+  dig_in(tab)
+  expect coat_letters(tab) == mended and tab.count(css(".patch")) == 0
+}
+
+test "gliding over the cloth moves nothing" {
+  tab = open_tab("/")
+  start = button_place(tab)
+  run_up(tab)
+  wait(5s)
+  expect button_place(tab) != start and coat_letters(tab) == slipped
+}
+
+test "a skid the other way moves the strip that crosses it" {
+  tab = open_tab("/")
+  hold(tab, ["s", "a"], 700ms)
+  expect tab.attribute(css(".aim"), "data-way") == "down_left"
+  dig_in(tab)
+
+  // From the top, that strip was C C g C, and is now C C C g.
+  expect coat_letters(tab) == "gCg" + "CCgC" + "CgC" + "gCCg" + "ggg"
+}
+
+test "turning back at speed shoves the strip, with no brake" {
+  tab = open_tab("/")
+  run_up(tab)
+  hold(tab, ["up", "left"], 500ms)
+  expect coat_letters(tab) == mended
+}
+
+test "a strip is drawn sliding, with the far diamond coming in at the near end" {
+  tab = open_tab("/")
+  run_up(tab)
+  tab.press("space")
+  wait(150ms)
+  expect coat_letters(tab) == slipped and tab.count(css(".sliding")) == 1
+
+  // The second diamond drawn is the spare just above the strip, whose last diamond is gold.
+  expect tab.attribute(css(".sliding > :nth-child(2)"), "data-color") == "gold"
+  expect tab.attribute(css(".sliding > :nth-child(2)"), "transform") == "translate(225.0 0.0)"
+}
+
+test "leaving the window lets go of the keys and holds the button still" {
+  tab = open_tab("/")
+  tab.key_down("down")
+  wait(300ms)
+  tab.hide()
+  tab.show()
+  place = button_place(tab)
+  wait(2s)
+  expect button_place(tab) == place
+}
+
+test "a drag steers, and a click digs in" {
+  tab = open_tab("/")
+  tab.point_at(stage, 100.0, 100.0)
+  tab.pointer_down()
+  tab.point_at(stage, 130.0, 140.0)
+  wait(700ms)
+  tab.pointer_up()
+  wait(50ms)
+  expect tab.count(css(".sliding")) == 0
+  tab.click(stage)
+  wait(500ms)
+  expect coat_letters(tab) == mended
+}
+
+test "a second finger digs in while the first steers" {
+  tab = open_blank_tab()
+  tab.add_touch_screen()
+  tab.visit("/")
+  tab.finger_down(stage, 100.0, 100.0)
+  tab.finger_move(stage, 130.0, 140.0)
+  wait(700ms)
+  tab.finger_down(stage, 200.0, 300.0, finger: 2)
+  tab.finger_up(finger: 2)
+  wait(500ms)
+  expect coat_letters(tab) == mended
+}
+
+test "a touch that's interrupted stops steering, and isn't taken for a tap" {
+  tab = open_blank_tab()
+  tab.add_touch_screen()
+  tab.visit("/")
+  tab.finger_down(stage, 100.0, 100.0)
+  tab.finger_move(stage, 130.0, 140.0)
+  wait(700ms)
+  expect tab.count(css(".stick-base")) == 1
+  tab.cancel_touch()
+  wait(1s)
+  expect tab.count(css(".stick-base")) == 0 and coat_letters(tab) == slipped
+}
+
+test "a click before the start isn't saved up as a brake" {
+  tab = open_tab("/")
+  tab.click(stage)
+  expect tab.count(css(".sliding")) == 0
+  run_up(tab)
+  expect coat_letters(tab) == slipped and tab.count(css(".aim")) == 1
+}

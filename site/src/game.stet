@@ -1,0 +1,64 @@
+// The game that's on the stage, and the loop that moves it on.
+import ./controls
+import ./rules/course { Course }
+import ./rules/run { Run }
+import ./rules/skater { tick_seconds }
+
+// A long gap between frames counts as this many seconds, so that a stutter doesn't fling the
+// button.
+const longest_frame = 0.1
+
+pub type Phase = ready | skating | paused | finished
+
+pub var run = Run(Course.wardrobe(:understudy).slipped_coat())
+pub var phase = Phase.ready
+
+// How far the screen is into the next tick, from 0 to 1.
+pub var lead = 0.0
+
+// The clock starts, or starts again, as soon as the player steers.
+pub fn wake() {
+  if controls.is_steering { resume() }
+}
+
+pub fn resume() {
+  if @phase is not :ready | :paused { return }
+  controls.forget_tap()
+  @phase = :skating
+}
+
+pub fn pause() {
+  controls.release_all()
+  if @phase == :skating { @phase = :paused }
+}
+
+task skate {
+  run while @phase == :skating
+
+  var last_frame = await Window.next_frame()
+  loop {
+    now = await Window.next_frame()
+    @lead += min((now - last_frame) / 1000.0, longest_frame) / tick_seconds
+    last_frame = now
+    while @lead >= 1.0 and @phase == :skating {
+      @lead -= 1.0
+      tick()
+    }
+  }
+}
+
+// A key that's let go in another window is never reported.
+task pause_when_away {
+  loop {
+    await Window.wait_for(["blur"])
+    pause()
+  }
+}
+
+fn tick() {
+  @run.step(controls.next_input(@run.rink))
+  if @run.is_finished() {
+    @phase = :finished
+    @lead = 0.0
+  }
+}

@@ -1,0 +1,35 @@
+// Ways to play the page and to read it back, for the page tests.
+import test_tabs { BrowserTab, css, wait }
+import ./rules/cloth { Color }
+
+// The colors of the coat's diamonds as their letters, in reading order.
+pub fn coat_letters(tab: BrowserTab) -> Text {
+  var letters = ""
+  for place in 1..=tab.count(css(".diamonds > .diamond")) {
+    name = tab.attribute(css(".diamonds > .diamond:nth-child({place})"), "data-color") else ""
+    color = Color.from_name(name) else panic("a diamond has a color")
+    letters.add("{Char(color.letter)}")
+  }
+
+  letters
+}
+
+pub fn button_place(tab: BrowserTab) -> Text { tab.attribute(css("#player"), "transform") else "" }
+
+pub fn hold(tab: BrowserTab, keys: [Str], time: Duration) {
+  for key in keys { tab.key_down(key) }
+  wait(time)
+  for key in keys { tab.key_up(key) }
+}
+
+// The first coat as it starts and once it's mended. Its slipped strip runs down and to the right
+// from under the button.
+pub const slipped = "gCg" + "CCgC" + "ggC" + "CCCg" + "ggg"
+pub const mended = "ggg" + "CCCC" + "ggg" + "CCCC" + "ggg"
+
+pub fn run_up(tab: BrowserTab) { hold(tab, ["down", "right"], 700ms) }
+
+pub fn dig_in(tab: BrowserTab) {
+  tab.press("space")
+  wait(500ms)
+}
