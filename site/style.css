@@ -2,5 +2,6 @@
 @import "./styles/cloth.css";
 @import "./styles/harlequin.css";
 @import "./styles/theater.css";
+@import "./styles/cards.css";
 
 @palette { color: #f0b93c }

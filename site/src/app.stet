@@ -1,10 +1,38 @@
+// Running on Harlequin. This file lays the page out and listens to the keyboard.
+import widgets/shortcuts { Command }
 import ./controls
 import ./game
+import ./views/curtain_call { CurtainCall }
+import ./views/prompter { Prompter }
+import ./views/scoreboard { Goal, Scoreboard, Tools }
 import ./views/stage { Stage }
+import ./views/wardrobe { Wardrobe }
+
+type Shortcut = restart | pause
+
+const commands: List<Command<Shortcut>> = [
+  Command { id: :restart, label: "Restart", keys: "r" },
+  Command { id: :pause, label: "Pause or resume", keys: "p" },
+]
+
+var listener = shortcuts.Listener()
 
 view Page() {
   <main class="theater dark" on.keydown={press(event)} on.keyup={release(event)}>
-    <Stage/>
+    <div class="wing right">
+      <Scoreboard/>
+      <Goal/>
+      <Tools/>
+    </div>
+    <div class="boards">
+      <Stage/>
+      <Prompter/>
+      if game.phase == :finished { <CurtainCall/> }
+    </div>
+    <div class="wing left">
+      <h1><small>"Running on "</small>"Harlequin"</h1>
+      <Wardrobe/>
+    </div>
   </main>
 }
 
@@ -17,6 +45,11 @@ fn press(event: KeyEvent) {
   } else if event.code == "Space" and game.phase == :skating {
     event.prevent_default()
     controls.press_brake()
+  } else if @listener.press(event, commands) is some(shortcut) and not event.repeat {
+    match shortcut {
+      :restart => game.restart()
+      :pause => game.toggle_pause()
+    }
   }
 }
 

@@ -10,21 +10,48 @@ const longest_frame = 0.1
 
 pub type Phase = ready | skating | paused | finished
 
-pub var run = Run(Course.wardrobe(:understudy).slipped_coat())
+// The day changes at midnight UTC, so that friends anywhere have the same coat.
+pub var todays_course = Course.daily(u32(Clock.now().ms() / 24h.ms()))
+
+pub var course = Course.wardrobe(:understudy)
+pub var run = Run(@course.slipped_coat())
 pub var phase = Phase.ready
+
+// Whether the last skid was too slow to move its strip.
+pub var was_too_slow = false
 
 // How far the screen is into the next tick, from 0 to 1.
 pub var lead = 0.0
+
+pub fn choose(chosen: Course) {
+  @course = chosen
+  restart()
+  Window.scroll_into_view("stage")
+}
+
+pub fn restart() {
+  controls.release_all()
+  @run = Run(@course.slipped_coat())
+  @phase = :ready
+  @was_too_slow = false
+  @lead = 0.0
+}
 
 // The clock starts, or starts again, as soon as the player steers.
 pub fn wake() {
   if controls.is_steering { resume() }
 }
 
-pub fn resume() {
+pub fn toggle_pause() {
+  if @phase == :paused { resume() } else { pause() }
+}
+
+// The stage takes the focus, so that Space can't press a button that was clicked earlier.
+fn resume() {
   if @phase is not :ready | :paused { return }
   controls.forget_tap()
   @phase = :skating
+  Window.focus("stage")
 }
 
 pub fn pause() {
@@ -57,6 +84,7 @@ task pause_when_away {
 
 fn tick() {
   @run.step(controls.next_input(@run.rink))
+  if @run.skid is some(skid) { @was_too_slow = not skid.bites }
   if @run.is_finished() {
     @phase = :finished
     @lead = 0.0

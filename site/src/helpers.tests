@@ -33,3 +33,11 @@ pub fn dig_in(tab: BrowserTab) {
   tab.press("space")
   wait(500ms)
 }
+
+// The stopwatch, in seconds.
+pub fn clock(tab: BrowserTab) -> F64 {
+  tab.texts(css(".clock"))[0].to_float() else panic("the clock shows less than a minute")
+}
+
+// The diamonds astray, the shoves and the par.
+pub fn figures(tab: BrowserTab) -> List<Text> { tab.texts(css(".scoreboard dd")) }

@@ -8,8 +8,8 @@
 .motley { fill: var(--base); }
 .dag, .hat { stroke: var(--outline); stroke-width: 3; stroke-linejoin: round; }
 
-.sleeve, .sleeve-edge, .sleeve-shadow { fill: none; stroke-width: 104; stroke-linejoin: round; }
-.sleeve-edge { stroke: var(--outline); stroke-width: 112; }
+.sleeve, .sleeve-edge, .sleeve-shadow { fill: none; stroke-width: 84; stroke-linejoin: round; }
+.sleeve-edge { stroke: var(--outline); stroke-width: 92; }
 
 /* The sleeves are dimmed, so that nobody tries to skate on them. */
 .sleeve-shadow { stroke: var(--lining); opacity: 0.5; transition: opacity 0.6s; }

@@ -48,9 +48,12 @@ view Epaulet(silk: Color, velvet: Color) {
 
 view Arm(is_cheering: Bool) {
   live (sleeve, wrist) = if is_cheering {
-    ("M 10 20 Q -150 110 -160 30 T -176 -90", "translate(-175 -70) rotate(176)")
+    ("M 10 60 Q -96 50 -108 -20 L -114 -104", "translate(-113 -88) rotate(176) scale(0.85)")
   } else {
-    ("M 10 16 Q -90 60 -150 190 Q -168 230 -150 262 L -116 330", "translate(-124 314) rotate(-27)")
+    (
+      "M 10 16 Q -76 50 -116 190 Q -126 230 -116 262 L -96 330",
+      "translate(-100 316) rotate(-16) scale(0.85)",
+    )
   }
 
   <g class="arm" class.cheering={is_cheering}>

@@ -21,6 +21,18 @@ pub fn Course.design(self) -> Design {
   }
 }
 
+pub fn Course.title(self) -> Str {
+  match self {
+    :wardrobe(design) => design.title
+    :daily(_) => "Coat of the day"
+  }
+}
+
+pub fn Course.next(self) -> Course? {
+  :wardrobe(design) = self else return none
+  :wardrobe(try design.next())
+}
+
 // The coat as the player first finds it. It starts whole, and only shifts are made to it.
 pub fn Course.slipped_coat(self) -> Coat {
   var coat = Coat(@design().pattern())

@@ -1,0 +1,103 @@
+import test_tabs { css, open_tab, role, wait }
+import ./helpers { button_place, clock, coat_letters, dig_in, figures, hold, run_up, slipped }
+
+with test_tabs
+
+test "the clock waits for the first move, and stops when the coat is mended" {
+  tab = open_tab("/")
+  wait(5s)
+  expect clock(tab) == 0.0 and figures(tab) == ["4", "0", "1"]
+  run_up(tab)
+  dig_in(tab)
+  wait(5s)
+
+  // That's 0.7 seconds of run-up and 0.3 of skid, give or take a frame.
+  expect clock(tab).is_near(1.0, 0.03) and figures(tab) == ["0", "1", "1"]
+  expect tab.is_visible("Mended in {clock(tab).to_fixed(2)}")
+}
+
+test "a wrong shove is counted, and so are the diamonds that it puts astray" {
+  tab = open_tab("/")
+  hold(tab, ["down", "left"], 700ms)
+  dig_in(tab)
+  expect figures(tab) == ["6", "1", "1"]
+}
+
+test "a brake that's too slow is explained" {
+  tab = open_tab("/")
+  hold(tab, ["down"], 200ms)
+  expect not tab.is_visible("Too slow to bite.")
+  dig_in(tab)
+  expect tab.is_visible("Too slow to bite.") and figures(tab) == ["4", "0", "1"]
+}
+
+test "restarting in the middle of a skid puts everything back" {
+  tab = open_tab("/")
+  start = button_place(tab)
+  run_up(tab)
+  tab.press("space")
+  wait(100ms)
+  tab.press("r")
+  wait(1s)
+  expect coat_letters(tab) == slipped and button_place(tab) == start and clock(tab) == 0.0
+  expect tab.count(css(".sliding")) == 0
+}
+
+test "a pause stops the clock until the player steers again" {
+  tab = open_tab("/")
+  run_up(tab)
+  tab.click("Pause")
+  wait(10s)
+  expect clock(tab).is_near(0.7, 0.03) and tab.is_visible("Resume")
+  hold(tab, ["right"], 300ms)
+  expect clock(tab).is_near(1.0, 0.06) and tab.is_visible("Pause")
+}
+
+test "Space doesn't press the button that was last clicked" {
+  tab = open_tab("/")
+  tab.click("Restart")
+  run_up(tab)
+  dig_in(tab)
+  expect tab.is_visible(role(:region, "Result"))
+}
+
+test "a brake that's held through the finish doesn't press anything, or start the next run" {
+  tab = open_tab("/")
+  run_up(tab)
+  tab.key_down("space")
+  wait(1s)
+  tab.key_repeat("space")
+  tab.key_up("space")
+  tab.click("Next coat")
+  expect tab.texts(css(".scoreboard h2")) == ["Arlecchino"] and clock(tab) == 0.0
+}
+
+test "the pedal digs in" {
+  tab = open_tab("/")
+  run_up(tab)
+  tab.click("Dig in")
+  wait(500ms)
+  expect figures(tab) == ["0", "1", "1"]
+}
+
+test "any coat can be taken from the wardrobe, even in the middle of a run" {
+  tab = open_tab("/")
+  run_up(tab)
+  tab.click(css("#coat-finale"))
+  expect tab.texts(css("[aria-current=true] .name")) == ["Finale"]
+  expect coat_letters(tab).size == 49 and figures(tab)[2] == "6" and clock(tab) == 0.0
+  expect figures(tab)[0] == "{tab.count(css(".patch"))}"
+}
+
+test "there's another coat of the day tomorrow" {
+  tab = open_tab("/")
+  tab.click(css(".hanger", showing: "Coat of the day"))
+  first = coat_letters(tab)
+  tab.reload()
+  tab.click(css(".hanger", showing: "Coat of the day"))
+  expect coat_letters(tab) == first
+  wait(24h)
+  tab.reload()
+  tab.click(css(".hanger", showing: "Coat of the day"))
+  expect coat_letters(tab) != first
+}

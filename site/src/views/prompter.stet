@@ -1,0 +1,47 @@
+// The line under the stage that says what to do next, and the pedal beside it.
+import ../controls
+import ../game
+
+pub view Prompter() {
+  <div class="prompter" class.over={game.phase == :finished}>
+    <p role="status">
+      match game.phase {
+        :ready => {
+          <strong>{game.course.design().note}</strong>
+          <span class="with-keys">
+            "Hold the arrow keys to skate, two at once for a diagonal. Or drag."
+          </span>
+          <span class="with-touch">"Drag anywhere on the stage to skate."</span>
+        }
+        :skating => <Coaching/>
+        :paused => {
+          <strong>"Paused"</strong>
+          <span>"Steer to carry on."</span>
+        }
+        :finished => {}
+      }
+    </p>
+    <button
+      class="pedal"
+      tabindex="-1"
+      on.pointerdown={controls.press_brake()}
+      on.pointerup={controls.release_brake()}
+      on.pointerleave={controls.release_brake()}
+      on.pointercancel={controls.release_brake()}
+      on.contextmenu.prevent={}
+    >
+      "Dig in"
+    </button>
+  </div>
+}
+
+view Coaching() {
+  if game.was_too_slow {
+    <strong>"Too slow to bite."</strong>
+    <span>"Pick up speed until a strip lights up, and then dig in."</span>
+  } else {
+    <strong>"Dig in to shove the strip that lights up."</strong>
+    <span class="with-keys">"Press Space, click, or turn back sharply."</span>
+    <span class="with-touch">"Tap, or turn back sharply."</span>
+  }
+}

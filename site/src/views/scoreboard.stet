@@ -1,0 +1,44 @@
+// How the run is going, and the buttons that control it.
+import icons { Icon }
+import ../game
+import ../picture/diamonds { Swatch }
+import ../rules/clock { stopwatch }
+
+pub view Scoreboard() {
+  live coat = game.run.coat
+
+  <section class="scoreboard" aria-label="Score">
+    <h2>{game.course.title()}</h2>
+    <p class="clock" role="timer">{stopwatch(game.run.ticks)}</p>
+    <dl>
+      <div><dt>"Astray"</dt><dd id="astray">"{@coat.astray_count()}"</dd></div>
+      <div><dt>"Shoves"</dt><dd id="shoves">"{game.run.shoves}"</dd></div>
+      <div><dt>"Par"</dt><dd id="par">"{game.course.design().slips}"</dd></div>
+    </dl>
+  </section>
+}
+
+pub view Goal() {
+  live wanted = game.run.coat.wanted
+
+  <section class="goal">
+    <Swatch pattern={@wanted} role="img" aria-label="The finished pattern"/>
+    <div>
+      <h3>"The pattern"</h3>
+      <p>"A diamond that's astray wears a patch of the color that belongs there."</p>
+    </div>
+  </section>
+}
+
+pub view Tools() {
+  <section class="tools" aria-label="Tools">
+    <button on.click={game.restart()}><Icon name={icons.rotate_ccw}/>"Restart"</button>
+    <button disabled={game.phase is :ready | :finished} on.click={game.toggle_pause()}>
+      if game.phase == :paused {
+        <Icon name={icons.play}/>"Resume"
+      } else {
+        <Icon name={icons.pause}/>"Pause"
+      }
+    </button>
+  </section>
+}

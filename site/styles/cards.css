@@ -1,0 +1,66 @@
+/* What's in the wings, and the card that ends a run. */
+
+h3 { margin: 0; font-size: 1.05rem; color: var(--gilt); }
+
+.scoreboard { display: grid; gap: 0.25rem; }
+.scoreboard h2 { margin: 0; font-size: 1.4rem; color: var(--gilt); }
+.scoreboard dl { display: flex; gap: 1.75rem; margin: 0; }
+.scoreboard dt { font-size: 0.8rem; color: var(--faint); }
+.scoreboard dd { margin: 0; font-size: 1.35rem; font-weight: 600; line-height: 1.2; }
+.clock { margin: 0; font-size: 3rem; font-weight: 700; line-height: 1.1; font-variant-numeric: tabular-nums; }
+
+.wing.right > section + section { padding-top: 1.1rem; border-top: 1px solid var(--rule); }
+
+.goal { display: grid; grid-template-columns: 6.5rem 1fr; gap: 0.8rem; align-items: center; }
+.goal p { margin: 0.2rem 0 0; font-size: 0.8rem; line-height: 1.35; color: var(--faint); }
+
+button:where(:not(.primary, .plain, .pedal)) { border-color: transparent; color: var(--chalk); background: #3a1c47; }
+button:where(:not(.primary, .plain, .pedal):enabled:hover) { background: #502762; }
+
+.tools { display: grid; grid-template-columns: 1fr 1fr; gap: 0.5rem; }
+.tools button { padding-inline: 0.4rem; }
+
+.wardrobe { display: grid; grid-template-columns: repeat(auto-fill, minmax(10.5rem, 1fr)); gap: 0.2rem; }
+.hanger {
+  display: grid;
+  grid-template: auto auto / 3rem 1fr;
+  gap: 0 0.7rem;
+  align-items: center;
+  padding: 0.4rem 0.5rem;
+  border-radius: 0.6rem;
+  text-align: start;
+}
+.hanger:hover { background: #ffffff12; }
+.hanger[aria-current="true"] { background: #4a2252; box-shadow: inset 0 0 0 1px var(--gilt); }
+.hanger .swatch { grid-row: span 2; width: 3rem; height: 3rem; }
+.hanger .name { align-self: end; font-weight: 600; }
+.hanger small { align-self: start; color: var(--faint); }
+
+.curtain-call {
+  position: absolute;
+  inset: auto 0.75rem 0.75rem;
+  display: grid;
+  gap: 0.6rem;
+  max-width: 34rem;
+  margin-inline: auto;
+  padding: 1rem 1.25rem;
+  border: 1px solid var(--gilt);
+  border-radius: 1rem;
+  outline: none;
+  text-align: center;
+  background: #1b0c23;
+  box-shadow: 0 1rem 3rem #000a;
+  animation: rise 0.5s 0.5s backwards;
+}
+.curtain-call h2 { margin: 0; font-size: 1.7rem; color: var(--gilt); }
+.curtain-call footer { display: flex; flex-wrap: wrap; justify-content: center; gap: 0.5rem; }
+
+/* It's hidden at first, so that a last tap of the pedal doesn't land on one of its buttons. */
+@keyframes rise { from { opacity: 0; translate: 0 1.5rem; pointer-events: none; } }
+
+@media (max-width: 48rem) and (orientation: portrait) {
+  .scoreboard { grid-template: auto auto / 1fr auto; gap: 0; }
+  .scoreboard h2 { font-size: 1rem; }
+  .scoreboard dl { grid-area: 1 / 2 / span 2; align-self: center; gap: 1rem; }
+  .clock { font-size: 2rem; }
+}
