@@ -4,6 +4,7 @@ import ./controls
 import ./game
 import ./views/curtain_call { CurtainCall }
 import ./views/prompter { Prompter }
+import ./views/rivals { Rivals }
 import ./views/scoreboard { Goal, Scoreboard, Tools }
 import ./views/stage { Stage }
 import ./views/wardrobe { Wardrobe }
@@ -22,6 +23,7 @@ view Page() {
     <div class="wing right">
       <Scoreboard/>
       <Goal/>
+      <Rivals/>
       <Tools/>
     </div>
     <div class="boards">

@@ -1,8 +1,10 @@
 // The game that's on the stage, and the loop that moves it on.
 import ./controls
 import ./rules/course { Course }
-import ./rules/run { Run }
+import ./rules/race { Race }
 import ./rules/skater { tick_seconds }
+import ./rules/tailor { tailors_tape }
+import ./rules/tape { Tape }
 
 // A long gap between frames counts as this many seconds, so that a stutter doesn't fling the
 // button.
@@ -10,11 +12,18 @@ const longest_frame = 0.1
 
 pub type Phase = ready | skating | paused | finished
 
+pub table Rival | label: Str   | mention: Str {
+  nobody        | "Nobody"     | "nobody"
+  tailor        | "The Tailor" | "the Tailor"
+  last          | "Last run"   | "your last run"
+}
+
 // The day changes at midnight UTC, so that friends anywhere have the same coat.
 pub var todays_course = Course.daily(u32(Clock.now().ms() / 24h.ms()))
 
 pub var course = Course.wardrobe(:understudy)
-pub var run = Run(@course.slipped_coat())
+pub var race = Race(@course.slipped_coat())
+pub var rival = Rival.nobody
 pub var phase = Phase.ready
 
 // Whether the last skid was too slow to move its strip.
@@ -23,18 +32,44 @@ pub var was_too_slow = false
 // How far the screen is into the next tick, from 0 to 1.
 pub var lead = 0.0
 
+var last_tape: Tape? = none
+
+live tailor_tape = tailors_tape(@course.slipped_coat())
+
+// A rival's run on this course, if there is one.
+pub fn tape_of(whose: Rival) -> Tape? {
+  match whose {
+    :nobody => none
+    :tailor => @tailor_tape
+    :last => @last_tape
+  }
+}
+
 pub fn choose(chosen: Course) {
+  if chosen != @course { @last_tape = none }
   @course = chosen
+  race_against(:nobody)
+}
+
+pub fn race_against(chosen: Rival) {
+  @rival = chosen
   restart()
-  Window.scroll_into_view("stage")
+}
+
+// A run that's under way goes on.
+pub fn set_rival(chosen: Rival) {
+  @rival = chosen
+  if @phase == :finished { restart() } else { @race.set_ghost(tape_of(chosen)) }
 }
 
 pub fn restart() {
   controls.release_all()
-  @run = Run(@course.slipped_coat())
+  @race = Race(@course.slipped_coat())
+  @race.set_ghost(tape_of(@rival))
   @phase = :ready
   @was_too_slow = false
   @lead = 0.0
+  Window.scroll_into_view("stage")
 }
 
 // The clock starts, or starts again, as soon as the player steers.
@@ -83,10 +118,13 @@ task pause_when_away {
 }
 
 fn tick() {
-  @run.step(controls.next_input(@run.rink))
-  if @run.skid is some(skid) { @was_too_slow = not skid.bites }
-  if @run.is_finished() {
-    @phase = :finished
-    @lead = 0.0
-  }
+  @race.step(controls.next_input(@race.run.rink))
+  if @race.run.skid is some(skid) { @was_too_slow = not skid.bites }
+  if @race.run.is_finished() { finish() }
+}
+
+fn finish() {
+  @phase = :finished
+  @lead = 0.0
+  @last_tape = @race.tape
 }

@@ -41,3 +41,12 @@ pub fn clock(tab: BrowserTab) -> F64 {
 
 // The diamonds astray, the shoves and the par.
 pub fn figures(tab: BrowserTab) -> List<Text> { tab.texts(css(".scoreboard dd")) }
+
+// Mends the first coat in about a second, after standing still with the clock running.
+pub fn mend_after(tab: BrowserTab, delay: Duration) {
+  tab.press("up")
+  wait(delay)
+  run_up(tab)
+  dig_in(tab)
+  wait(1s)
+}

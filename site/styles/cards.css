@@ -20,6 +20,13 @@ button:where(:not(.primary, .plain, .pedal):enabled:hover) { background: #502762
 .tools { display: grid; grid-template-columns: 1fr 1fr; gap: 0.5rem; }
 .tools button { padding-inline: 0.4rem; }
 
+.rivals { display: grid; gap: 0.6rem; }
+.choices { display: flex; flex-wrap: wrap; gap: 0.35rem; }
+button[aria-pressed="true"] { color: #0d2f3d; background: #b9f4ff; }
+.ghost-progress { display: grid; grid-template-columns: 4rem 1fr; gap: 0.8rem; align-items: center; }
+.ghost-progress p { display: grid; margin: 0; }
+.ghost-progress span { font-size: 0.85rem; color: var(--faint); }
+
 .wardrobe { display: grid; grid-template-columns: repeat(auto-fill, minmax(10.5rem, 1fr)); gap: 0.2rem; }
 .hanger {
   display: grid;
@@ -53,6 +60,7 @@ button:where(:not(.primary, .plain, .pedal):enabled:hover) { background: #502762
   animation: rise 0.5s 0.5s backwards;
 }
 .curtain-call h2 { margin: 0; font-size: 1.7rem; color: var(--gilt); }
+.curtain-call p { margin: 0; }
 .curtain-call footer { display: flex; flex-wrap: wrap; justify-content: center; gap: 0.5rem; }
 
 /* It's hidden at first, so that a last tap of the pedal doesn't land on one of its buttons. */

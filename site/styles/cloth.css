@@ -48,3 +48,11 @@
 .button-holes { stroke: #3d1208; stroke-width: 7; stroke-linecap: round; }
 .button-thread { stroke: #fff6e6; stroke-width: 2.4; stroke-linecap: round; }
 .button-glint { fill: none; stroke: #ffe9dc; stroke-width: 2.5; stroke-linecap: round; }
+
+.phantom { opacity: 0.7; }
+.phantom .button-shadow { fill: #b9f4ff; opacity: 0.45; translate: -3px -6px; r: 31px; }
+.phantom .button-rim, .phantom .button-dish { fill: #e6fbff; stroke: #1c5e78; }
+.phantom .button-holes { stroke: #1c5e78; }
+
+.ghost-mark { fill: none; stroke: #b9f4ff; stroke-width: 3; stroke-linejoin: round; opacity: 0.7; }
+.ghost-mark .under { display: none; }

@@ -8,7 +8,7 @@ import ./harlequin { Mood }
 import ./strips { SlidingStrip, StripMark }
 
 // The view box holds only the coat and the head. The arms show if the window has room for them.
-pub view Scene(run: Run, lead: F64) {
+pub view Scene(run: Run, ghost: Run?, lead: F64) {
   // These change far less often than the run does, and only a change redraws what uses them.
   live coat = run.coat
   live rink = run.rink
@@ -31,8 +31,24 @@ pub view Scene(run: Run, lead: F64) {
       <StripMark class="aim" pattern={@coat.worn} rink={@rink} shift={shift}/>
     }
     <harlequin.Head silk={@silk} velvet={@velvet} mood={mood_for(run)} watching={@button}/>
+    if ghost is some(rival) { <GhostButton run={rival} lead={lead}/> }
     <Button id="player" at={@button}/>
   </svg>
+}
+
+// The strip that a ghost shoves is only traced, since it moves on the ghost's own coat.
+view GhostButton(run: Run, lead: F64) {
+  live wanted = run.coat.wanted
+  live shoving = if run.skid is some(skid) and skid.bites { some(skid.shift) } else { none }
+
+  if @shoving is some(shift) {
+    <StripMark class="ghost-mark" pattern={@wanted} rink={run.rink} shift={shift}/>
+  }
+  <Button
+    id="ghost"
+    class="phantom"
+    at={run.button_at(if run.is_finished() { 0.0 } else { lead })}
+  />
 }
 
 fn commonest(pattern: Pattern, fabric: Fabric) -> Color {

@@ -1,15 +1,32 @@
 // The card that comes up when a coat is mended. It isn't a dialog, which would hide the coat.
-import ../game
+import ../game { Rival }
 import ../rules/clock { stopwatch }
 
 // The card takes the focus, and not one of its buttons, since Space may still be held as a brake.
 pub view CurtainCall() {
+  live ticks = game.race.run.ticks
+
   <section class="curtain-call" aria-label="Result" tabindex="-1" autofocus>
-    <h2>"Mended in {stopwatch(game.run.ticks)}"</h2>
+    <h2>"Mended in {stopwatch(@ticks)}"</h2>
+    if game.race.ghost is some(ghost) {
+      <p>{verdict(game.rival, ghost.final_ticks - @ticks)}</p>
+    }
     <footer>
+      <button on.click={game.race_against(:last)}>"Race this run"</button>
       if game.course.next() is some(next) {
         <button class="primary" on.click={game.choose(next)}>"Next coat"</button>
       }
     </footer>
   </section>
 }
+
+fn verdict(rival: Rival, lead: Int) -> Text {
+  if lead > 0 { return "You beat {rival.mention} by {stopwatch(lead)}." }
+  if lead < 0 {
+    return "You finished {stopwatch(-lead)} behind {rival.mention}."
+  }
+
+  "It's a dead heat with {rival.mention}."
+}
+
+expect verdict(:tailor, 0) == "It's a dead heat with the Tailor."

@@ -5,21 +5,21 @@ import ../picture/diamonds { Swatch }
 import ../rules/clock { stopwatch }
 
 pub view Scoreboard() {
-  live coat = game.run.coat
+  live coat = game.race.run.coat
 
   <section class="scoreboard" aria-label="Score">
     <h2>{game.course.title()}</h2>
-    <p class="clock" role="timer">{stopwatch(game.run.ticks)}</p>
+    <p class="clock" role="timer">{stopwatch(game.race.run.ticks)}</p>
     <dl>
       <div><dt>"Astray"</dt><dd id="astray">"{@coat.astray_count()}"</dd></div>
-      <div><dt>"Shoves"</dt><dd id="shoves">"{game.run.shoves}"</dd></div>
+      <div><dt>"Shoves"</dt><dd id="shoves">"{game.race.run.shoves}"</dd></div>
       <div><dt>"Par"</dt><dd id="par">"{game.course.design().slips}"</dd></div>
     </dl>
   </section>
 }
 
 pub view Goal() {
-  live wanted = game.run.coat.wanted
+  live wanted = game.race.run.coat.wanted
 
   <section class="goal">
     <Swatch pattern={@wanted} role="img" aria-label="The finished pattern"/>

@@ -1,0 +1,52 @@
+import test_tabs { BrowserTab, css, open_tab, wait }
+import ../helpers { button_place, clock, coat_letters, dig_in, hold, mend_after, run_up, slipped }
+
+with test_tabs
+
+fn progress(tab: BrowserTab) -> List<Text> { tab.texts(css(".ghost-progress p > *")) }
+
+test "a finished run is raced as a ghost, which ends where and when it did" {
+  tab = open_tab("/")
+  expect tab.count(css("#ghost")) == 0 and not tab.is_visible("Last run")
+  mend_after(tab, 1s)
+  (time, end) = (clock(tab).to_fixed(2), button_place(tab))
+  tab.click("Race this run")
+  wait(5s)
+  expect progress(tab) == ["{time} to beat", "4 astray on its coat"] and tab.is_visible("Last run")
+
+  hold(tab, ["left"], 1900ms)
+  expect progress(tab)[1] == "4 astray on its coat"
+  wait(200ms)
+  expect progress(tab)[1] == "Its coat is mended" and coat_letters(tab) == slipped
+  expect tab.attribute(css("#ghost"), "transform") == end
+}
+
+test "the card says who won, and by how much" {
+  tab = open_tab("/")
+  mend_after(tab, 1s)
+  slow = clock(tab)
+  tab.click("Race this run")
+  mend_after(tab, 0s)
+  fast = clock(tab)
+  expect tab.is_visible("You beat your last run by {(slow - fast).to_fixed(2)}.")
+  tab.click("Race this run")
+  mend_after(tab, 2s)
+  expect tab.is_visible("You finished {(clock(tab) - fast).to_fixed(2)} behind your last run.")
+}
+
+test "the Tailor can be called in halfway, and sent away again" {
+  tab = open_tab("/")
+  hold(tab, ["left"], 3s)
+  tab.click("The Tailor")
+  expect progress(tab) == ["2.77 to beat", "Its coat is mended"] and clock(tab) > 2.9
+  tab.click("Nobody")
+  expect tab.count(css("#ghost")) == 0
+}
+
+test "a run on one coat doesn't haunt another" {
+  tab = open_tab("/")
+  mend_after(tab, 0s)
+  tab.click("Race this run")
+  tab.click(css("#coat-pierrot"))
+  expect tab.count(css("#ghost")) == 0 and not tab.is_visible("Last run")
+}
