@@ -2,9 +2,12 @@
 import ./controls
 import ./rules/course { Course }
 import ./rules/race { Race }
+import ./rules/records { Feats, Record }
 import ./rules/skater { tick_seconds }
 import ./rules/tailor { tailors_tape }
 import ./rules/tape { Tape }
+import ./rules/wardrobe { Design }
+import ./saved
 
 // A long gap between frames counts as this many seconds, so that a stutter doesn't fling the
 // button.
@@ -15,13 +18,14 @@ pub type Phase = ready | skating | paused | finished
 pub table Rival | label: Str   | mention: Str {
   nobody        | "Nobody"     | "nobody"
   tailor        | "The Tailor" | "the Tailor"
+  best          | "Your best"  | "your best"
   last          | "Last run"   | "your last run"
 }
 
 // The day changes at midnight UTC, so that friends anywhere have the same coat.
-pub var todays_course = Course.daily(u32(Clock.now().ms() / 24h.ms()))
+pub var today = u32(Clock.now().ms() / 24h.ms())
 
-pub var course = Course.wardrobe(:understudy)
+pub var course = opening_course()
 pub var race = Race(@course.slipped_coat())
 pub var rival = Rival.nobody
 pub var phase = Phase.ready
@@ -32,15 +36,26 @@ pub var was_too_slow = false
 // How far the screen is into the next tick, from 0 to 1.
 pub var lead = 0.0
 
+// Whether the run that has just finished beat an earlier best.
+pub var is_new_best = false
+
 var last_tape: Tape? = none
 
 live tailor_tape = tailors_tape(@course.slipped_coat())
+
+pub live tailor_ticks = @tailor_tape.map(tape => tape.ticks())
+
+pub live feats = Feats {
+  made_par: @race.run.shoves <= @course.design().slips,
+  beat_tailor: @tailor_ticks is some(ticks) and @race.run.ticks < ticks,
+}
 
 // A rival's run on this course, if there is one.
 pub fn tape_of(whose: Rival) -> Tape? {
   match whose {
     :nobody => none
     :tailor => @tailor_tape
+    :best => Tape.from_text((try saved.records.get(@course)).tape)
     :last => @last_tape
   }
 }
@@ -48,7 +63,7 @@ pub fn tape_of(whose: Rival) -> Tape? {
 pub fn choose(chosen: Course) {
   if chosen != @course { @last_tape = none }
   @course = chosen
-  race_against(:nobody)
+  race_against(usual_rival())
 }
 
 pub fn race_against(chosen: Rival) {
@@ -94,6 +109,8 @@ pub fn pause() {
   if @phase == :skating { @phase = :paused }
 }
 
+task call_opening_ghost { set_rival(usual_rival()) }
+
 task skate {
   run while @phase == :skating
 
@@ -127,4 +144,18 @@ fn finish() {
   @phase = :finished
   @lead = 0.0
   @last_tape = @race.tape
+  ticks = u32(@race.run.ticks)
+  @is_new_best = saved.records.get(@course) is some(best) and ticks < best.ticks
+  saved.add_run(@course, Record { ticks, tape: @race.tape.text(), feats: @feats }, @today)
+}
+
+// The first coat that hasn't been mended, or else the coat of the day.
+fn opening_course() -> Course {
+  design = Design.all.first_where(design => saved.records.get(:wardrobe(design)) is none)
+  if design is some(unmended) { :wardrobe(unmended) } else { :daily(@today) }
+}
+
+// There's no ghost on a first attempt, since it would give the puzzle away.
+fn usual_rival() -> Rival {
+  if tape_of(:best) is none { :nobody } else { :best }
 }

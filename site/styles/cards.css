@@ -43,6 +43,8 @@ button[aria-pressed="true"] { color: #0d2f3d; background: #b9f4ff; }
 .hanger .name { align-self: end; font-weight: 600; }
 .hanger small { align-self: start; color: var(--faint); }
 
+.stars { color: var(--gilt); }
+
 .curtain-call {
   position: absolute;
   inset: auto 0.75rem 0.75rem;
@@ -62,6 +64,21 @@ button[aria-pressed="true"] { color: #0d2f3d; background: #b9f4ff; }
 .curtain-call h2 { margin: 0; font-size: 1.7rem; color: var(--gilt); }
 .curtain-call p { margin: 0; }
 .curtain-call footer { display: flex; flex-wrap: wrap; justify-content: center; gap: 0.5rem; }
+
+.feats { display: flex; flex-wrap: wrap; justify-content: center; gap: 0 1.1rem; margin: 0; padding: 0; list-style: none; }
+.feats li { margin: 0; color: var(--faint); }
+.feats .earned { color: var(--gilt); font-weight: 600; }
+
+.new-best {
+  position: absolute;
+  inset: -0.8rem 1rem auto auto;
+  padding: 0.15rem 0.7rem;
+  border-radius: 1rem;
+  rotate: 4deg;
+  font-weight: 700;
+  color: #fff;
+  background: #c81f3e;
+}
 
 /* It's hidden at first, so that a last tap of the pedal doesn't land on one of its buttons. */
 @keyframes rise { from { opacity: 0; translate: 0 1.5rem; pointer-events: none; } }

@@ -8,6 +8,17 @@ pub view CurtainCall() {
 
   <section class="curtain-call" aria-label="Result" tabindex="-1" autofocus>
     <h2>"Mended in {stopwatch(@ticks)}"</h2>
+    if game.is_new_best { <span class="new-best">"New best"</span> }
+    <ul class="feats">
+      <Feat is_earned={true} label="Mended"/>
+      <Feat
+        is_earned={game.feats.made_par}
+        label="Par of {game.course.design().slips.with_noun("shove", "shoves")}"
+      />
+      if game.tailor_ticks is some(to_beat) {
+        <Feat is_earned={game.feats.beat_tailor} label="Under the Tailor's {stopwatch(to_beat)}"/>
+      }
+    </ul>
     if game.race.ghost is some(ghost) {
       <p>{verdict(game.rival, ghost.final_ticks - @ticks)}</p>
     }
@@ -18,6 +29,12 @@ pub view CurtainCall() {
       }
     </footer>
   </section>
+}
+
+view Feat(is_earned: Bool, label: Str) {
+  <li class.earned={is_earned}>
+    if is_earned { "★ {label}" } else { "☆ {label}" }
+  </li>
 }
 
 fn verdict(rival: Rival, lead: Int) -> Text {

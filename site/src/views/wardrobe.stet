@@ -1,13 +1,15 @@
 // The list of coats to choose from.
 import ../game
 import ../picture/diamonds { Swatch }
+import ../rules/clock { stopwatch }
 import ../rules/course { Course }
 import ../rules/wardrobe { Design }
+import ../saved
 
 pub view Wardrobe() {
   <nav class="wardrobe" aria-label="Wardrobe">
     for design in Design.all { <Hanger course={:wardrobe(design)}/> }
-    <Hanger course={game.todays_course}/>
+    <Hanger course={:daily(game.today)}/>
   </nav>
 }
 
@@ -20,6 +22,16 @@ view Hanger(course: Course) {
   >
     <Swatch pattern={course.design().pattern()} aria-hidden="true"/>
     <span class="name">{course.title()}</span>
-    <small>{course.design().slips.with_noun("slip", "slips")}</small>
+    <small>
+      if saved.records.get(course) is some(best) {
+        stars = best.feats.stars()
+        <span class="stars" role="img" aria-label="{stars} of 3 stars">
+          "{"★".repeat(stars)}{"☆".repeat(3 - stars)}"
+        </span>
+        " {stopwatch(best.ticks)}"
+      } else {
+        {course.design().slips.with_noun("slip", "slips")}
+      }
+    </small>
   </button>
 }

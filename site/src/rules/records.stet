@@ -1,0 +1,48 @@
+// The player's best on each course.
+import json { Json }
+import ./course { Course }
+
+// A mended coat earns one star, and these earn the other two. They needn't come in the same run.
+pub data Feats { made_par: Bool, beat_tailor: Bool }
+Feats is Json
+
+// `tape` is the fastest run, as a tape's text.
+pub data Record { ticks: u32, tape: Text, feats: Feats }
+Record is Json
+
+pub type Records { by_course: Map<Text, Record> = Map() }
+pub Records is Json
+
+pub fn Records.new() -> Records { Records {} }
+
+pub fn Feats.stars(self) -> Int { 1 + Int(@made_par) + Int(@beat_tailor) }
+
+pub fn Records.get(self, course: Course) -> Record? { @by_course.get(course.key()) }
+
+pub fn Records.add(edit self, course: Course, run: Record) {
+  claim @get(course) == if (old self).get(course) is some(best) { merged(best, run) } else { run }
+  claim every key, record in old @by_course { key == course.key() or @by_course.get(key) == record }
+
+  @by_course[course.key()] = if @get(course) is some(best) { merged(best, run) } else { run }
+}
+
+// Coats of the day would otherwise fill the browser's storage in time.
+pub fn Records.forget_days_before(edit self, first_kept: Int) {
+  @by_course.retain(
+    (key, _) => not (Course.from_key(key) is some(:daily(day)) and day < first_kept)
+  )
+}
+
+fn merged(best: Record, run: Record) -> Record {
+  // A slower run never replaces the ghost, a time stays with its own tape, and no star is lost.
+  claim result.ticks == min(best.ticks, run.ticks)
+  claim result.tape == if run.ticks < best.ticks { run.tape } else { best.tape }
+  claim result.feats.stars() >= max(best.feats.stars(), run.feats.stars())
+
+  feats = Feats {
+    made_par: best.feats.made_par or run.feats.made_par,
+    beat_tailor: best.feats.beat_tailor or run.feats.beat_tailor,
+  }
+
+  Record { ..if run.ticks < best.ticks { run } else { best }, feats }
+}

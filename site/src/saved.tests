@@ -1,0 +1,66 @@
+import test_tabs { BrowserTab, css, open_blank_tab, open_tab, wait }
+import ./helpers { clock, coat_letters, dig_in, hold, mend_after, run_up, slipped }
+
+with test_tabs
+
+fn first_hanger(tab: BrowserTab) -> Text { tab.texts(css("#coat-understudy small"))[0] }
+
+fn earned(tab: BrowserTab) -> List<Text> { tab.texts(css(".feats .earned")) }
+
+test "a best run outlasts a reload, and is the ghost when its coat is next chosen" {
+  tab = open_tab("/")
+  expect first_hanger(tab) == "1 slip"
+  mend_after(tab, 0s)
+  time = clock(tab).to_fixed(2)
+  expect earned(tab) == ["★ Mended", "★ Par of 1 shove", "★ Under the Tailor's 2.77"]
+  tab.reload()
+  expect first_hanger(tab) == "★★★ {time}"
+  expect tab.texts(css(".scoreboard h2")) == ["Arlecchino"]
+  tab.click(css("#coat-understudy"))
+  expect tab.texts(css(".choices [aria-pressed=true]")) == ["Your best"]
+  expect tab.is_visible("{time} to beat")
+}
+
+test "a slower run leaves the best alone, and a faster one replaces it" {
+  tab = open_tab("/")
+  mend_after(tab, 3s)
+  first = clock(tab).to_fixed(2)
+  expect earned(tab) == ["★ Mended", "★ Par of 1 shove"] and not tab.is_visible("New best")
+  tab.press("r")
+  mend_after(tab, 4s)
+  expect first_hanger(tab) == "★★☆ {first}" and not tab.is_visible("New best")
+  tab.press("r")
+  mend_after(tab, 0s)
+  expect first_hanger(tab) == "★★★ {clock(tab).to_fixed(2)}" and tab.is_visible("New best")
+}
+
+test "spare shoves cost the star for par" {
+  tab = open_tab("/")
+  hold(tab, ["down", "left"], 700ms)
+  hold(tab, ["up", "right"], 400ms)
+  dig_in(tab)
+  hold(tab, ["down", "right"], 450ms)
+  dig_in(tab)
+  wait(1s)
+  expect tab.texts(css("#shoves")) == ["3"]
+  expect earned(tab).has("★ Mended") and tab.is_visible("☆ Par of 1 shove")
+}
+
+test "a run that's abandoned isn't saved" {
+  tab = open_tab("/")
+  run_up(tab)
+  tab.press("r")
+  tab.reload()
+  expect first_hanger(tab) == "1 slip"
+}
+
+test "the game goes on when its storage is damaged or full" {
+  tab = open_blank_tab()
+  tab.store(:local, "harlequin.records", "[oops")
+  tab.visit("/")
+  tab.set_storage_full(true)
+  expect coat_letters(tab) == slipped
+  mend_after(tab, 0s)
+  tab.click("Race this run")
+  expect tab.count(css("#ghost")) == 1
+}
