@@ -9,11 +9,12 @@ import ./views/scoreboard { Goal, Scoreboard, Tools }
 import ./views/stage { Stage }
 import ./views/wardrobe { Wardrobe }
 
-type Shortcut = restart | pause
+type Shortcut = restart | pause | chalk
 
 const commands: List<Command<Shortcut>> = [
   Command { id: :restart, label: "Restart", keys: "r" },
   Command { id: :pause, label: "Pause or resume", keys: "p" },
+  Command { id: :chalk, label: "Chalk the next strip", keys: "h" },
 ]
 
 var listener = shortcuts.Listener()
@@ -51,6 +52,7 @@ fn press(event: KeyEvent) {
     match shortcut {
       :restart => game.restart()
       :pause => game.toggle_pause()
+      :chalk => game.toggle_chalk()
     }
   }
 }

@@ -5,7 +5,7 @@ import ./rules/race { Race }
 import ./rules/records { Feats, Record }
 import ./rules/skater { tick_seconds }
 import ./rules/tailor { tailors_tape }
-import ./rules/tape { Tape }
+import ./rules/tape { Playback, Tape }
 import ./rules/wardrobe { Design }
 import ./saved
 
@@ -13,7 +13,7 @@ import ./saved
 // button.
 const longest_frame = 0.1
 
-pub type Phase = ready | skating | paused | finished
+pub type Phase = ready | skating | paused | finished | watching
 
 pub table Rival | label: Str   | mention: Str {
   nobody        | "Nobody"     | "nobody"
@@ -39,9 +39,17 @@ pub var lead = 0.0
 // Whether the run that has just finished beat an earlier best.
 pub var is_new_best = false
 
+// The chalk marks the next strip on the way home.
+pub var shows_chalk = starts_with_chalk(@course)
+
+// The Tailor's inputs, while the player is watching him.
+var lesson = Playback(Tape())
+
 var last_tape: Tape? = none
 
 live tailor_tape = tailors_tape(@course.slipped_coat())
+
+live is_moving = @phase is :skating | :watching and not @race.run.is_finished()
 
 pub live tailor_ticks = @tailor_tape.map(tape => tape.ticks())
 
@@ -63,6 +71,7 @@ pub fn tape_of(whose: Rival) -> Tape? {
 pub fn choose(chosen: Course) {
   if chosen != @course { @last_tape = none }
   @course = chosen
+  @shows_chalk = starts_with_chalk(chosen)
   race_against(usual_rival())
 }
 
@@ -74,22 +83,39 @@ pub fn race_against(chosen: Rival) {
 // A run that's under way goes on.
 pub fn set_rival(chosen: Rival) {
   @rival = chosen
-  if @phase == :finished { restart() } else { @race.set_ghost(tape_of(chosen)) }
+  if @phase is :finished | :watching { restart() } else { @race.set_ghost(tape_of(chosen)) }
 }
 
 pub fn restart() {
   controls.release_all()
+  set_up_race()
+  Window.scroll_into_view("stage")
+}
+
+fn set_up_race() {
   @race = Race(@course.slipped_coat())
   @race.set_ghost(tape_of(@rival))
   @phase = :ready
   @was_too_slow = false
   @lead = 0.0
-  Window.scroll_into_view("stage")
 }
 
 // The clock starts, or starts again, as soon as the player steers.
 pub fn wake() {
-  if controls.is_steering { resume() }
+  if not controls.is_steering { return }
+  if @phase == :watching { set_up_race() }
+  resume()
+}
+
+pub fn toggle_chalk() { @shows_chalk = not @shows_chalk }
+
+pub fn toggle_watching() {
+  was_watching = @phase == :watching
+  restart()
+  if was_watching { return }
+  @lesson = Playback(@tailor_tape else return)
+  @race.set_ghost(none)
+  @phase = :watching
 }
 
 pub fn toggle_pause() {
@@ -112,18 +138,25 @@ pub fn pause() {
 task call_opening_ghost { set_rival(usual_rival()) }
 
 task skate {
-  run while @phase == :skating
+  run while @is_moving
 
   var last_frame = await Window.next_frame()
   loop {
     now = await Window.next_frame()
     @lead += min((now - last_frame) / 1000.0, longest_frame) / tick_seconds
     last_frame = now
-    while @lead >= 1.0 and @phase == :skating {
+    while @lead >= 1.0 and @is_moving {
       @lead -= 1.0
       tick()
     }
   }
+}
+
+task end_lesson {
+  run while @phase == :watching and @race.run.is_finished()
+
+  await sleep(1.5s)
+  set_up_race()
 }
 
 // A key that's let go in another window is never reported.
@@ -135,9 +168,9 @@ task pause_when_away {
 }
 
 fn tick() {
-  @race.step(controls.next_input(@race.run.rink))
+  @race.step(if @phase == :watching { @lesson.next() } else { controls.next_input(@race.run.rink) })
   if @race.run.skid is some(skid) { @was_too_slow = not skid.bites }
-  if @race.run.is_finished() { finish() }
+  if @race.run.is_finished() and @phase == :skating { finish() }
 }
 
 fn finish() {
@@ -153,6 +186,11 @@ fn finish() {
 fn opening_course() -> Course {
   design = Design.all.first_where(design => saved.records.get(:wardrobe(design)) is none)
   if design is some(unmended) { :wardrobe(unmended) } else { :daily(@today) }
+}
+
+// The first two coats are lessons, until they've been mended.
+fn starts_with_chalk(chosen: Course) -> Bool {
+  chosen is :wardrobe(:understudy | :arlecchino) and saved.records.get(chosen) is none
 }
 
 // There's no ghost on a first attempt, since it would give the puzzle away.

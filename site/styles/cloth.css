@@ -39,6 +39,10 @@
 .aim .edge { fill: #ffffff24; }
 .aim .arrows { stroke-width: 5; }
 
+.chalk { fill: none; stroke: #8dffc4; stroke-width: 4; stroke-linejoin: round; stroke-linecap: round; }
+.chalk .under { stroke: var(--outline); stroke-width: 10; }
+.chalk .edge { stroke-dasharray: 10 11; }
+
 .swatch { display: block; background: var(--lining); border-radius: 6%; }
 .swatch path { fill: var(--base); }
 

@@ -8,12 +8,13 @@ import ./harlequin { Mood }
 import ./strips { SlidingStrip, StripMark }
 
 // The view box holds only the coat and the head. The arms show if the window has room for them.
-pub view Scene(run: Run, ghost: Run?, lead: F64) {
+pub view Scene(run: Run, ghost: Run?, lead: F64, shows_chalk: Bool) {
   // These change far less often than the run does, and only a change redraws what uses them.
   live coat = run.coat
   live rink = run.rink
   live aim = run.aim()
   live sliding = run.skid?.shift
+  live chalked = if shows_chalk and @sliding is none { @coat.way_home.first() } else { none }
   live silk = commonest(@coat.wanted, :silk)
   live velvet = commonest(@coat.wanted, :velvet)
   live button = run.button_at(lead)
@@ -26,6 +27,9 @@ pub view Scene(run: Run, ghost: Run?, lead: F64) {
     if @sliding is some(shift) {
       offset = run.skid.map(skid => skid.offset(lead: lead)) else 0.0
       <SlidingStrip pattern={@coat.worn} rink={@rink} shift={shift} offset={offset}/>
+    }
+    if @chalked is some(shift) {
+      <StripMark class="chalk" pattern={@coat.worn} rink={@rink} shift={shift}/>
     }
     if @aim is some(shift) {
       <StripMark class="aim" pattern={@coat.worn} rink={@rink} shift={shift}/>

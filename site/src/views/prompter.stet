@@ -18,6 +18,10 @@ pub view Prompter() {
           <strong>"Paused"</strong>
           <span>"Steer to carry on."</span>
         }
+        :watching => {
+          <strong>"The Tailor is showing how it's done."</strong>
+          <span>"Steer to start a run of your own."</span>
+        }
         :finished => {}
       }
     </p>
@@ -40,7 +44,13 @@ view Coaching() {
     <strong>"Too slow to bite."</strong>
     <span>"Pick up speed until a strip lights up, and then dig in."</span>
   } else {
-    <strong>"Dig in to shove the strip that lights up."</strong>
+    <strong>
+      if game.shows_chalk {
+        "Skate along the chalk arrows, and dig in."
+      } else {
+        "Dig in to shove the strip that lights up."
+      }
+    </strong>
     <span class="with-keys">"Press Space, click, or turn back sharply."</span>
     <span class="with-touch">"Tap, or turn back sharply."</span>
   }

@@ -33,12 +33,18 @@ pub view Goal() {
 pub view Tools() {
   <section class="tools" aria-label="Tools">
     <button on.click={game.restart()}><Icon name={icons.rotate_ccw}/>"Restart"</button>
-    <button disabled={game.phase is :ready | :finished} on.click={game.toggle_pause()}>
+    <button disabled={game.phase is not :skating | :paused} on.click={game.toggle_pause()}>
       if game.phase == :paused {
         <Icon name={icons.play}/>"Resume"
       } else {
         <Icon name={icons.pause}/>"Pause"
       }
+    </button>
+    <button aria-pressed={game.shows_chalk} on.click={game.toggle_chalk()}>
+      <Icon name={icons.pencil}/>"Chalk hint"
+    </button>
+    <button aria-pressed={game.phase == :watching} on.click={game.toggle_watching()}>
+      <Icon name={icons.eye}/>"Show me"
     </button>
   </section>
 }

@@ -16,7 +16,12 @@ pub view Stage() {
     on.pointerup={controls.lift(event)}
     on.pointercancel={controls.drop_stick()}
   >
-    <Scene run={game.race.run} ghost={game.race.ghost?.run} lead={game.lead}/>
+    <Scene
+      run={game.race.run}
+      ghost={game.race.ghost?.run}
+      lead={game.lead}
+      shows_chalk={game.shows_chalk}
+    />
     if controls.stick is some(stick) and stick.has_moved { <Joystick stick={stick}/> }
   </div>
 }

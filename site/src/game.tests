@@ -1,0 +1,66 @@
+import test_tabs { BrowserTab, css, open_tab, wait }
+import ./helpers { clock, coat_letters, dig_in, figures, hold, mend_after, mended, run_up, slipped }
+
+with test_tabs
+
+fn chalked_way(tab: BrowserTab) -> Text? { tab.attribute(css(".chalk"), "data-way") }
+
+test "the chalk outlines the slipped strip of the first coat" {
+  tab = open_tab("/")
+  expect tab.attribute(css(".chalk .edge"), "d")
+    == "M 225.0 100.0 L 300.0 0.0 L 600.0 400.0 L 525.0 500.0 Z"
+}
+
+test "after a wrong shove, the chalk points back along that strip" {
+  tab = open_tab("/")
+  hold(tab, ["down", "left"], 700ms)
+  dig_in(tab)
+  expect chalked_way(tab) == "up_right"
+}
+
+test "later coats have no chalk until it's asked for" {
+  tab = open_tab("/")
+  tab.click(css("#coat-pierrot"))
+  expect tab.count(css(".chalk")) == 0
+  tab.click("Chalk hint")
+  expect tab.count(css(".chalk")) == 1
+  tab.press("h")
+  expect tab.count(css(".chalk")) == 0
+}
+
+test "the Tailor shows how, earns the player nothing, and puts the coat back" {
+  tab = open_tab("/")
+  tab.click("Show me")
+  wait(3s)
+  expect coat_letters(tab) == mended and clock(tab) == 2.77
+  expect tab.count(css(".curtain-call")) == 0
+  wait(2s)
+  expect coat_letters(tab) == slipped and clock(tab) == 0.0
+  expect tab.texts(css("#coat-understudy small")) == ["1 slip"]
+}
+
+test "steering during the lesson starts the player from the beginning" {
+  tab = open_tab("/")
+  tab.click("Show me")
+  wait(each(2600ms, 3s))
+  run_up(tab)
+  expect coat_letters(tab) == slipped and clock(tab).is_near(0.7, 0.05)
+  dig_in(tab)
+  wait(3s)
+  expect tab.count(css(".curtain-call")) == 1
+}
+
+test "the Tailor mends the last coat on the page, in par" {
+  tab = open_tab("/")
+  tab.set_frame_rate(10)
+  tab.click(css("#coat-finale"))
+  tab.click("Show me")
+  wait(24500ms)
+  expect figures(tab) == ["0", "6", "6"] and coat_letters(tab).starts_with("CMFMC" + "psggsp")
+}
+
+test "random play breaks nothing" {
+  tab = open_tab("/")
+  tab.set_frame_rate(4)
+  tab.run_random_steps(60)
+}
