@@ -1,5 +1,6 @@
 // Running on Harlequin. This file lays the page out and listens to the keyboard.
 import widgets/shortcuts { Command }
+import widgets/toasts
 import ./controls
 import ./game
 import ./views/curtain_call { CurtainCall }
@@ -36,6 +37,7 @@ view Page() {
       <h1><small>"Running on "</small>"Harlequin"</h1>
       <Wardrobe/>
     </div>
+    <toasts.ToastList/>
   </main>
 }
 

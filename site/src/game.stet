@@ -1,5 +1,6 @@
 // The game that's on the stage, and the loop that moves it on.
 import ./controls
+import ./rules/challenge { Challenge }
 import ./rules/course { Course }
 import ./rules/race { Race }
 import ./rules/records { Feats, Record }
@@ -20,6 +21,7 @@ pub table Rival | label: Str   | mention: Str {
   tailor        | "The Tailor" | "the Tailor"
   best          | "Your best"  | "your best"
   last          | "Last run"   | "your last run"
+  friend | "Your friend" | "your friend"
 }
 
 // The day changes at midnight UTC, so that friends anywhere have the same coat.
@@ -46,6 +48,7 @@ pub var shows_chalk = starts_with_chalk(@course)
 var lesson = Playback(Tape())
 
 var last_tape: Tape? = none
+var challenge: Challenge? = none
 
 live tailor_tape = tailors_tape(@course.slipped_coat())
 
@@ -65,6 +68,7 @@ pub fn tape_of(whose: Rival) -> Tape? {
     :tailor => @tailor_tape
     :best => Tape.from_text((try saved.records.get(@course)).tape)
     :last => @last_tape
+    :friend => if @challenge is some(sent) and sent.course == @course { sent.tape } else { none }
   }
 }
 
@@ -73,6 +77,11 @@ pub fn choose(chosen: Course) {
   @course = chosen
   @shows_chalk = starts_with_chalk(chosen)
   race_against(usual_rival())
+}
+
+pub fn accept(sent: Challenge) {
+  @challenge = sent
+  choose(sent.course)
 }
 
 pub fn race_against(chosen: Rival) {
@@ -195,5 +204,6 @@ fn starts_with_chalk(chosen: Course) -> Bool {
 
 // There's no ghost on a first attempt, since it would give the puzzle away.
 fn usual_rival() -> Rival {
+  if tape_of(:friend) is not none { return :friend }
   if tape_of(:best) is none { :nobody } else { :best }
 }

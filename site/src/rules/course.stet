@@ -21,10 +21,11 @@ pub fn Course.design(self) -> Design {
   }
 }
 
-pub fn Course.title(self) -> Str {
+// A link can lead to the coat of some other day, which then goes by its number.
+pub fn Course.title(self, today: Int) -> Text {
   match self {
     :wardrobe(design) => design.title
-    :daily(_) => "Coat of the day"
+    :daily(day) => if day == today { "Coat of the day" } else { "Daily coat {day}" }
   }
 }
 

@@ -1,5 +1,6 @@
 // The card that comes up when a coat is mended. It isn't a dialog, which would hide the coat.
 import ../game { Rival }
+import ../links
 import ../rules/clock { stopwatch }
 
 // The card takes the focus, and not one of its buttons, since Space may still be held as a brake.
@@ -24,6 +25,9 @@ pub view CurtainCall() {
     }
     <footer>
       <button on.click={game.race_against(:last)}>"Race this run"</button>
+      if links.can_challenge {
+        <button on.click={links.copy_challenge()}>"Copy a challenge"</button>
+      }
       if game.course.next() is some(next) {
         <button class="primary" on.click={game.choose(next)}>"Next coat"</button>
       }

@@ -21,7 +21,7 @@ view Hanger(course: Course) {
     on.click={game.choose(course)}
   >
     <Swatch pattern={course.design().pattern()} aria-hidden="true"/>
-    <span class="name">{course.title()}</span>
+    <span class="name">{course.title(game.today)}</span>
     <small>
       if saved.records.get(course) is some(best) {
         stars = best.feats.stars()

@@ -1,0 +1,39 @@
+// Sending a run to a friend, and taking up one that a friend has sent.
+import browser
+import router
+import widgets/toasts
+import ./game
+import ./rules/challenge { Challenge, longest_challenge }
+
+const marker = "ghost="
+
+// The run goes after the #, so it's never sent to a server.
+live sent_text = router.fragment().strip_prefix(marker).map(text => Text(text))
+
+pub live can_challenge = game.race.run.ticks <= longest_challenge
+
+pub action copy_challenge() {
+  skip if running
+
+  challenge = Challenge { course: game.course, tape: game.race.tape }
+  (page, _) = Window.address().cut('#')
+  if await Clipboard.write("{window.origin}{page}#{marker}{challenge.text()}") {
+    toasts.show("Link copied. Whoever opens it races your ghost.", kind: :success)
+  } else {
+    toasts.show("This browser wouldn't copy the link.", kind: :error)
+  }
+}
+
+task take_up_challenge {
+  restart on @sent_text
+
+  text = @sent_text else return
+  if Challenge.from_text(text) is some(challenge) {
+    game.accept(challenge)
+  } else {
+    toasts.show(
+      "That link's ghost doesn't finish its run. It may have been cut short.",
+      kind: :error,
+    )
+  }
+}

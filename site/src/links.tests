@@ -1,0 +1,34 @@
+import test_tabs { css, open_tab, wait }
+import ./helpers { clock, coat_letters, hold, mend_after, slipped }
+
+with test_tabs
+
+test "a friend who opens the copied link races the run" {
+  tab = open_tab("/")
+  mend_after(tab, 1s)
+  time = clock(tab)
+  tab.click("Copy a challenge")
+  (site, run) = (tab.copied() else "").cut('#')
+  expect site.starts_with("http")
+
+  friend = open_tab("/#{run else ""}", browser: "friend")
+  expect friend.texts(css(".choices [aria-pressed=true]")) == ["Your friend"]
+  expect friend.is_visible("{time.to_fixed(2)} to beat")
+  expect friend.texts(css("#coat-understudy small")) == ["1 slip"]
+  mend_after(friend, 0s)
+  expect friend.is_visible("You beat your friend by {(time - clock(friend)).to_fixed(2)}.")
+}
+
+test "a friend's ghost stays with its own coat" {
+  tab = open_tab("/#ghost=understudy-c70Q1q30")
+  tab.click(css("#coat-pierrot"))
+  expect tab.count(css("#ghost")) == 0 and not tab.is_visible("Your friend")
+  tab.click(css("#coat-understudy"))
+  expect tab.is_visible("1.01 to beat") and tab.is_visible("Your friend")
+}
+
+test "a link that was cut short is explained, and the game goes on" {
+  tab = open_tab("/#ghost=understudy-c70Q")
+  expect tab.has_text(css(".toast"), "may have been cut short")
+  expect coat_letters(tab) == slipped and tab.count(css("#ghost")) == 0
+}

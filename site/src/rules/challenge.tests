@@ -1,0 +1,27 @@
+import ./tailor { tailors_tape }
+
+test "a finished run reads back from its text" (course: Course) {
+  tape = tailors_tape(course.slipped_coat()) else panic("the Tailor mends every coat")
+  challenge = Challenge { course, tape }
+  expect Challenge.from_text(challenge.text()) == challenge
+}
+
+// If this fails, the skating has changed, and so have the links and ghosts that people have kept.
+test "a link from the first version still mends its coat" {
+  expect Challenge.from_text("understudy-c70Q1q30")?.course == Course.wardrobe(:understudy)
+}
+
+test "a run that stops short, runs on or is for another coat is refused" {
+  text = each("understudy-c70Q1q29", "understudy-c70Q1q31", "pierrot-c70Q1q30", "understudy-")
+  expect Challenge.from_text(text) is none
+}
+
+test "a run of more than half an hour is refused" {
+  expect Challenge.from_text("understudy-q179899c70Q1q30") is not none
+  expect Challenge.from_text("understudy-q179900c70Q1q30") is none
+}
+
+test "any text at all can be read without a panic" (text: Text) {
+  _ = Challenge.from_text(text)
+  _ = Challenge.from_text("finale-{text}")
+}
