@@ -3,6 +3,7 @@ import widgets/shortcuts { Command }
 import widgets/toasts
 import ./controls
 import ./game
+import ./saved
 import ./views/curtain_call { CurtainCall }
 import ./views/prompter { Prompter }
 import ./views/rivals { Rivals }
@@ -10,12 +11,13 @@ import ./views/scoreboard { Goal, Scoreboard, Tools }
 import ./views/stage { Stage }
 import ./views/wardrobe { Wardrobe }
 
-type Shortcut = restart | pause | chalk
+type Shortcut = restart | pause | chalk | sound
 
 const commands: List<Command<Shortcut>> = [
   Command { id: :restart, label: "Restart", keys: "r" },
   Command { id: :pause, label: "Pause or resume", keys: "p" },
   Command { id: :chalk, label: "Chalk the next strip", keys: "h" },
+  Command { id: :sound, label: "Turn the sound off or on", keys: "m" },
 ]
 
 var listener = shortcuts.Listener()
@@ -55,6 +57,7 @@ fn press(event: KeyEvent) {
       :restart => game.restart()
       :pause => game.toggle_pause()
       :chalk => game.toggle_chalk()
+      :sound => saved.toggle_sound()
     }
   }
 }

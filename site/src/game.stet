@@ -7,8 +7,10 @@ import ./rules/records { Feats, Record }
 import ./rules/skater { tick_seconds }
 import ./rules/tailor { tailors_tape }
 import ./rules/tape { Playback, Tape }
+import ./rules/thread { Thread }
 import ./rules/wardrobe { Design }
 import ./saved
+import ./sound
 
 // A long gap between frames counts as this many seconds, so that a stutter doesn't fling the
 // button.
@@ -16,12 +18,12 @@ const longest_frame = 0.1
 
 pub type Phase = ready | skating | paused | finished | watching
 
-pub table Rival | label: Str   | mention: Str {
-  nobody        | "Nobody"     | "nobody"
-  tailor        | "The Tailor" | "the Tailor"
-  best          | "Your best"  | "your best"
-  last          | "Last run"   | "your last run"
-  friend | "Your friend" | "your friend"
+pub table Rival | label: Str    | mention: Str {
+  nobody        | "Nobody"      | "nobody"
+  tailor        | "The Tailor"  | "the Tailor"
+  best          | "Your best"   | "your best"
+  last          | "Last run"    | "your last run"
+  friend        | "Your friend" | "your friend"
 }
 
 // The day changes at midnight UTC, so that friends anywhere have the same coat.
@@ -29,6 +31,7 @@ pub var today = u32(Clock.now().ms() / 24h.ms())
 
 pub var course = opening_course()
 pub var race = Race(@course.slipped_coat())
+pub var thread = Thread(@race.run.skater.position)
 pub var rival = Rival.nobody
 pub var phase = Phase.ready
 
@@ -104,6 +107,7 @@ pub fn restart() {
 fn set_up_race() {
   @race = Race(@course.slipped_coat())
   @race.set_ghost(tape_of(@rival))
+  @thread = Thread(@race.run.skater.position)
   @phase = :ready
   @was_too_slow = false
   @lead = 0.0
@@ -158,6 +162,8 @@ task skate {
       @lead -= 1.0
       tick()
     }
+
+    @thread.drag_to(@race.run.button_at(@lead))
   }
 }
 
@@ -177,9 +183,17 @@ task pause_when_away {
 }
 
 fn tick() {
+  (shoves_before, way_before) = (@race.run.shoves, @race.run.coat.way_home.size)
   @race.step(if @phase == :watching { @lesson.next() } else { controls.next_input(@race.run.rink) })
-  if @race.run.skid is some(skid) { @was_too_slow = not skid.bites }
-  if @race.run.is_finished() and @phase == :skating { finish() }
+  if @race.run.is_finished() {
+    sound.fanfare()
+    if @phase == :skating { finish() }
+  } else if @race.run.shoves > shoves_before {
+    sound.settle(@race.run.coat.way_home.size < way_before)
+  } else if @race.run.skid is some(skid) and skid.age == 0 {
+    sound.dig_in(skid.bites)
+    @was_too_slow = not skid.bites
+  }
 }
 
 fn finish() {

@@ -5,12 +5,16 @@ import ./rules/records { Record, Records }
 
 const days_kept = 30
 
-live slot = storage.slot("harlequin.records", Records())
+live records_slot = storage.slot("harlequin.records", Records())
+live mute_slot = storage.slot("harlequin.is_muted", false)
 
-pub live records = @slot.value
+pub live records = @records_slot.value
+pub live is_muted = @mute_slot.value
+
+pub fn toggle_sound() { @mute_slot.set(not @is_muted) }
 
 pub fn add_run(course: Course, run: Record, today: Int) {
-  @slot.change(it => {
+  @records_slot.change(it => {
     it.forget_days_before(today - days_kept)
     it.add(course, run)
   })

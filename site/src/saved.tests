@@ -64,3 +64,12 @@ test "the game goes on when its storage is damaged or full" {
   tab.click("Race this run")
   expect tab.count(css("#ghost")) == 1
 }
+
+test "the sound stays off once it's been turned off" {
+  tab = open_tab("/")
+  tab.click("Sound on")
+  tab.reload()
+  expect tab.is_visible("Sound off")
+  tab.press("m")
+  expect tab.is_visible("Sound on")
+}

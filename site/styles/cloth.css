@@ -60,3 +60,20 @@
 
 .ghost-mark { fill: none; stroke: #b9f4ff; stroke-width: 3; stroke-linejoin: round; opacity: 0.7; }
 .ghost-mark .under { display: none; }
+
+.thread { fill: none; stroke: #fff6e6; stroke-width: 3; stroke-linecap: round; stroke-linejoin: round; }
+.thread.under { stroke: #2a0d08a0; stroke-width: 6; }
+
+/* A spark is one short dash that travels out along its ray. */
+.spark { stroke: #fff; stroke-width: 4; stroke-linecap: round; stroke-dasharray: 16 200; opacity: 0; }
+
+/* A wave of light crosses the coat when it's mended. */
+.glimmer { fill: #fff; opacity: 0; }
+
+@media (prefers-reduced-motion: no-preference) {
+  .spark { animation: fly 0.3s ease-out; }
+  .mended .glimmer { animation: glimmer 0.5s; }
+}
+
+@keyframes fly { from { opacity: 1; } to { opacity: 0.2; stroke-dashoffset: -65; } }
+@keyframes glimmer { 40% { opacity: 0.75; } }

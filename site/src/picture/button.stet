@@ -1,4 +1,6 @@
-// The loose button.
+// The loose button, and what it leaves behind it.
+import ../rules/shift { Way }
+import ../rules/thread { Thread }
 import ../rules/vector { Vector }
 import ./shapes
 
@@ -15,5 +17,27 @@ pub view Button(at: Vector, ...g) {
       <path class="button-thread" d="M -6 -6 L 6 6 M 6 -6 L -6 6"/>
     </g>
     <path class="button-glint" d="M -17 -7 A 18.5 18.5 0 0 1 -3 -18"/>
+  </g>
+}
+
+pub view LooseThread(thread: Thread) {
+  live line = shapes.line(thread.points)
+
+  <path class="thread under" d={@line}/>
+  <path class="thread" d={@line}/>
+}
+
+// A fan of lint that flies up where the edge bites.
+pub view Sparks(at: Vector, way: Way) {
+  live degrees = F64(way.down).atan2(F64(way.across)).to_degrees()
+
+  <g transform={shapes.moved_to(at)}>
+    for ray in -4..=4 {
+      <path
+        class="spark"
+        transform="rotate({@degrees + 180.0 + F64(ray) * 27.0})"
+        d="M 20 0 h {70 - ray.abs() % 2 * 25}"
+      />
+    }
   </g>
 }

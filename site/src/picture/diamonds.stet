@@ -53,6 +53,11 @@ pub view Diamonds(coat: Coat, rink: Rink) {
       <Diamond color={worn} rink={rink} at={rink.center(spot)}>
         if worn == wanted {
           <path class="stitches" d={shapes.diamond(rink, 0.84)}/>
+          <path
+            class="glimmer"
+            d={shapes.diamond(rink, 1.0)}
+            style.animation-delay="{(Int(spot.column) + spot.row) * 45}ms"
+          />
         } else {
           <g class="patch {wanted.name}" data-color={wanted.name}>
             <path d={shapes.diamond(rink, 0.44)}/>

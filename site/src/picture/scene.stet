@@ -2,13 +2,14 @@
 import ../rules/cloth { Color, Fabric }
 import ../rules/pattern { Pattern }
 import ../rules/run { Run }
-import ./button { Button }
+import ../rules/thread { Thread }
+import ./button { Button, LooseThread, Sparks }
 import ./diamonds { Diamonds, Dyes, Quilting }
 import ./harlequin { Mood }
 import ./strips { SlidingStrip, StripMark }
 
 // The view box holds only the coat and the head. The arms show if the window has room for them.
-pub view Scene(run: Run, ghost: Run?, lead: F64, shows_chalk: Bool) {
+pub view Scene(run: Run, ghost: Run?, thread: Thread, lead: F64, shows_chalk: Bool) {
   // These change far less often than the run does, and only a change redraws what uses them.
   live coat = run.coat
   live rink = run.rink
@@ -19,7 +20,13 @@ pub view Scene(run: Run, ghost: Run?, lead: F64, shows_chalk: Bool) {
   live velvet = commonest(@coat.wanted, :velvet)
   live button = run.button_at(lead)
 
-  <svg class="scene" viewBox="-44 -232 688 940" role="img" aria-label="The Harlequin's coat">
+  <svg
+    class="scene"
+    class.mended={run.is_finished()}
+    viewBox="-44 -232 688 940"
+    role="img"
+    aria-label="The Harlequin's coat"
+  >
     <Dyes/>
     <harlequin.Body silk={@silk} velvet={@velvet} is_cheering={run.is_finished()}/>
     <Quilting rink={@rink}/>
@@ -36,6 +43,8 @@ pub view Scene(run: Run, ghost: Run?, lead: F64, shows_chalk: Bool) {
     }
     <harlequin.Head silk={@silk} velvet={@velvet} mood={mood_for(run)} watching={@button}/>
     if ghost is some(rival) { <GhostButton run={rival} lead={lead}/> }
+    <LooseThread thread={thread}/>
+    if run.skid is some(skid) and skid.bites { <Sparks at={skid.start} way={skid.shift.way()}/> }
     <Button id="player" at={@button}/>
   </svg>
 }

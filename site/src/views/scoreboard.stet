@@ -3,6 +3,7 @@ import icons { Icon }
 import ../game
 import ../picture/diamonds { Swatch }
 import ../rules/clock { stopwatch }
+import ../saved
 
 pub view Scoreboard() {
   live coat = game.race.run.coat
@@ -45,6 +46,13 @@ pub view Tools() {
     </button>
     <button aria-pressed={game.phase == :watching} on.click={game.toggle_watching()}>
       <Icon name={icons.eye}/>"Show me"
+    </button>
+    <button on.click={saved.toggle_sound()}>
+      if saved.is_muted {
+        <Icon name={icons.volume_x}/>"Sound off"
+      } else {
+        <Icon name={icons.volume_2}/>"Sound on"
+      }
     </button>
   </section>
 }

@@ -19,6 +19,7 @@ pub view Stage() {
     <Scene
       run={game.race.run}
       ghost={game.race.ghost?.run}
+      thread={game.thread}
       lead={game.lead}
       shows_chalk={game.shows_chalk}
     />
