@@ -5,22 +5,25 @@ import ./controls
 import ./game
 import ./saved
 import ./views/curtain_call { CurtainCall }
+import ./views/help { Help }
 import ./views/prompter { Prompter }
 import ./views/rivals { Rivals }
 import ./views/scoreboard { Goal, Scoreboard, Tools }
 import ./views/stage { Stage }
 import ./views/wardrobe { Wardrobe }
 
-type Shortcut = restart | pause | chalk | sound
+type Shortcut = restart | pause | chalk | sound | help
 
 const commands: List<Command<Shortcut>> = [
   Command { id: :restart, label: "Restart", keys: "r" },
   Command { id: :pause, label: "Pause or resume", keys: "p" },
   Command { id: :chalk, label: "Chalk the next strip", keys: "h" },
   Command { id: :sound, label: "Turn the sound off or on", keys: "m" },
+  Command { id: :help, label: "How to play", keys: "?" },
 ]
 
 var listener = shortcuts.Listener()
+var shows_help = false
 
 view Page() {
   <main class="theater dark" on.keydown={press(event)} on.keyup={release(event)}>
@@ -28,7 +31,7 @@ view Page() {
       <Scoreboard/>
       <Goal/>
       <Rivals/>
-      <Tools/>
+      <Tools on.help={open_help()}/>
     </div>
     <div class="boards">
       <Stage/>
@@ -39,8 +42,16 @@ view Page() {
       <h1><small>"Running on "</small>"Harlequin"</h1>
       <Wardrobe/>
     </div>
+    if @shows_help {
+      <Help on.close={@shows_help = false}><shortcuts.Sheet commands={commands}/></Help>
+    }
     <toasts.ToastList/>
   </main>
+}
+
+fn open_help() {
+  game.pause()
+  @shows_help = true
 }
 
 fn press(event: KeyEvent) {
@@ -58,6 +69,7 @@ fn press(event: KeyEvent) {
       :pause => game.toggle_pause()
       :chalk => game.toggle_chalk()
       :sound => saved.toggle_sound()
+      :help => open_help()
     }
   }
 }

@@ -101,3 +101,25 @@ test "there's another coat of the day tomorrow" {
   tab.click(css(".hanger", showing: "Coat of the day"))
   expect coat_letters(tab) != first
 }
+
+test "reading the help pauses the run, and its keys don't steer" {
+  tab = open_tab("/")
+  run_up(tab)
+  tab.click("How to play")
+  place = button_place(tab)
+  hold(tab, ["left"], 2s)
+  tab.click("Back to the coat")
+  expect button_place(tab) == place and tab.is_visible("Paused")
+}
+
+test "the coat and the pedal are both in view, on a phone and on a laptop" {
+  (width, height) = each((320, 568), (390, 760), (844, 390), (820, 1180), (1280, 640))
+  tab = open_tab("/")
+  tab.resize(width, height)
+  expect not tab.overflows_horizontally(css("html"))
+  for target in [css(".lining"), css(".pedal"), css(".clock")] {
+    box = tab.bounding_box(target)
+    expect box.x >= 0.0 and box.x + box.width <= F64(width)
+    expect box.y >= 0.0 and box.y + box.height <= F64(height)
+  }
+}

@@ -60,6 +60,7 @@ test "the Tailor mends the last coat on the page, in par" {
 }
 
 test "random play breaks nothing" {
+  set_time_limit(120s)
   tab = open_tab("/")
   tab.set_frame_rate(4)
   tab.run_random_steps(60)

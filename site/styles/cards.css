@@ -83,6 +83,13 @@ button[aria-pressed="true"] { color: #0d2f3d; background: #b9f4ff; }
 /* It's hidden at first, so that a last tap of the pedal doesn't land on one of its buttons. */
 @keyframes rise { from { opacity: 0; translate: 0 1.5rem; pointer-events: none; } }
 
+dialog.help { width: 40rem; border: 1px solid var(--gilt); color: var(--chalk); background: #1b0c23; }
+.help h2 { font-size: 1.6rem; }
+.help h2, .help strong { color: var(--gilt); }
+.fabrics { display: grid; grid-template-columns: 1fr 1fr; gap: 1.25rem; }
+.fabrics svg { height: 3.5rem; }
+.fabrics p { margin: 0.3rem 0 0; font-size: 0.9rem; }
+
 @media (max-width: 48rem) and (orientation: portrait) {
   .scoreboard { grid-template: auto auto / 1fr auto; gap: 0; }
   .scoreboard h2 { font-size: 1rem; }

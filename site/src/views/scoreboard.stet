@@ -31,7 +31,7 @@ pub view Goal() {
   </section>
 }
 
-pub view Tools() {
+pub view Tools(on.help) {
   <section class="tools" aria-label="Tools">
     <button on.click={game.restart()}><Icon name={icons.rotate_ccw}/>"Restart"</button>
     <button disabled={game.phase is not :skating | :paused} on.click={game.toggle_pause()}>
@@ -54,5 +54,6 @@ pub view Tools() {
         <Icon name={icons.volume_2}/>"Sound on"
       }
     </button>
+    <button on.click={on.help()}><Icon name={icons.book_open}/>"How to play"</button>
   </section>
 }
