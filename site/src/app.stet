@@ -60,7 +60,8 @@ fn press(event: KeyEvent) {
     event.prevent_default()
     controls.press_key(event.code)
     game.wake()
-  } else if event.code == "Space" and game.phase == :skating {
+  } else if event.code == "Space" and (game.phase == :skating or event.repeat) {
+    // Between runs Space presses buttons as usual, but one that's still held mustn't scroll.
     event.prevent_default()
     controls.press_brake()
   } else if @listener.press(event, commands) is some(shortcut) and not event.repeat {

@@ -123,3 +123,11 @@ test "the coat and the pedal are both in view, on a phone and on a laptop" {
     expect box.y >= 0.0 and box.y + box.height <= F64(height)
   }
 }
+
+test "choosing a coat on a phone brings the coat and the clock back into view" {
+  tab = open_tab("/")
+  tab.resize(390, 760)
+  tab.click(css("#coat-finale"))
+  wait(1s)
+  expect tab.bounding_box(css(".clock")).y >= 0.0
+}

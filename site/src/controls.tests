@@ -109,3 +109,13 @@ test "a click before the start isn't saved up as a brake" {
   run_up(tab)
   expect coat_letters(tab) == slipped and tab.count(css(".aim")) == 1
 }
+
+test "the first shove forgives two keys that don't go down together" {
+  tab = open_tab("/")
+  (first, second) = each(("right", "down"), ("down", "right"))
+  tab.key_down(first)
+  wait(150ms)
+  hold(tab, [second], 600ms)
+  dig_in(tab)
+  expect coat_letters(tab) == mended
+}

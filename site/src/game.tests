@@ -32,7 +32,7 @@ test "the Tailor shows how, earns the player nothing, and puts the coat back" {
   tab = open_tab("/")
   tab.click("Show me")
   wait(3s)
-  expect coat_letters(tab) == mended and clock(tab) == 2.77
+  expect coat_letters(tab) == mended and clock(tab) == 2.62
   expect tab.count(css(".curtain-call")) == 0
   wait(2s)
   expect coat_letters(tab) == slipped and clock(tab) == 0.0

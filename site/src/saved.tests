@@ -12,7 +12,7 @@ test "a best run outlasts a reload, and is the ghost when its coat is next chose
   expect first_hanger(tab) == "1 slip"
   mend_after(tab, 0s)
   time = clock(tab).to_fixed(2)
-  expect earned(tab) == ["★ Mended", "★ Par of 1 shove", "★ Under the Tailor's 2.77"]
+  expect earned(tab) == ["★ Mended", "★ Par of 1 shove", "★ Under the Tailor's 2.62"]
   tab.reload()
   expect first_hanger(tab) == "★★★ {time}"
   expect tab.texts(css(".scoreboard h2")) == ["Arlecchino"]

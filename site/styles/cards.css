@@ -86,6 +86,7 @@ button[aria-pressed="true"] { color: #0d2f3d; background: #b9f4ff; }
 dialog.help { width: 40rem; border: 1px solid var(--gilt); color: var(--chalk); background: #1b0c23; }
 .help h2 { font-size: 1.6rem; }
 .help h2, .help strong { color: var(--gilt); }
+.help li + li { margin-top: 0.4rem; }
 .fabrics { display: grid; grid-template-columns: 1fr 1fr; gap: 1.25rem; }
 .fabrics svg { height: 3.5rem; }
 .fabrics p { margin: 0.3rem 0 0; font-size: 0.9rem; }
@@ -95,4 +96,6 @@ dialog.help { width: 40rem; border: 1px solid var(--gilt); color: var(--chalk); 
   .scoreboard h2 { font-size: 1rem; }
   .scoreboard dl { grid-area: 1 / 2 / span 2; align-self: center; gap: 1rem; }
   .clock { font-size: 2rem; }
+  .curtain-call { inset: auto 0.5rem 0; padding: 0.75rem 0.5rem; }
+  .curtain-call button { padding-inline: 0.6rem; }
 }

@@ -64,8 +64,8 @@ h1 small { display: block; font-size: 1.1rem; font-style: italic; font-weight: 4
   display: flex;
   align-items: center;
   gap: 1rem;
-  min-height: 4rem;
-  padding: 0.5rem 1.25rem;
+  height: 4rem;
+  padding: 0 1.25rem;
   background: #110617b0;
 }
 .prompter.over { visibility: hidden; }
@@ -114,5 +114,6 @@ h1 small { display: block; font-size: 1.1rem; font-style: italic; font-weight: 4
   .wing.right > .scoreboard { order: 0; margin: 0.5rem 1rem; }
   .wardrobe { order: 2; margin: 1rem 0.5rem; }
   .boards { height: min(100svh - 6rem, 137vw + 5.5rem); border: 0; }
+  .stage { scroll-margin-top: 7rem; }
   .prompter { height: 5.5rem; padding-inline: 1rem; font-size: 0.95rem; }
 }

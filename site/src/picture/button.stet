@@ -21,10 +21,15 @@ pub view Button(at: Vector, ...g) {
 }
 
 pub view LooseThread(thread: Thread) {
-  live line = shapes.line(thread.points)
+  live line = shapes.line(thread.points.map(kinked))
 
   <path class="thread under" d={@line}/>
   <path class="thread" d={@line}/>
+}
+
+// A thread that's pulled dead straight would look like a needle.
+fn kinked(point: Vector) -> Vector {
+  point + Vector { x: (point.y / 9.0).sin(), y: (point.x / 9.0).cos() } * 3.5
 }
 
 // A fan of lint that flies up where the edge bites.

@@ -36,6 +36,8 @@ pub fn Course.next(self) -> Course? {
 
 // The coat as the player first finds it. It starts whole, and only shifts are made to it.
 pub fn Course.slipped_coat(self) -> Coat {
+  claim result.wanted == @design().pattern()
+
   var coat = Coat(@design().pattern())
   var rng = random.new(@seed())
   var slipped = List<Strip>()

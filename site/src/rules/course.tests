@@ -39,3 +39,9 @@ test "every drawing fills a rectangle, with no gaps and no corners" {
   expect spots.size == columns * rows / 2
   expect spots.all(spot => (spot.column + spot.row) % 2 == 1 and spot.column < columns)
 }
+
+test "Arlecchino's two strips only go back in one order, as its note says" {
+  var coat = Course.wardrobe(:arlecchino).slipped_coat()
+  for shift in coat.way_home.reversed() { coat.shove(shift) }
+  expect not coat.is_mended()
+}

@@ -9,7 +9,7 @@ pub table Design | title: Str    | slips: Int | note: Str {
   pierrot        | "Pierrot"     | 3          | "Half ice and half carpet, if you can mend it."
   scaramouche    | "Scaramouche" | 3          | "A sharp turn shoves a strip and keeps you moving."
   innamorata     | "Innamorata"  | 4          | "A broken heart, on a great deal of silk."
-  pantalone      | "Pantalone"   | 5          | "Look for the strip that's wrong from end to end."
+  pantalone      | "Pantalone"   | 5          | "A patch's diamond is often just next door."
   finale         | "Finale"      | 6          | "Six colors, six slips, and a full house."
 }
 

@@ -42,6 +42,7 @@ pub view Help(on.close, children: view()) {
 
 view Sample(fabric: Fabric, children: view()) {
   rink = Rink { half_width: 50.0, half_height: 64.0 }
+
   <div>
     <svg viewBox="-50 -64 300 128" aria-hidden="true">
       for place, color in Color.all.filter(color => color.fabric == fabric) key place {

@@ -8,9 +8,7 @@ pub view Prompter() {
       match game.phase {
         :ready => {
           <strong>{game.course.design().note}</strong>
-          <span class="with-keys">
-            "Hold the arrow keys to skate, two at once for a diagonal. Or drag."
-          </span>
+          <span class="with-keys">"Skate with the arrow keys, two for a diagonal, or drag."</span>
           <span class="with-touch">"Drag anywhere on the stage to skate."</span>
         }
         :skating => <Coaching/>

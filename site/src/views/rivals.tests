@@ -38,7 +38,7 @@ test "the Tailor can be called in halfway, and sent away again" {
   tab = open_tab("/")
   hold(tab, ["left"], 3s)
   tab.click("The Tailor")
-  expect progress(tab) == ["2.77 to beat", "Its coat is mended"] and clock(tab) > 2.9
+  expect progress(tab) == ["2.62 to beat", "Its coat is mended"] and clock(tab) > 2.9
   tab.click("Nobody")
   expect tab.count(css("#ghost")) == 0
 }

@@ -15,6 +15,7 @@ pub view Stage() {
     }
     on.pointerup={controls.lift(event)}
     on.pointercancel={controls.drop_stick()}
+    on.contextmenu.prevent={}
   >
     <Scene
       run={game.race.run}
