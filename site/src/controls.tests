@@ -46,6 +46,13 @@ test "a strip is drawn sliding, with the far diamond coming in at the near end" 
   wait(150ms)
   expect coat_letters(tab) == slipped and tab.count(css(".sliding")) == 1
 
+  // Halfway through its time it has slid about 0.7 of a diamond, which is 75 across and 100 down.
+  moved =
+    (tab.attribute(css(".sliding"), "transform") else "").replace("translate(", "").replace(")", "")
+  (across, down) = moved.cut(' ')
+  expect (across.to_float() else 0.0).is_near(52.0, 8.0)
+  expect ((down else "").to_float() else 0.0).is_near(70.0, 10.0)
+
   // The second diamond drawn is the spare just above the strip, whose last diamond is gold.
   expect tab.attribute(css(".sliding > :nth-child(2)"), "data-color") == "gold"
   expect tab.attribute(css(".sliding > :nth-child(2)"), "transform") == "translate(225.0 0.0)"

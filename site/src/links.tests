@@ -1,5 +1,7 @@
 import test_tabs { css, open_tab, wait }
 import ./helpers { clock, coat_letters, hold, mend_after, slipped }
+import ./rules/course { Course }
+import ./rules/tailor { tailors_tape }
 
 with test_tabs
 
@@ -31,4 +33,11 @@ test "a link that was cut short is explained, and the game goes on" {
   tab = open_tab("/#ghost=understudy-c70Q")
   expect tab.has_text(css(".toast"), "may have been cut short")
   expect coat_letters(tab) == slipped and tab.count(css("#ghost")) == 0
+}
+
+test "a link can lead to the coat of another day" {
+  course = Course.daily(20_000)
+  tape = tailors_tape(course.slipped_coat()) else panic("the Tailor mends every coat")
+  tab = open_tab("/#ghost={Challenge { course, tape }.text()}")
+  expect tab.texts(css(".scoreboard h2")) == ["Daily coat 20000"] and tab.is_visible("Your friend")
 }

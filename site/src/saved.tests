@@ -1,5 +1,8 @@
+import json
 import test_tabs { BrowserTab, css, open_blank_tab, open_tab, wait }
 import ./helpers { clock, coat_letters, dig_in, hold, mend_after, run_up, slipped }
+import ./rules/records { Feats }
+import ./rules/wardrobe { Design }
 
 with test_tabs
 
@@ -72,4 +75,18 @@ test "the sound stays off once it's been turned off" {
   expect tab.is_visible("Sound off")
   tab.press("m")
   expect tab.is_visible("Sound on")
+}
+
+test "once the wardrobe is mended, the page opens on the coat of the day" {
+  var all = Records()
+  feats = Feats { made_par: false, beat_tailor: false }
+  for design in Design.all {
+    all.add(:wardrobe(design), Record { ticks: 6_205, tape: "q6205", feats })
+  }
+
+  tab = open_blank_tab()
+  tab.store(:local, "harlequin.records", json.encode(all))
+  tab.visit("/")
+  expect tab.texts(css(".scoreboard h2")) == ["Coat of the day"]
+  expect first_hanger(tab) == "★☆☆ 1:02.05"
 }
