@@ -65,6 +65,7 @@ test "leaving the window lets go of the keys and holds the button still" {
   tab.hide()
   tab.show()
   place = button_place(tab)
+  tab.hover(stage)
   wait(2s)
   expect button_place(tab) == place
 }
@@ -115,6 +116,16 @@ test "a click before the start isn't saved up as a brake" {
   expect tab.count(css(".sliding")) == 0
   run_up(tab)
   expect coat_letters(tab) == slipped and tab.count(css(".aim")) == 1
+}
+
+test "nor is a click during a pause" {
+  tab = open_tab("/")
+  run_up(tab)
+  tab.press("p")
+  tab.click(stage)
+  tab.press("p")
+  wait(1s)
+  expect coat_letters(tab) == slipped and tab.is_visible("Pause")
 }
 
 test "the first shove forgives two keys that don't go down together" {

@@ -9,6 +9,9 @@ test "the chalk outlines the slipped strip of the first coat" {
   tab = open_tab("/")
   expect tab.attribute(css(".chalk .edge"), "d")
     == "M 225.0 100.0 L 300.0 0.0 L 600.0 400.0 L 525.0 500.0 Z"
+
+  // The first seam's middle is at 337.5 150, and its arrow's tip is 8 further down the strip.
+  expect (tab.attribute(css(".chalk .arrows"), "d") else "").contains("L 342.3 156.4 L")
 }
 
 test "after a wrong shove, the chalk points back along that strip" {
