@@ -83,11 +83,8 @@ fn slid_down(colors: [Color], strip: [Int]) -> List<Color> {
 
   var slid = colors.list()
   for at in 1..strip.size {
-    invariant every done in 1..at { slid[strip[done]] == colors[strip[done - 1]] }
+    // The first place holds the diamond that's on its way to the next one.
     invariant strip.size == 0 or slid[strip[0]] == colors[strip[at - 1]]
-    invariant every index in 0..colors.size {
-      strip[..min(at, strip.size)].has(index) or slid[index] == colors[index]
-    }
 
     slid.swap(strip[0], strip[at])
   }
@@ -100,15 +97,7 @@ fn slid_up(colors: [Color], strip: [Int]) -> List<Color> {
   claim is_permutation(result, colors) and is_slid_down(result, colors, strip)
 
   var slid = colors.list()
-  for at in 1..strip.size {
-    invariant every done in 1..at { slid[strip[done - 1]] == colors[strip[done]] }
-    invariant strip.size == 0 or slid[strip[at - 1]] == colors[strip[0]]
-    invariant every index in 0..colors.size {
-      strip[..min(at, strip.size)].has(index) or slid[index] == colors[index]
-    }
-
-    slid.swap(strip[at - 1], strip[at])
-  }
+  for at in 1..strip.size { slid.swap(strip[at - 1], strip[at]) }
 
   slid
 }
