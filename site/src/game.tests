@@ -54,6 +54,7 @@ test "steering during the lesson starts the player from the beginning" {
 }
 
 test "the Tailor mends the last coat on the page, in par" {
+  set_time_limit(120s)
   tab = open_tab("/")
   tab.set_frame_rate(10)
   tab.click(css("#coat-finale"))

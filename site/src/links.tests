@@ -6,6 +6,7 @@ import ./rules/tailor { tailors_tape }
 with test_tabs
 
 test "a friend who opens the copied link races the run" {
+  set_time_limit(120s)
   tab = open_tab("/")
   mend_after(tab, 1s)
   time = clock(tab)

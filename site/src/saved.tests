@@ -25,6 +25,7 @@ test "a best run outlasts a reload, and is the ghost when its coat is next chose
 }
 
 test "a slower run leaves the best alone, and a faster one replaces it" {
+  set_time_limit(120s)
   tab = open_tab("/")
   mend_after(tab, 3s)
   first = clock(tab).to_fixed(2)

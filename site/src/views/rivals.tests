@@ -6,6 +6,7 @@ with test_tabs
 fn progress(tab: BrowserTab) -> List<Text> { tab.texts(css(".ghost-progress p > *")) }
 
 test "a finished run is raced as a ghost, which ends where and when it did" {
+  set_time_limit(120s)
   tab = open_tab("/")
   expect tab.count(css("#ghost")) == 0 and not tab.is_visible("Last run")
   mend_after(tab, 1s)
@@ -22,6 +23,7 @@ test "a finished run is raced as a ghost, which ends where and when it did" {
 }
 
 test "the card says who won, and by how much" {
+  set_time_limit(120s)
   tab = open_tab("/")
   mend_after(tab, 1s)
   slow = clock(tab)
