@@ -40,7 +40,7 @@ These are proved, for every input:
 - **The number of each color never changes.** A coat always has the same diamonds as its finished pattern.
 - **The skid's direction picks the strip.** It's the diagonal through the button's diamond that runs with the skid, both across the coat and down it. Braking makes the shift that the game was aiming at, and gliding never digs in. Finding the diamond under the button, what counts as a sharp turn, and drawing the aim are only tested.
 - **Every pattern can be put back.** The reverse of a shift undoes it. Every coat, at the start and after any shoves, has a list of shifts that mends it, and making the first of them shortens the list. The chalk shows that shift.
-- **A slower run never replaces a best one,** and adding a run never costs a course a star.
+- **A slower run never replaces a best one,** and adding a run never costs its course a star.
 
 These are only tested:
 

@@ -15,7 +15,7 @@ pub fn toggle_sound() { @mute_slot.set(not @is_muted) }
 
 pub fn add_run(course: Course, run: Record, today: Int) {
   @records_slot.change(it => {
-    it.forget_days_before(today - days_kept)
+    it.forget_days_before(today - days_kept, course)
     it.add(course, run)
   })
 }

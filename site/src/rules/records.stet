@@ -26,11 +26,16 @@ pub fn Records.add(edit self, course: Course, run: Record) {
   @by_course[course.key()] = if @get(course) is some(best) { merged(best, run) } else { run }
 }
 
-// Coats of the day would otherwise fill the browser's storage in time.
-pub fn Records.forget_days_before(edit self, first_kept: Int) {
-  @by_course.retain(
-    (key, _) => not (Course.from_key(key) is some(:daily(day)) and day < first_kept)
-  )
+// Coats of the day would otherwise fill the browser's storage in time. The one that's being played
+// is spared, since a friend's link can lead to an old one.
+pub fn Records.forget_days_before(edit self, first_kept: Int, playing: Course) {
+  claim @get(playing) == (old self).get(playing)
+
+  @by_course.retain((key, _) => key == playing.key() or not is_day_before(key, first_kept))
+}
+
+fn is_day_before(key: Str, first_kept: Int) -> Bool {
+  Course.from_key(key) is some(:daily(day)) and day < first_kept
 }
 
 fn merged(best: Record, run: Record) -> Record {

@@ -18,10 +18,10 @@ test "stars from different runs add up, and the faster run is kept" {
   expect records.get(:wardrobe(:finale)) is none
 }
 
-test "only old coats of the day are forgotten" {
-  courses: List<Course> = [:daily(9), :daily(10), :wardrobe(:pierrot)]
+test "only old coats of the day are forgotten, and not the one that's being played" {
+  courses: List<Course> = [:daily(8), :daily(9), :daily(10), :wardrobe(:pierrot)]
   var records = Records()
   for course in courses { records.add(course, tidy) }
-  records.forget_days_before(10)
-  expect courses.map(course => records.get(course) is not none) == [false, true, true]
+  records.forget_days_before(10, :daily(8))
+  expect courses.map(course => records.get(course) is not none) == [true, false, true, true]
 }
