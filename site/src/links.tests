@@ -1,6 +1,7 @@
 import test_tabs { css, open_tab, wait }
 import ./helpers { clock, coat_letters, hold, mend_after, slipped }
 import ./rules/course { Course }
+import ./rules/first_version { old_links }
 import ./rules/tailor { tailors_tape }
 
 with test_tabs
@@ -41,4 +42,15 @@ test "a link can lead to the coat of another day" {
   tape = tailors_tape(course.slipped_coat()) else panic("the Tailor mends every coat")
   tab = open_tab("/#ghost={Challenge { course, tape }.text()}")
   expect tab.texts(css(".scoreboard h2")) == ["Daily coat 20000"] and tab.is_visible("Your friend")
+}
+
+// The rules' own tests run as native code, and this runs the same links through the page's.
+test "the page takes up the first version's links" {
+  set_time_limit(120s)
+  tab = open_tab("/")
+  for (text, ticks) in old_links {
+    tab.visit("/#ghost={text}")
+    expect tab.is_visible("{(F64(ticks) / 100.0).to_fixed(2)} to beat")
+      and tab.count(css(".toast")) == 0
+  }
 }

@@ -91,3 +91,14 @@ test "once the wardrobe is mended, the page opens on the coat of the day" {
   expect tab.texts(css(".scoreboard h2")) == ["Coat of the day"]
   expect first_hanger(tab) == "★☆☆ 1:02.05"
 }
+
+test "a best run that the first version saved still shows, and its ghost mends the coat" {
+  tab = open_blank_tab()
+  record = `{"ticks":72,"tape":"e40c1m31","feats":{"made_par":true,"beat_tailor":false}}`
+  tab.store(:local, "harlequin.records", `{"by_course":{"understudy":` + record + `}}`)
+  tab.visit("/")
+  expect first_hanger(tab) == "★★☆ 0.72"
+  tab.click(css("#coat-understudy"))
+  hold(tab, ["up"], 1s)
+  expect tab.texts(css(".ghost-progress p > *")) == ["0.72 to beat", "Its coat is mended"]
+}
