@@ -38,12 +38,23 @@ pub fn Run.is_finished(self) -> Bool { @coat.is_mended() }
 
 // The diamond under the button and its color, or none on the lining.
 pub fn Run.diamond_under(self) -> (Spot, Color)? {
+  // It's the color that's there now, and not the one that belongs there.
+  claim match result {
+    some((spot, color)) => @rink.spot_under(@skater.position) == spot
+      and any index, other in @coat.worn.spots {
+        other == spot and @coat.worn.colors[index] == color
+      }
+    none => every spot in @coat.worn.spots { @rink.spot_under(@skater.position) != spot }
+  }
+
   spot = try @rink.spot_under(@skater.position)
   (spot, @coat.worn.colors[try @coat.worn.spots.find(spot)])
 }
 
 // The lining is velvet.
 pub fn Run.fabric_under(self) -> Fabric {
+  claim (result == :silk) == (@diamond_under() is some((_, :gold | :pearl | :sky)))
+
   if @diamond_under() is some((_, color)) { color.fabric } else { :velvet }
 }
 
@@ -96,6 +107,15 @@ pub fn Run.step(edit self, input: Input) {
 
   claim if old @skid is none and input == Input {} { @skid is none }
 
+  // The button glides, and skids, as the cloth that's under it now makes it.
+  spec is_free = not (old self).is_finished() and old @skid is none
+  spec fabric = (old self).fabric_under()
+  claim if is_free and @skid is none and not input.is_braking {
+    identical(@skater, glided(old @skater, fabric, (old self).steering(input)))
+  }
+
+  claim if is_free and @skid is some(dug) { dug.fabric == fabric }
+
   if @is_finished() { return }
   @ticks += 1
   if @skid is some(dug) {
@@ -107,6 +127,12 @@ pub fn Run.step(edit self, input: Input) {
   } else {
     @skater.glide(@fabric_under(), @steering(input))
   }
+}
+
+spec fn glided(before: Skater, fabric: Fabric, steering: Vector?) -> Skater {
+  var after = before
+  after.glide(fabric, steering)
+  after
 }
 
 fn Run.steering(self, input: Input) -> Vector? { @rink.direction(try input.heading) }

@@ -50,6 +50,41 @@ test "a held brake skids on over silk while its speed lasts, but not over velvet
   expect run.shoves == diamonds
 }
 
+// The share of its speed that a button keeps through a tick of coasting from this point.
+fn speed_kept(coat: Coat, position: Vector) -> F64 {
+  var run = Run.with_skater(coat, Skater { position, velocity: Vector { x: 100.0 } })
+  run.step(Input {})
+  run.skater.speed() / 100.0
+}
+
+const kept_on_silk = 0.994
+const kept_on_velvet = 0.977
+
+test "every pale diamond of every coat glides as silk, and every deep one as velvet" {
+  coat = Course.wardrobe(each(Design.all)).slipped_coat()
+  for index, spot in coat.worn.spots {
+    is_pale = coat.worn.colors[index] is :gold | :pearl | :sky
+    kept = speed_kept(coat, Run(coat).rink.center(spot))
+    expect kept.is_near(if is_pale { kept_on_silk } else { kept_on_velvet }, 1e-9)
+  }
+}
+
+test "a repair changes the course" {
+  var coat = Course.wardrobe(:understudy).slipped_coat()
+  top = Spot { column: 3, row: 0 }
+  position = Run(coat).rink.center(top)
+  expect speed_kept(coat, position).is_near(kept_on_velvet, 1e-9)
+
+  // That brings a gold diamond round to the top, and a second shove keeps the run from being over.
+  coat.shove(Shift.through(top, :down_right))
+  coat.shove(Shift.through(Spot { column: 0, row: 1 }, :down_right))
+  expect speed_kept(coat, position).is_near(kept_on_silk, 1e-9)
+}
+
+test "the lining glides as velvet, even beside silk" {
+  expect speed_kept(pierrot(), Vector { x: 5.0, y: 200.0 }).is_near(kept_on_velvet, 1e-9)
+}
+
 test "a slow brake stirs the strip, which settles back" {
   var run = passing(silk, :down_right, 140.0)
   expect run.aim() is none
