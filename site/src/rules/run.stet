@@ -60,6 +60,13 @@ pub fn Run.fabric_under(self) -> Fabric {
 
 // The shift that digging in would make right now, if the button is fast enough to make one.
 pub fn Run.aim(self) -> Shift? {
+  spec is_ready = @skid is none and @skater.speed() >= biting_speed
+  claim if is_ready and @diamond_under() is some((spot, _)) {
+    result == Shift.through(spot, skid_way(@skater.velocity))
+  } else {
+    result is none
+  }
+
   if @skid is not none { return none }
   dug = try @skid_from_here()
   if dug.bites { dug.shift } else { none }
@@ -77,7 +84,7 @@ pub fn Run.button_at(self, lead: F64) -> Vector {
 }
 
 pub fn Run.step(edit self, input: Input) {
-  claim @coat.wanted == old @coat.wanted
+  claim @coat.wanted == old @coat.wanted and identical(@rink, old @rink)
   claim if (old self).is_finished() { identical(self, old self) }
 
   // Whatever the player does, a skid runs its course. Only its last tick changes the pattern, by
@@ -94,21 +101,33 @@ pub fn Run.step(edit self, input: Input) {
 
   claim if old @skid is none { @coat == old @coat }
 
-  // A skid pushes the strip that runs its way through the diamond underneath.
+  // The clock counts every tick, and the score every shove.
+  spec is_settling = old @skid is some(dug) and dug.bites and dug.age + 1 == skid_ticks
+  claim if not (old self).is_finished() {
+    @ticks == old @ticks + 1 and @shoves == old @shoves + (if is_settling { 1 } else { 0 })
+  }
+
+  // A skid pushes the strip that runs its way through the diamond underneath. The lining has none.
   claim if old @skid is none and @skid is some(dug) {
     (old @rink).spot_under(old @skater.position) is some(spot)
+      and @coat.worn.spots.has(spot)
       and dug.shift == Shift.through(spot, skid_way(old @skater.velocity))
+      and dug.age == 0
   }
 
-  // Braking makes the shift that the player was shown, and gliding never digs in.
-  claim if input.is_braking and not (old self).is_finished() and (old self).aim() is some(shown) {
-    @skid is some(dug) and dug.bites and dug.shift == shown
+  // Braking or turning sharply makes the shift that the game was aiming at, and nothing else
+  // makes one. Gliding and gentle turns don't even stir the cloth.
+  spec is_free = not (old self).is_finished() and old @skid is none
+  spec is_digging = input.is_braking
+    or (input.heading is some(heading)
+      and is_sharp_turn(old @skater.velocity, (old @rink).direction(heading)))
+  claim if is_free {
+    @shoving() == if is_digging { (old self).aim() } else { none }
   }
 
-  claim if old @skid is none and input == Input {} { @skid is none }
+  claim if is_free and not is_digging { @skid is none }
 
   // The button glides, and skids, as the cloth that's under it now makes it.
-  spec is_free = not (old self).is_finished() and old @skid is none
   spec fabric = (old self).fabric_under()
   claim if is_free and @skid is none and not input.is_braking {
     identical(@skater, glided(old @skater, fabric, (old self).steering(input)))
@@ -127,6 +146,10 @@ pub fn Run.step(edit self, input: Input) {
   } else {
     @skater.glide(@fabric_under(), @steering(input))
   }
+}
+
+spec fn Run.shoving(self) -> Shift? {
+  if @skid is some(dug) and dug.bites { dug.shift } else { none }
 }
 
 spec fn glided(before: Skater, fabric: Fabric, steering: Vector?) -> Skater {

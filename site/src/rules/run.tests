@@ -101,6 +101,17 @@ test "a sharp turn shoves the way that the button was going, and springs away" {
   expect run.aim() is some(next) and next.way() == :up_left
 }
 
+test "steering 119 degrees from the button's path moves nothing, and 121 shoves" {
+  (degrees, shoves) = each((119.0, 0), (121.0, 1), (-119.0, 0), (-121.0, 1))
+  angle = F64(degrees).to_radians()
+  position = Run(pierrot()).rink.center(silk)
+  velocity = Vector { x: angle.cos(), y: angle.sin() } * 300.0
+  var run = Run.with_skater(pierrot(), Skater { position, velocity })
+  run.step(Input { heading: 0 })
+  hold(edit run, Input {}, skid_ticks)
+  expect run.shoves == shoves
+}
+
 test "a gentle turn and a slow one both leave the cloth alone" {
   (speed, input) = each((390.0, steer_down_left), (140.0, steer_up_left))
   var run = passing(velvet, :down_right, speed)

@@ -59,6 +59,15 @@ pub fn skid_way(velocity: Vector) -> Way {
     and not (velocity.x < 0.0 and result.across > 0)
   claim not (velocity.y > 0.0 and result.down < 0) and not (velocity.y < 0.0 and result.down > 0)
 
+  // A skid that's level or upright is turned clockwise.
+  claim if velocity.y == 0.0 and (velocity.x > 0.0 or velocity.x < 0.0) {
+    result.down == result.across
+  }
+
+  claim if velocity.x == 0.0 and (velocity.y > 0.0 or velocity.y < 0.0) {
+    result.across == -result.down
+  }
+
   is_rightward = velocity.x > 0.0 or (velocity.x == 0.0 and velocity.y < 0.0)
   is_downward = velocity.y > 0.0 or (velocity.y == 0.0 and velocity.x > 0.0)
   if is_downward {

@@ -33,6 +33,20 @@ test "a right angle isn't a sharp turn, but three eighths of a circle is" {
   expect is_sharp_turn(rightward * 300.0, Vector { x: -0.6, y: 0.8 })
 }
 
+fn facing(degrees: F64) -> Vector {
+  Vector { x: degrees.to_radians().cos(), y: degrees.to_radians().sin() }
+}
+
+test "a turn is sharp just beyond 120 degrees, to either side, at any speed and bearing" {
+  (speed, side) = (each(biting_speed, top_speed), each(1.0, -1.0))
+  for bearing in 0..360 by 15 {
+    travel = facing(F64(bearing)) * speed
+    for turn in [0.0, 60.0, 110.0, 119.99, 120.01, 150.0, 180.0] {
+      expect is_sharp_turn(travel, facing(F64(bearing) + side * turn)) == (turn > 120.0)
+    }
+  }
+}
+
 test "a level or upright skid pushes the strip that's clockwise from it" {
   expect skid_way(Vector { x: 1.0 }) == :down_right and skid_way(Vector { y: 1.0 }) == :down_left
   expect skid_way(Vector { x: -1.0 }) == :up_left and skid_way(Vector { y: -1.0 }) == :up_right
