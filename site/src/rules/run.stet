@@ -148,6 +148,20 @@ pub fn Run.step(edit self, input: Input) {
   }
 }
 
+// Only claims call this. To them it's none if the step panics, as it would on overflowing the
+// clock.
+pub fn Run.stepped(self, input: Input) -> Run? {
+  var next = self
+  next.step(input)
+  next
+}
+
+// What comes of giving a new run these inputs, one a tick.
+pub spec fn replayed(coat: Coat, inputs: [Input]) -> Run? {
+  last = inputs.last() else return Run(coat)
+  (try replayed(coat, inputs[..inputs.size - 1])).stepped(last)
+}
+
 spec fn Run.shoving(self) -> Shift? {
   if @skid is some(dug) and dug.bites { dug.shift } else { none }
 }

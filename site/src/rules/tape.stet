@@ -1,7 +1,7 @@
 // The inputs of a run, from which it can be played again as a ghost.
 import ./coat { Coat }
 import ./input { Heading, Input }
-import ./run { Run }
+import ./run { Run, replayed }
 
 type Ticks = Int where it >= 1
 
@@ -11,8 +11,18 @@ pub type Tape { holds: List<Hold> = [] }
 
 pub fn Tape.new() -> Tape { Tape {} }
 
+// The input for each tick.
+pub spec fn Tape.inputs(self) -> [Input] { spelled_out(@holds) }
+
+spec fn spelled_out(holds: [Hold]) -> [Input] {
+  holds.flat_map(hold => repeated(hold.input, hold.ticks))
+}
+
+spec fn repeated(input: Input, ticks: Int) -> [Input] { range_list(0, ticks).map(_ => input) }
+
 pub fn Tape.record(edit self, input: Input) {
   claim @ticks() == old @ticks() + 1
+  claim @inputs() == old @inputs() + [input]
 
   if edit @holds.last() is some(last) and last.input == input {
     last.ticks += 1
@@ -21,13 +31,28 @@ pub fn Tape.record(edit self, input: Input) {
   }
 }
 
-pub fn Tape.ticks(self) -> Int { @holds.sum(hold => hold.ticks) }
+pub fn Tape.ticks(self) -> Int {
+  claim result == @inputs().size
+
+  @holds.sum(hold => hold.ticks)
+}
 
 // Plays the whole tape at once.
 pub fn Tape.played_on(self, coat: Coat) -> Run {
+  claim identical(some(result), replayed(coat, @inputs()))
+
   var run = Run(coat)
-  for hold in @holds {
-    for _ in 0..hold.ticks { run.step(hold.input) }
+  for at, hold in @holds {
+    invariant identical(some(run), replayed(coat, spelled_out(@holds[..at])))
+
+    for tick in 0..hold.ticks {
+      invariant identical(
+        some(run),
+        replayed(coat, spelled_out(@holds[..at]) + repeated(hold.input, tick)),
+      )
+
+      run.step(hold.input)
+    }
   }
 
   run
