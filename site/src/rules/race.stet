@@ -17,6 +17,8 @@ pub type Race {
   // It also means that playing the tape again gives the very same run, whatever the ghost did.
   claim identical(some(@run), replayed(@start, @tape.inputs()))
   claim @run.ticks == @tape.inputs().size
+  // A ghost has had just as many ticks of its own tape as the player has had.
+  claim if @ghost is some(ghost) { ghost.has_skated(@start, @run.ticks) }
 
 pub fn Race.new(start: Coat) -> Race {
   claim identical(result.run, Run(start)) and result.ghost is none
@@ -26,11 +28,18 @@ pub fn Race.new(start: Coat) -> Race {
 
 // A ghost that joins late is put where it would have been by now.
 pub fn Race.set_ghost(edit self, tape: Tape?) {
-  claim identical(@run, old @run)
+  claim identical(@run, old @run) and identical(@tape, old @tape)
+  claim @ghost?.playback.tape == tape
 
   @ghost = tape.map(played => {
     var ghost = Ghost { run: Run(@start), final_ticks: played.ticks(), playback: Playback(played) }
-    for _ in 0..@run.ticks { ghost.step() }
+    for tick in 0..@run.ticks {
+      invariant ghost.has_skated(@start, tick) and ghost.playback.tape == played
+
+      proof one_more_input(@start, played.inputs(), tick)
+      ghost.step()
+    }
+
     ghost
   })
 }
@@ -43,10 +52,56 @@ pub fn Race.step(edit self, input: Input) {
     @tape.inputs() == old @tape.inputs() + [input]
   }
 
+  claim @ghost?.playback.tape == old @ghost?.playback.tape
+
   if @run.is_finished() { return }
+  if @ghost is some(ghost) {
+    proof one_more_input(@start, ghost.playback.tape.inputs(), @run.ticks)
+  }
+
   @tape.record(input)
   @run.step(input)
   if edit @ghost is some(ghost) { ghost.step() }
 }
 
-fn Ghost.step(edit self) { @run.step(@playback.next()) }
+fn Ghost.step(edit self) {
+  spec inputs = old @playback.tape.inputs()
+  claim identical(some(@run), (old @run).stepped(inputs.get(old @playback.place()) else Input {}))
+  claim @playback.place() == min(old @playback.place() + 1, inputs.size)
+  claim identical(@playback.tape, old @playback.tape) and @final_ticks == old @final_ticks
+
+  @run.step(@playback.next())
+}
+
+spec fn Ghost.has_skated(self, start: Coat, ticks: Int) -> Bool {
+  inputs = @playback.tape.inputs()
+  identical(some(@run), replayed(start, first_inputs(inputs, ticks)))
+    and @playback.place() == min(ticks, inputs.size)
+    and @final_ticks == inputs.size
+}
+
+// Past the end of its tape, a ghost coasts.
+spec fn first_inputs(inputs: [Input], ticks: Int) -> [Input] {
+  range_list(0, ticks).map(tick => inputs.get(tick) else Input {})
+}
+
+proof fn one_more_input(start: Coat, inputs: [Input], ticks: Int) {
+  require ticks >= 0
+  claim if replayed(start, first_inputs(inputs, ticks)) is some(run) {
+    identical(
+      replayed(start, first_inputs(inputs, ticks + 1)),
+      run.stepped(inputs.get(ticks) else Input {}),
+    )
+  }
+
+  prove first_inputs(inputs, ticks + 1)[..ticks] == first_inputs(inputs, ticks)
+}
+
+// The ghost of a run is just where the player was, on every tick of it.
+pub proof fn ghost_repeats_its_run(first: Race, again: Race) {
+  require identical(first.start, again.start) and again.run.ticks <= first.run.ticks
+  claim if again.ghost is some(ghost) and ghost.playback.tape == first.tape {
+    identical(some(ghost.run), replayed(first.start, first.tape.inputs()[..again.run.ticks]))
+      and (again.run.ticks < first.run.ticks or identical(ghost.run, first.run))
+  }
+}

@@ -80,12 +80,29 @@ pub fn Tape.from_text(text: Str) -> Tape? {
 }
 
 // Gives a tape's inputs back one tick at a time.
-pub type Playback { tape: Tape, hold: Int = 0, ticks_played: Int = 0 }
+pub type Playback { pub readonly tape: Tape, hold: Int = 0, ticks_played: Int = 0 }
+  claim 0 <= @hold <= @tape.holds.size
+  claim if @hold < @tape.holds.size {
+    0 <= @ticks_played < @tape.holds[@hold].ticks
+  } else {
+    @ticks_played == 0
+  }
 
-pub fn Playback.new(tape: Tape) -> Playback { Playback { tape } }
+pub fn Playback.new(tape: Tape) -> Playback {
+  claim result.tape == tape and result.place() == 0
+
+  Playback { tape }
+}
+
+// How many of the tape's inputs have been given back.
+pub spec fn Playback.place(self) -> Int { spelled_out(@tape.holds[..@hold]).size + @ticks_played }
 
 // Once the tape has run out, nobody is steering.
 pub fn Playback.next(edit self) -> Input {
+  claim identical(@tape, old @tape)
+  claim result == (@tape.inputs().get(old @place()) else Input {})
+  claim @place() == min(old @place() + 1, @tape.inputs().size)
+
   hold = @tape.holds.get(@hold) else return Input {}
   input = hold.input
   @ticks_played += 1
