@@ -3,19 +3,21 @@ import browser
 import router
 import widgets/toasts
 import ./game
-import ./rules/challenge { Challenge, longest_challenge }
+import ./rules/challenge { Challenge }
 
 const marker = "ghost="
 
 // The run goes after the #, so it's never sent to a server.
 live sent_text = router.fragment().strip_prefix(marker).map(text => Text(text))
 
-pub live can_challenge = game.race.run.ticks <= longest_challenge
+live own_challenge = Challenge.from_race(game.course, game.race)
+
+pub live can_challenge = @own_challenge is not none
 
 pub action copy_challenge() {
   skip if running
 
-  challenge = Challenge { course: game.course, tape: game.race.tape }
+  challenge = @own_challenge else return
   (page, _) = Window.address().cut('#')
   if await Clipboard.write("{window.origin}{page}#{marker}{challenge.text()}") {
     toasts.show("Link copied. Whoever opens it races your ghost.", kind: :success)

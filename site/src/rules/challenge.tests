@@ -1,4 +1,5 @@
 import ./tailor { tailors_tape }
+import ./tape { Playback }
 
 test "a finished run reads back from its text" (course: Course) {
   tape = tailors_tape(course.slipped_coat()) else panic("the Tailor mends every coat")
@@ -19,6 +20,17 @@ test "a run that stops short, runs on or is for another coat is refused" {
 test "a run of more than half an hour is refused" {
   expect Challenge.from_text("understudy-q179899c70Q1q30") is not none
   expect Challenge.from_text("understudy-q179900c70Q1q30") is none
+}
+
+test "a run of half an hour can be sent, and one that's a tick longer can't" {
+  (text, can_send) = each(("q179899c70Q1q30", true), ("q179900c70Q1q30", false))
+  course = Course.wardrobe(:understudy)
+  var race = Race(course.slipped_coat())
+  var playback = Playback(Tape.from_text(text) else panic("it's a tape"))
+  for _ in 0..180_001 { race.step(playback.next()) }
+  expect race.run.is_finished()
+  link = Challenge.from_race(course, race)?.text()
+  expect link == if can_send { some("understudy-{text}") } else { none }
 }
 
 test "any text at all can be read without a panic" (text: Text) {

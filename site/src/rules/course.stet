@@ -67,6 +67,9 @@ pub fn Course.from_key(key: Str) -> Course? {
   :daily(try u32.of(try digits.parse_digits(10)))
 }
 
+// So no two courses share a record, and a link leads to the coat that it was made on.
+pub proof fn key_reads_back(course: Course) { claim Course.from_key(course.key()) == course }
+
 fn Course.seed(self) -> Int {
   match self {
     :wardrobe(design) => Int(design)

@@ -8,7 +8,7 @@ import ./tape { Playback, Tape }
 pub type Ghost { pub readonly run: Run, pub readonly final_ticks: Int, playback: Playback }
 
 pub type Race {
-  start: Coat,
+  pub readonly start: Coat,
   pub readonly run: Run,
   pub readonly tape: Tape,
   pub readonly ghost: Ghost? = none,

@@ -158,6 +158,8 @@ pub fn Run.stepped(self, input: Input) -> Run? {
 
 // What comes of giving a new run these inputs, one a tick.
 pub spec fn replayed(coat: Coat, inputs: [Input]) -> Run? {
+  claim if result is some(run) { run.coat.wanted == coat.wanted }
+
   last = inputs.last() else return Run(coat)
   (try replayed(coat, inputs[..inputs.size - 1])).stepped(last)
 }
