@@ -3,8 +3,6 @@ import storage
 import ./rules/course { Course }
 import ./rules/records { Record, Records }
 
-const days_kept = 30
-
 live records_slot = storage.slot("harlequin.records", Records())
 live mute_slot = storage.slot("harlequin.is_muted", false)
 
@@ -13,9 +11,6 @@ pub live is_muted = @mute_slot.value
 
 pub fn toggle_sound() { @mute_slot.set(not @is_muted) }
 
-pub fn add_run(course: Course, run: Record, today: Int) {
-  @records_slot.change(it => {
-    it.forget_days_before(today - days_kept, course)
-    it.add(course, run)
-  })
+pub fn add_run(course: Course, run: Record, today: u32) {
+  @records_slot.change(it => it.enter(course, run, today))
 }

@@ -6,6 +6,9 @@ import ./rules/wardrobe { Design }
 
 with test_tabs
 
+// A test's clock starts on 1 March 2027, which is this many days from the start of 1970.
+const first_day: u32 = 20_878
+
 fn first_hanger(tab: BrowserTab) -> Text { tab.texts(css("#coat-understudy small"))[0] }
 
 fn earned(tab: BrowserTab) -> List<Text> { tab.texts(css(".feats .earned")) }
@@ -82,7 +85,7 @@ test "once the wardrobe is mended, the page opens on the coat of the day" {
   var all = Records()
   feats = Feats { made_par: false, beat_tailor: false }
   for design in Design.all {
-    all.add(:wardrobe(design), Record { ticks: 6_205, tape: "q6205", feats })
+    all.enter(:wardrobe(design), Record { ticks: 6_205, tape: "q6205", feats }, first_day)
   }
 
   tab = open_blank_tab()
@@ -101,4 +104,34 @@ test "a best run that the first version saved still shows, and its ghost mends t
   tab.click(css("#coat-understudy"))
   hold(tab, ["up"], 1s)
   expect tab.texts(css(".ghost-progress p > *")) == ["0.72 to beat", "Its coat is mended"]
+}
+
+test "finishing a run drops a daily coat's record after 30 days, and no sooner" {
+  feats = Feats { made_par: true, beat_tailor: false }
+  days = [first_day, first_day - 1, first_day - 30, first_day - 31]
+  var before = Records()
+  for day in days {
+    before.enter(:daily(day), Record { ticks: 900, tape: "q900", feats }, day)
+  }
+
+  tab = open_blank_tab()
+  tab.store(:local, "harlequin.records", json.encode(before))
+  tab.visit("/")
+  expect tab.texts(css("#coat-day20878 small")) == ["★★☆ 9.00"]
+  mend_after(tab, 0s)
+  after = json.decode<Records>(tab.stored(:local, "harlequin.records") else "")
+  expect days.map(day => after.get(:daily(day)) is not none) == [true, true, true, false]
+}
+
+test "two tabs that run at the same time both keep the faster run" {
+  set_time_limit(120s)
+  (quick, slow) = (open_tab("/"), open_tab("/"))
+  slow.press("up")
+  wait(2s)
+  mend_after(quick, 0s)
+  run_up(slow)
+  dig_in(slow)
+  expect slow.count(css(".curtain-call")) == 1 and clock(slow) > clock(quick) + 2.0
+  expect not slow.is_visible("New best")
+  for tab in [quick, slow] { expect first_hanger(tab) == "★★★ {clock(quick).to_fixed(2)}" }
 }

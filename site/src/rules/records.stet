@@ -1,6 +1,8 @@
 // The player's best on each course.
 import json { Json }
-import ./course { Course }
+import ./course { Course, key_reads_back }
+
+const days_kept = 30
 
 // A mended coat earns one star, and these earn the other two. They needn't come in the same run.
 pub data Feats { made_par: Bool, beat_tailor: Bool }
@@ -19,7 +21,30 @@ pub fn Feats.stars(self) -> Int { 1 + Int(@made_par) + Int(@beat_tailor) }
 
 pub fn Records.get(self, course: Course) -> Record? { @by_course.get(course.key()) }
 
-pub fn Records.add(edit self, course: Course, run: Record) {
+// This is the only change that other files can make.
+pub fn Records.enter(edit self, course: Course, run: Record, today: u32) {
+  // The course keeps its fastest run, with that run's own tape, and every star that it has earned.
+  spec best = (old self).get(course) else run
+  claim @get(course) is some(kept)
+    and kept.ticks == min(best.ticks, run.ticks)
+    and kept.tape == (if run.ticks < best.ticks { run.tape } else { best.tape })
+    and kept.feats.made_par == (best.feats.made_par or run.feats.made_par)
+    and kept.feats.beat_tailor == (best.feats.beat_tailor or run.feats.beat_tailor)
+
+  // No other record is touched, unless it's for a daily coat of more than 30 days ago.
+  claim every other: Course {
+    if other != course {
+      @get(other)
+        == if other is :daily(day) and today - day > 30 { none } else { (old self).get(other) }
+    }
+  }
+
+  prove every other: Course { Course.from_key(other.key()) == other } by { key_reads_back(other) }
+  @forget_days_before(Int(today) - days_kept, course)
+  @add(course, run)
+}
+
+fn Records.add(edit self, course: Course, run: Record) {
   claim @get(course) == if (old self).get(course) is some(best) { merged(best, run) } else { run }
   claim every key, record in old @by_course { key == course.key() or @by_course.get(key) == record }
 
@@ -28,7 +53,7 @@ pub fn Records.add(edit self, course: Course, run: Record) {
 
 // Coats of the day would otherwise fill the browser's storage in time. The one that's being played
 // is spared, since a friend's link can lead to an old one.
-pub fn Records.forget_days_before(edit self, first_kept: Int, playing: Course) {
+fn Records.forget_days_before(edit self, first_kept: Int, playing: Course) {
   claim @get(playing) == (old self).get(playing)
 
   @by_course.retain((key, _) => key == playing.key() or not is_day_before(key, first_kept))

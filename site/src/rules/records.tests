@@ -25,3 +25,11 @@ test "only old coats of the day are forgotten, and not the one that's being play
   records.forget_days_before(10, :daily(8))
   expect courses.map(course => records.get(course) is not none) == [true, false, true, true]
 }
+
+test "a daily coat's record is kept for 30 days" {
+  (today, is_kept) = each((100, true), (101, true), (130, true), (131, false), (0, true))
+  var records = Records()
+  records.enter(:daily(100), tidy, 100)
+  records.enter(:wardrobe(:pierrot), quick, u32(today))
+  expect (records.get(:daily(100)) is not none) == is_kept
+}
