@@ -41,6 +41,30 @@ test "a slower run leaves the best alone, and a faster one replaces it" {
   expect first_hanger(tab) == "★★★ {clock(tab).to_fixed(2)}" and tab.is_visible("New best")
 }
 
+// With a frame for each tick, the run-up and the skid take exactly 101 of them.
+fn mend_in(tab: BrowserTab, ticks: Int) {
+  tab.set_frame_rate(100)
+  mend_after(tab, 10ms * (ticks - 101))
+  expect clock(tab) == F64(ticks) / 100.0
+}
+
+test "a dead heat with the Tailor earns no star, and a hundredth less does" {
+  set_time_limit(120s)
+  (ticks, stars, hanger) = each((261, 3, "★★★ 2.61"), (262, 2, "★★☆ 2.62"))
+  tab = open_tab("/")
+  mend_in(tab, ticks)
+  expect earned(tab).size == stars and first_hanger(tab) == hanger
+}
+
+test "equaling a best isn't a new one" {
+  set_time_limit(120s)
+  tab = open_tab("/")
+  mend_in(tab, 120)
+  tab.click("Race this run")
+  mend_in(tab, 120)
+  expect tab.is_visible("It's a dead heat with your last run.") and not tab.is_visible("New best")
+}
+
 test "spare shoves cost the star for par" {
   tab = open_tab("/")
   hold(tab, ["down", "left"], 700ms)

@@ -1,6 +1,7 @@
 // The player's best on each course.
 import json { Json }
 import ./course { Course, key_reads_back }
+import ./run { Run }
 
 const days_kept = 30
 
@@ -17,7 +18,19 @@ pub Records is Json
 
 pub fn Records.new() -> Records { Records {} }
 
-pub fn Feats.stars(self) -> Int { 1 + Int(@made_par) + Int(@beat_tailor) }
+pub fn Feats.earned_by(run: Run, par: Int, tailor_ticks: Int?) -> Feats {
+  // Par is made by equaling it, but a dead heat doesn't beat the Tailor.
+  claim result.made_par == (run.shoves <= par)
+  claim result.beat_tailor == (tailor_ticks is some(his) and his - run.ticks >= 1)
+
+  Feats { made_par: run.shoves <= par, beat_tailor: tailor_ticks is some(his) and run.ticks < his }
+}
+
+pub fn Feats.stars(self) -> Int {
+  claim result == [true, @made_par, @beat_tailor].count_of(true)
+
+  1 + Int(@made_par) + Int(@beat_tailor)
+}
 
 pub fn Records.get(self, course: Course) -> Record? { @by_course.get(course.key()) }
 
