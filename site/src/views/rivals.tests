@@ -52,3 +52,27 @@ test "a run on one coat doesn't haunt another" {
   tab.click(css("#coat-pierrot"))
   expect tab.count(css("#ghost")) == 0 and not tab.is_visible("Last run")
 }
+
+test "each rival is its own run, and the best isn't a slower one that came later" {
+  set_time_limit(120s)
+  tab = open_tab("/#ghost=understudy-e40c1m31")
+  mend_after(tab, 0s)
+  (fast, fast_end) = (clock(tab).to_fixed(2), button_place(tab))
+  tab.press("r")
+  mend_after(tab, 1s)
+  slow = clock(tab).to_fixed(2)
+  expect slow != fast
+  for (rival, time) in [
+    ("Last run", slow),
+    ("The Tailor", "2.62"),
+    ("Your friend", "0.72"),
+    ("Your best", fast),
+  ] {
+    tab.click(rival)
+    expect progress(tab) == ["{time} to beat", "4 astray on its coat"]
+  }
+
+  hold(tab, ["left"], 1500ms)
+  expect progress(tab)[1] == "Its coat is mended"
+  expect tab.attribute(css("#ghost"), "transform") == fast_end
+}
