@@ -16,6 +16,8 @@ pub type Coat {
   claim @worn.spots == @wanted.spots and is_permutation(@worn.colors, @wanted.colors)
   // However the coat has been shoved about, these shifts mend it.
   claim followed(@worn, @way_home) == @wanted
+  // There's nothing left to chalk on a mended coat, and always something on any other.
+  claim @way_home.is_empty() == (@worn == @wanted)
 
 pub fn Coat.new(pattern: Pattern) -> Coat {
   claim result.wanted == pattern and result.is_mended()
@@ -35,8 +37,11 @@ pub fn Coat.shove(edit self, shift: Shift) {
 
   proof pattern.reversing_undoes(@worn, shift)
   @worn = @worn.shifted(shift)
-  if @way_home.first() == shift {
+  if @worn == @wanted {
+    @way_home = []
+  } else if @way_home.first() == shift {
     @way_home = @way_home[1..].list()
+    prove followed(@worn, @way_home) == @wanted
   } else {
     @way_home = shortcut(@worn, @wanted, @way_home) else ([shift.reversed()] + @way_home)
   }
@@ -58,7 +63,6 @@ fn shortcut(worn: Pattern, wanted: Pattern, old_way: [Shift]) -> List<Shift>? {
     guesses.push(old_way[..at].list() + old_way[at + 1..].list())
   }
 
-  guesses.push([])
   guesses.sort_by(guess => guess.size)
   for guess in guesses {
     if follow(worn, guess) == wanted { return guess }

@@ -42,3 +42,16 @@ test "following the way home mends any muddle" (muddle: List<(u8, Way)>) {
 
   expect coat.is_mended() and coat.astray_count() == 0
 }
+
+test "the way home is empty once a coat is mended, even after a long muddle" {
+  // Both strips have five diamonds, so this is undone by going on round each of them.
+  (first, second) = (shift_at(1, 0, :down_right), shift_at(5, 0, :down_left))
+  var muddle = List<Shift>()
+  for _ in 0..each(1, 15) { muddle.extend([first, second]) }
+  var coat = after(muddle)
+  for shift in muddle.reversed() {
+    for _ in 0..4 { coat.shove(shift) }
+  }
+
+  expect coat.is_mended() and coat.way_home == []
+}
