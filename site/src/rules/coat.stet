@@ -18,6 +18,8 @@ pub type Coat {
   claim followed(@worn, @way_home) == @wanted
   // There's nothing left to chalk on a mended coat, and always something on any other.
   claim @way_home.is_empty() == (@worn == @wanted)
+  // Each is of a strip that's on the coat, where it can be chalked and skated to.
+  claim every shift in @way_home { @wanted.has_strip(shift.strip) }
 
 pub fn Coat.new(pattern: Pattern) -> Coat {
   claim result.wanted == pattern and result.is_mended()
@@ -30,6 +32,7 @@ pub fn Coat.is_mended(self) -> Bool { @worn == @wanted }
 pub fn Coat.astray_count(self) -> Int { @worn.count_differences(@wanted) }
 
 pub fn Coat.shove(edit self, shift: Shift) {
+  proved require @wanted.has_strip(shift.strip)
   claim @wanted == old @wanted and @worn == (old @worn).shifted(shift)
 
   // Someone who follows the chalk marks gets nearer with every shove.
@@ -55,6 +58,9 @@ pub proof fn colors_are_kept(coat: Coat, color: Color) {
 // Then a part of the old way still leads home, and this finds it.
 fn shortcut(worn: Pattern, wanted: Pattern, old_way: [Shift]) -> List<Shift>? {
   claim if result is some(way) { followed(worn, way) == wanted }
+  claim if result is some(way) {
+    every shift in way { old_way.has(shift) }
+  }
 
   if old_way.size > longest_way_to_shorten { return none }
   var guesses = List<List<Shift>>()

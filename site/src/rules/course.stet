@@ -79,6 +79,8 @@ fn Course.seed(self) -> Int {
 
 // The shifts of long strips that would leave more diamonds astray than there are now.
 fn worsening_shifts(coat: Coat, slant: Slant) -> List<Shift> {
+  claim every shift in result { coat.wanted.has_strip(shift.strip) }
+
   spots = coat.worn.spots
   var shifts = List<Shift>()
   for strip in Set.of(spots.map(spot => Strip.through(spot, slant))) {

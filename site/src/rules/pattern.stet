@@ -29,6 +29,8 @@ pub fn Pattern.count_differences(self, other: Pattern) -> Int {
   count
 }
 
+pub fn Pattern.has_strip(self, strip: Strip) -> Bool { @spots.any(spot => strip.has(spot)) }
+
 // The indexes of the diamonds in a strip, from the top of the coat down.
 pub fn places_in(spots: [Spot], strip: Strip) -> List<Int> {
   claim result == range_list(0, spots.size).filter(index => strip.has(spots[index]))

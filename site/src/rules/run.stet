@@ -26,6 +26,7 @@ pub type Run {
   pub readonly ticks: Int = 0,
   pub readonly shoves: Int = 0,
 }
+  claim if @skid is some(dug) { @coat.wanted.has_strip(dug.shift.strip) }
 
 pub fn Run.new(coat: Coat) -> Run {
   Run { coat, rink: Rink.for_pattern(coat.wanted), skater: Skater { position: starting_point } }
@@ -197,6 +198,8 @@ fn Run.digs_in(self, dug: Skid, input: Input) -> Bool {
 
 // The button rides on its diamond while the strip slides.
 fn Run.ride(edit self, dug: Skid, input: Input) {
+  proved require @coat.wanted.has_strip(dug.shift.strip)
+
   if dug.age + 1 < skid_ticks {
     @skid = Skid { ..dug, age: dug.age + 1 }
     @skater.position = @button_at(0.0)
