@@ -5,6 +5,7 @@ import ./shift { Shift, Spot, Strip }
 // The spots are in reading order, and each has the color at the same index.
 pub type Pattern { pub readonly spots: List<Spot>, pub readonly colors: List<Color> }
   claim @spots.size == @colors.size
+  claim is_in_reading_order(@spots)
 
 // Reads a drawing in which each color's letter stands at its diamond's spot.
 pub fn Pattern.drawn(drawing: Str) -> Pattern {
@@ -62,6 +63,22 @@ pub fn Pattern.shifted(self, shift: Shift) -> Pattern {
 
 pub proof fn reversing_undoes(pattern: Pattern, shift: Shift) {
   claim pattern.shifted(shift).shifted(shift.reversed()) == pattern
+}
+
+// So the next place in a strip is always further down the coat, and a shift slides the way it says.
+pub proof fn strips_run_downward(pattern: Pattern, strip: Strip) {
+  spec places = places_in(pattern.spots, strip)
+  claim every at in 1..places.size {
+    pattern.spots[places[at - 1]].row < pattern.spots[places[at]].row
+  }
+}
+
+spec fn is_in_reading_order(spots: [Spot]) -> Bool {
+  every later, spot in spots {
+    every earlier in 0..later {
+      (spots[earlier].row, spots[earlier].column) < (spot.row, spot.column)
+    }
+  }
 }
 
 spec fn is_strip(strip: [Int], size: Int) -> Bool {

@@ -20,6 +20,12 @@ pub data Skid {
 // How far the strip has slid, in diamonds. It ends at 1 if the edge bit, and otherwise back at 0.
 // `lead` is a part of a tick to look ahead by, for a screen that's between two ticks.
 pub fn Skid.offset(self, lead: F64 = 0.0) -> F64 {
+  // The picture leaves its place, and comes to rest on a whole diamond, with no jump.
+  claim if @age == 0 and lead == 0.0 { result == 0.0 }
+  claim if @age + 1 == skid_ticks and lead == 1.0 {
+    (result - (if @bites { 1.0 } else { 0.0 })).abs() <= 1e-9
+  }
+
   done = (F64(@age) + lead) / F64(skid_ticks)
   if not @bites { return 4.0 * give * done * (1.0 - done) }
 
