@@ -15,7 +15,7 @@ pub view Scene(run: Run, ghost: Run?, thread: Thread, lead: F64, shows_chalk: Bo
   live rink = run.rink
   live aim = run.aim()
   live sliding = run.skid?.shift
-  live chalked = if shows_chalk and @sliding is none { @coat.way_home.first() } else { none }
+  live chalked = if shows_chalk { run.hint() } else { none }
   live silk = commonest(@coat.wanted, :silk)
   live velvet = commonest(@coat.wanted, :velvet)
   live button = run.button_at(lead)

@@ -73,6 +73,16 @@ pub fn Run.aim(self) -> Shift? {
   if dug.bites { dug.shift } else { none }
 }
 
+// The shift for the chalk to mark. There's none while a strip is sliding.
+pub fn Run.hint(self) -> Shift? {
+  claim (result is none) == (@is_finished() or @skid is not none)
+
+  // It's a strip of this coat, and the one that Coat.shove promises will shorten the way home.
+  claim if result is some(shift) { @coat.worn.has_strip(shift.strip) and shift == @coat.way_home[0] }
+
+  if @skid is none { @coat.way_home.first() } else { none }
+}
+
 // Where to draw the button, `lead` of the way into the next tick.
 pub fn Run.button_at(self, lead: F64) -> Vector {
   rink.kept_inside(
