@@ -1,4 +1,4 @@
-import test_tabs { css, open_tab, role, wait }
+import test_tabs { css, open_blank_tab, open_tab, role, wait }
 import ./helpers { button_place, clock, coat_letters, dig_in, figures, hold, run_up, slipped }
 
 with test_tabs
@@ -100,6 +100,29 @@ test "there's another coat of the day tomorrow" {
   tab.reload()
   tab.click(css(".hanger", showing: "Coat of the day"))
   expect coat_letters(tab) != first
+}
+
+// A test's clock starts just after 09:00 UTC on day 20878.
+test "the coat of the day changes at midnight UTC in any time zone, when the page is next loaded" {
+  tab = open_blank_tab()
+  tab.set_time_zone(each("Asia/Tokyo", "America/Los_Angeles"))
+  tab.visit("/")
+  wait(14h + 58m)
+  tab.reload()
+  wait(3m)
+  expect tab.has_text(css("#coat-day20878"), "Coat of the day")
+  tab.reload()
+  expect tab.has_text(css("#coat-day20879"), "Coat of the day")
+}
+
+test "leaving the window pauses the clock" {
+  tab = open_tab("/")
+  run_up(tab)
+  tab.hide()
+  wait(2s)
+  tab.show()
+  wait(2s)
+  expect tab.is_visible("Paused") and clock(tab).is_near(0.7, 0.03)
 }
 
 test "reading the help pauses the run, and its keys don't steer" {

@@ -63,6 +63,17 @@ test "the Tailor mends the last coat on the page, in par" {
   expect figures(tab) == ["0", "6", "6"] and coat_letters(tab).starts_with("CMFMC" + "psggsp")
 }
 
+test "the clock keeps real time on a slow screen or a fast one, but a stutter counts for a tenth" {
+  (frames_a_second, seconds) = each((20, 2.0), (125, 2.0), (2, 0.4))
+  tab = open_tab("/")
+  tab.set_frame_rate(frames_a_second)
+  tab.press("up")
+  wait(1s)
+  before = clock(tab)
+  wait(2s)
+  expect (clock(tab) - before).is_near(seconds, 0.011)
+}
+
 test "random play breaks nothing" {
   set_time_limit(120s)
   tab = open_tab("/")

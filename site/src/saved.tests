@@ -65,6 +65,16 @@ test "equaling a best isn't a new one" {
   expect tab.is_visible("It's a dead heat with your last run.") and not tab.is_visible("New best")
 }
 
+test "hints and pauses cost no time and no star" {
+  tab = open_tab("/")
+  run_up(tab)
+  for key in ["h", "h", "p"] { tab.press(key) }
+  wait(10s)
+  tab.press("p")
+  dig_in(tab)
+  expect earned(tab).size == 3 and clock(tab).is_near(1.0, 0.03)
+}
+
 test "spare shoves cost the star for par" {
   tab = open_tab("/")
   hold(tab, ["down", "left"], 700ms)

@@ -78,7 +78,9 @@ pub fn Run.hint(self) -> Shift? {
   claim (result is none) == (@is_finished() or @skid is not none)
 
   // It's a strip of this coat, and the one that Coat.shove promises will shorten the way home.
-  claim if result is some(shift) { @coat.worn.has_strip(shift.strip) and shift == @coat.way_home[0] }
+  claim if result is some(shift) {
+    @coat.worn.has_strip(shift.strip) and shift == @coat.way_home[0]
+  }
 
   if @skid is none { @coat.way_home.first() } else { none }
 }
