@@ -50,3 +50,34 @@ pub fn mend_after(tab: BrowserTab, delay: Duration) {
   dig_in(tab)
   wait(1s)
 }
+
+// Plays a tape that has only the eight headings of the keyboard, with a frame for each tick. It has
+// to start by steering, as a run does.
+pub fn play(tab: BrowserTab, tape: Str) {
+  tab.set_frame_rate(100)
+  var at = 0
+  while at < tape.size {
+    end = tape.bytes.skip(at + 1, digits)
+    ticks = tape[at + 1..end].to_int() else panic("each letter has a count")
+    hold(tab, keys_for(tape[at]).words().list(), 10ms * ticks)
+    at = end
+  }
+
+  wait(100ms)
+}
+
+const digits = ascii_set("0123456789")
+
+table keys_for(letter: u8) -> Str {
+  'a' => "right"
+  'c' => "right down"
+  'e' => "down"
+  'g' => "left down"
+  'i' => "left"
+  'k' => "left up"
+  'm' => "up"
+  'o' => "right up"
+  'q' => ""
+  'Q' => "space"
+  else => panic("the keyboard can't steer that way")
+}

@@ -1,6 +1,6 @@
 import json
 import test_tabs { BrowserTab, css, open_blank_tab, open_tab, wait }
-import ./helpers { clock, coat_letters, dig_in, hold, mend_after, run_up, slipped }
+import ./helpers { clock, coat_letters, dig_in, hold, mend_after, play, run_up, slipped }
 import ./rules/records { Feats }
 import ./rules/wardrobe { Design }
 
@@ -85,6 +85,24 @@ test "spare shoves cost the star for par" {
   wait(1s)
   expect tab.texts(css("#shoves")) == ["3"]
   expect earned(tab).has("★ Mended") and tab.is_visible("☆ Par of 1 shove")
+}
+
+test "a daily coat is judged by its own par and Tailor, and saved and sent under its own name" {
+  set_time_limit(120s)
+  (tape, par, hanger) = each(
+    ("c44a22e22a22e22a22g48Q1q30a9c33Q1q30i24g25Q1q30", "★ Par of 3 shoves", "★★★ 3.86"),
+    ("a39Q1q30a30g50Q1q30c39Q1q30g39Q1q30", "☆ Par of 3 shoves", "★★☆ 3.21"),
+  )
+
+  tab = open_tab("/")
+  wait(24h)
+  tab.reload()
+  tab.click(css("#coat-day20879"))
+  play(tab, tape)
+  expect tab.texts(css(".feats li")) == ["★ Mended", par, "★ Under the Tailor's 9.05"]
+  expect tab.texts(css("#coat-day20879 small")) == [hanger] and tab.count(css(".stars")) == 1
+  tab.click("Copy a challenge")
+  expect (tab.copied() else "").ends_with("#ghost=day20879-{tape}")
 }
 
 test "a run that's abandoned isn't saved" {
