@@ -1,6 +1,7 @@
 // Ways to play the page and to read it back, for the page tests.
 import test_tabs { BrowserTab, css, wait }
 import ./rules/cloth { Color }
+import ./rules/vector { Vector }
 
 // The colors of the coat's diamonds as their letters, in reading order.
 pub fn coat_letters(tab: BrowserTab) -> Text {
@@ -15,6 +16,14 @@ pub fn coat_letters(tab: BrowserTab) -> Text {
 }
 
 pub fn button_place(tab: BrowserTab) -> Text { tab.attribute(css("#player"), "transform") else "" }
+
+// The points in a path or a transform.
+pub fn points(tab: BrowserTab, selector: Str, attribute: Str) -> List<Vector> {
+  text = tab.attribute(css(selector), attribute) else panic("it's drawn")
+  spaced = text.replace("(", " ").replace(")", " ")
+  numbers = spaced.words().list().filter_map(word => word.to_float())
+  List.filled_by(numbers.size / 2, at => Vector { x: numbers[2 * at], y: numbers[2 * at + 1] })
+}
 
 pub fn hold(tab: BrowserTab, keys: [Str], time: Duration) {
   for key in keys { tab.key_down(key) }

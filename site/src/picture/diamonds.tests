@@ -32,3 +32,11 @@ test "the small pictures show the finished pattern, and the ghost's own coat" {
   hold(tab, ["left"], 3s)
   expect swatch_letters(tab, "The ghost's coat") == mended
 }
+
+test "the pale colors shine as silk, and the deep ones glow as velvet" {
+  tab = open_tab("/")
+  for name in ["gold", "pearl", "sky"] { expect tab.count(css("linearGradient#dye-{name}")) == 1 }
+  for name in ["crimson", "midnight", "forest"] {
+    expect tab.count(css("radialGradient#dye-{name}")) == 1
+  }
+}

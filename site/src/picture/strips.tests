@@ -1,18 +1,10 @@
-import test_tabs { BrowserTab, becomes_true, css, open_tab }
-import ../helpers { coat_letters, dig_in, hold }
+import test_tabs { BrowserTab, becomes_true, css, open_tab, wait }
+import ../helpers { coat_letters, dig_in, hold, play, points }
 import ../rules/course { Course }
-import ../rules/shift { Spot }
+import ../rules/shift { Spot, Way }
 import ../rules/wardrobe { Design }
 
 with test_tabs
-
-// The points in a path or a transform.
-fn points(tab: BrowserTab, selector: Str, attribute: Str) -> List<Vector> {
-  text = tab.attribute(css(selector), attribute) else panic("it's drawn")
-  spaced = text.replace("(", " ").replace(")", " ")
-  numbers = spaced.words().list().filter_map(word => word.to_float())
-  List.filled_by(numbers.size / 2, at => Vector { x: numbers[2 * at], y: numbers[2 * at + 1] })
-}
 
 // A point is inside an outline if it's on the same side of every edge.
 fn is_inside(corners: [Vector], point: Vector) -> Bool {
@@ -80,4 +72,41 @@ test "the strip that lights up is the one that a brake then moves, and not the c
   expect coat_letters(tab)
     == coat.worn.shifted(shift).colors.map(color => "{Char(color.letter)}").join("")
   expect_marked(tab, ".chalk", coat.worn, shift.reversed())
+}
+
+test "whichever way a strip slides, each of its diamonds is drawn on its way to where it settles" {
+  (tape, way) = each(
+    ("c70Q1q16", Way.down_right),
+    ("g70Q1q16", Way.down_left),
+    ("e120q100k60Q1q16", Way.up_left),
+    ("e120q100o60Q1q16", Way.up_right),
+  )
+
+  tab = open_tab("/")
+  play(tab, tape)
+  tab.press("p")
+  stride = Vector { x: 75.0 * F64(way.across), y: 100.0 * F64(way.down) }
+  expect (points(tab, ".sliding", "transform")[0] - stride).length() < 10.0
+
+  // The colors are noted by the place that each diamond is about to reach.
+  var arriving = List<(Vector, Text?)>()
+  for place in 1..=tab.count(css(".sliding > .diamond")) {
+    diamond = ".sliding > :nth-child({place})"
+    arriving.push(
+      (points(tab, diamond, "transform")[0] + stride, tab.attribute(css(diamond), "data-color"))
+    )
+  }
+
+  tab.press("p")
+  wait(100ms)
+  var settled = 0
+  for place in 1..=17 {
+    diamond = ".diamonds > :nth-child({place})"
+    middle = points(tab, diamond, "transform")[0]
+    (_, color) = arriving.first_where(((reached, _)) => reached == middle) else continue
+    expect tab.attribute(css(diamond), "data-color") == color
+    settled += 1
+  }
+
+  expect settled == arriving.size - 4 and tab.count(css(".sliding")) == 0
 }

@@ -1,5 +1,7 @@
 import test_tabs { BrowserTab, css, open_tab, wait }
-import ../helpers { button_place, clock, coat_letters, dig_in, hold, mend_after, run_up, slipped }
+import ../helpers {
+  button_place, clock, coat_letters, dig_in, hold, mend_after, play, run_up, slipped,
+}
 
 with test_tabs
 
@@ -75,4 +77,15 @@ test "each rival is its own run, and the best isn't a slower one that came later
   hold(tab, ["left"], 1500ms)
   expect progress(tab)[1] == "Its coat is mended"
   expect tab.attribute(css("#ghost"), "transform") == fast_end
+}
+
+test "halfway through, a ghost is drawn where the player was, and not where the player is" {
+  tab = open_tab("/")
+  play(tab, "c40")
+  halfway = button_place(tab)
+
+  // This run starts in the same way, since `play` coasts for ten ticks at its end.
+  tab.visit("/#ghost=understudy-c40q10c60Q1q30")
+  play(tab, "i40")
+  expect tab.attribute(css("#ghost"), "transform") == halfway and button_place(tab) != halfway
 }
