@@ -29,6 +29,9 @@ test "a brake that's too slow is explained" {
   expect not tab.is_visible("Too slow to bite.")
   dig_in(tab)
   expect tab.is_visible("Too slow to bite.") and figures(tab) == ["4", "0", "1"]
+  tab.press("r")
+  run_up(tab)
+  expect not tab.is_visible("Too slow to bite.")
 }
 
 test "restarting in the middle of a skid puts everything back" {
@@ -133,6 +136,12 @@ test "reading the help pauses the run, and its keys don't steer" {
   hold(tab, ["left"], 2s)
   tab.click("Back to the coat")
   expect button_place(tab) == place and tab.is_visible("Paused")
+}
+
+test "the question mark opens the help" {
+  tab = open_tab("/")
+  tab.press("?")
+  expect tab.is_visible("Back to the coat")
 }
 
 test "the coat and the pedal are both in view, on a phone and on a laptop" {

@@ -1,5 +1,5 @@
 import test_tabs { css, open_blank_tab, open_tab, wait }
-import ./helpers { button_place, coat_letters, dig_in, hold, mended, run_up, slipped }
+import ./helpers { button_place, coat_letters, dig_in, hold, mended, play, points, run_up, slipped }
 
 with test_tabs
 
@@ -136,4 +136,55 @@ test "the first shove forgives two keys that don't go down together" {
   hold(tab, [second], 600ms)
   dig_in(tab)
   expect coat_letters(tab) == mended
+}
+
+test "W, A, S and D steer as the arrows do" {
+  (keys, x, y) = each(
+    (["w", "up"], 0, -1),
+    (["a", "left"], -1, 0),
+    (["s", "down"], 0, 1),
+    (["d", "right"], 1, 0),
+  )
+  tab = open_tab("/")
+  for key in keys {
+    start = points(tab, "#player", "transform")[0]
+    hold(tab, [key], 300ms)
+    moved = points(tab, "#player", "transform")[0] - start
+    expect (moved.with_length(1.0) - Vector { x: F64(x), y: F64(y) }).length() < 0.01
+    tab.press("r")
+  }
+}
+
+test "a brake that's held stays on for every tick, until it's let go" {
+  tab = open_tab("/")
+  play(tab, "c70Q20q11")
+  tab.click("Copy a challenge")
+  expect (tab.copied() else "").ends_with("#ghost=understudy-c70Q20q11")
+}
+
+test "the pedal comes up again" {
+  tab = open_tab("/")
+  tab.press("up")
+  tab.click("Dig in")
+  run_up(tab)
+  expect tab.count(css(".aim")) == 1
+}
+
+test "a short flick back after a long drag is a sharp turn" {
+  tab = open_tab("/")
+  tab.point_at(stage, 100.0, 100.0)
+  tab.pointer_down()
+  tab.point_at(stage, 250.0, 300.0)
+  wait(700ms)
+  tab.point_at(stage, 205.0, 240.0)
+  wait(500ms)
+  expect coat_letters(tab) == mended
+}
+
+test "the browser's own shortcuts don't start the run" {
+  tab = open_tab("/")
+  tab.press("ctrl+s")
+  expect tab.is_disabled("Pause")
+  tab.press("s")
+  expect not tab.is_disabled("Pause")
 }

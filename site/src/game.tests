@@ -31,6 +31,21 @@ test "later coats have no chalk until it's asked for" {
   expect tab.count(css(".chalk")) == 0
 }
 
+test "the first coat has no chalk once it's been mended" {
+  tab = open_tab("/")
+  mend_after(tab, 0s)
+  tab.click(css("#coat-understudy"))
+  expect coat_letters(tab) == slipped and tab.count(css(".chalk")) == 0
+}
+
+test "a rival sits out the lesson, and is back afterward" {
+  tab = open_tab("/#ghost=understudy-c70Q1q30")
+  tab.click("Show me")
+  expect tab.count(css("#ghost")) == 0
+  tab.click("Show me")
+  expect tab.is_visible("1.01 to beat")
+}
+
 test "the Tailor shows how, earns the player nothing, and puts the coat back" {
   tab = open_tab("/")
   tab.click("Show me")

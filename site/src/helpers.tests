@@ -78,15 +78,15 @@ pub fn play(tab: BrowserTab, tape: Str) {
 const digits = ascii_set("0123456789")
 
 table keys_for(letter: u8) -> Str {
-  'a' => "right"
-  'c' => "right down"
-  'e' => "down"
-  'g' => "left down"
-  'i' => "left"
-  'k' => "left up"
-  'm' => "up"
-  'o' => "right up"
-  'q' => ""
-  'Q' => "space"
+  'a'  => "right"
+  'c'  => "right down"
+  'e'  => "down"
+  'g'  => "left down"
+  'i'  => "left"
+  'k'  => "left up"
+  'm'  => "up"
+  'o'  => "right up"
+  'q'  => ""
+  'Q'  => "space"
   else => panic("the keyboard can't steer that way")
 }

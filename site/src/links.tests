@@ -31,6 +31,15 @@ test "a friend's ghost stays with its own coat" {
   expect tab.is_visible("1.01 to beat") and tab.is_visible("Your friend")
 }
 
+test "a link's ghost comes before the player's own best" {
+  tab = open_tab("/")
+  mend_after(tab, 0s)
+  tab.visit("/#ghost=understudy-e40c1m31")
+  expect tab.is_visible("0.72 to beat")
+    and tab.is_visible("Your best")
+    and tab.is_visible("Last run")
+}
+
 test "a link that was cut short is explained, and the game goes on" {
   tab = open_tab("/#ghost=understudy-c70Q")
   expect tab.has_text(css(".toast"), "may have been cut short")
