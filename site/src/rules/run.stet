@@ -29,6 +29,8 @@ pub type Run {
   claim if @skid is some(dug) { @coat.wanted.has_strip(dug.shift.strip) }
 
 pub fn Run.new(coat: Coat) -> Run {
+  claim result.coat == coat and result.skid is none and result.ticks == 0 and result.shoves == 0
+
   Run { coat, rink: Rink.for_pattern(coat.wanted), skater: Skater { position: starting_point } }
 }
 
@@ -161,8 +163,7 @@ pub fn Run.step(edit self, input: Input) {
   }
 }
 
-// Only claims call this. To them it's none if the step panics, as it would on overflowing the
-// clock.
+// Only claims call this. To them it's none if the step panics.
 pub fn Run.stepped(self, input: Input) -> Run? {
   var next = self
   next.step(input)
