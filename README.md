@@ -26,35 +26,39 @@ A coat earns a star for being mended, one for par, and one for beating the Tailo
 
 - A skid goes the way that the button was traveling. One that's dead level or upright takes the strip that's clockwise from it.
 - A brake that's too slow stirs its strip, which settles back. The lining round the edge handles as velvet does, and has no strip to shove.
-- Par is the number of strips that slipped. There may be a shorter way. Hints and pauses cost nothing.
+- Par is the number of strips that slipped. There may be a shorter way. Hints and pauses cost nothing. A dead heat doesn't beat the Tailor, or replace a best.
 - The clock starts with the first move, and leaving the window pauses it.
-- The coat of the day changes at midnight UTC, when the page is next loaded. Records are kept in the browser, and a daily coat's is dropped after 30 days.
+- The coat of the day changes at midnight UTC, when the page is next loaded. Records are kept in the browser. Once a daily coat is more than 30 days old, its record is dropped when a run on another coat is next finished.
 - A link holds a run's inputs, and is only accepted if playing them mends the coat. A run of over half an hour can't be sent.
-- Ghosts are inputs too, so a change to the skating or to a coat would spoil the links and best runs that people already have.
+- Ghosts are inputs too, so a change to the skating or to a coat would spoil the links and best runs that people already have. rules/first_version.tests pins both, and shouldn't be recorded anew to let such a change through.
 
 ## The rules, and how they're checked
 
-These are proved, for every input:
+The proofs cover the rules in site/src/rules/, for every input, and say nothing about a call that panics. No claim reaches the controls, the frame loop, the browser's storage or anything that's drawn. But the page can only play through a `Race`, and it's proved that a race's run is always just what `Run.step` makes of the inputs so far. So the rules of a run hold on the page, whatever inputs it gives.
 
-- **Strips settle by whole diamonds.** Whatever the player does, a skid runs for a fixed number of ticks. The pattern changes only on its last, and then either not at all or by one strip moving one place, with the end diamond wrapping round.
-- **The number of each color never changes.** A coat always has the same diamonds as its finished pattern.
-- **The skid's direction picks the strip.** It's the diagonal through the button's diamond that runs with the skid, both across the coat and down it. Braking makes the shift that the game was aiming at, and gliding never digs in. Finding the diamond under the button, what counts as a sharp turn, and drawing the aim are only tested.
-- **Every pattern can be put back.** The reverse of a shift undoes it. Every coat, at the start and after any shoves, has a list of shifts that mends it, and making the first of them shortens the list. The chalk shows that shift.
-- **A slower run never replaces a best one,** and adding a run never costs its course a star.
+| Rule | Proved | Where the proof stops, and tests take over |
+|-|-|-|
+| **Strips settle by whole diamonds** | A skid runs for a fixed number of ticks. The pattern changes only on its last, and then either not at all or by one strip moving one place along its length, with the end diamond wrapping round. The slide starts from the strip's place and ends on a whole diamond. | That the coats have no gaps, so that the next place is the diamond beside it. How a sliding strip is drawn. |
+| **The number of each color never changes** | A coat always has the same diamonds as its finished pattern. | That the page draws those diamonds. |
+| **The skid's direction picks the strip** | It's the diagonal through the button's diamond that runs with the skid, both across the coat and down it, or the clockwise one for a level or upright skid. A brake or a sharp turn shoves it if the button is fast enough and on a diamond, and nothing else does. That's also the shift that the game aims at. | Finding the diamond under the button, how fast is fast enough, that a sharp turn is one beyond 120 degrees, and drawing the aim. |
+| **Every repair changes the course** | The button glides and skids by the fabric of the diamond that's under it now. That's silk for the three pale colors, and velvet for the rest and for the lining. | How the two fabrics differ, and that the button stays on the coat. |
+| **Every pattern can be put back** | The reverse of a shift undoes it. Every coat, at the start and after any shoves, has a list of shifts of its own strips that mends it. The list is empty just when the coat is mended. The hint is its first shift, and making that shortens it. | That the chalk draws the hint. That each course starts out astray. That a player can really skate the shifts: the Tailor, who has only the player's controls, shoves every strip of the eight coats both ways, and mends them and a year of daily coats in par. |
+| **A ghost repeats its run** | A run's tape holds just the inputs that it was given. A ghost with that tape, on the same coat, is where the player was on every tick, even if it joins late. It makes no difference to the player's run. | That the page gives each rival the right tape, and draws its ghost. Writing a tape as text and reading it back. |
+| **A link is a real run** | Once read, it's accepted just when its inputs mend its coat on their last tick, within half an hour. Every finished run within that time makes a challenge that passes this, and a longer one makes none. A course's name reads back as that course. | That the page names the course that was raced. The rest of the link's text, and copying and opening it. |
+| **Stars and bests** | A run's ticks and shoves are counted exactly. Equaling par makes it, and only a lower time beats the Tailor. Saving a run keeps the faster of it and the old best, with its own tape, and every star of both. It touches no other record, except to drop those of daily coats more than 30 days old. | That the page passes the right course, par, time and day, and that the records outlast a reload and a second tab. |
 
-These are only tested:
+These are only tested too:
 
-- That a player can really skate those shifts. The Tailor has only the player's controls. In the tests he shoves every strip of the eight coats both ways, and mends them and a year of daily coats in par.
-- That each course starts out astray, and that the drawings are laid out so that a strip's next place is the diamond beside it.
-- How silk and velvet handle, and that the button stays on the coat.
-- That a ghost repeats its run tick for tick, and makes no difference to the player's.
-- Links, saving, the controls, and what the page shows, which page tests read back.
+- That the coats and the skating are the first version's. The tests pin the eight coats, two years of daily ones, thirteen links, the Tailor's times, and every bit of the button's path through five minutes of blundering on each coat. The links are also played by the page's JavaScript, but only in Chromium and Stet's simulated browser.
+- The controls, the clock, pausing, the change of day, and the figures that the page shows, which page tests read back.
 
-No test listens to the sound, or watches the sparks and the shimmer.
+Indexes, sums and conversions that the compiler can't prove safe are checked as the page runs, and so is the form of the saved records when they're read. Unlike a link, a saved best isn't played through first, so its time is taken on trust.
+
+No test listens to the sound, watches the sparks and the shimmer, or plays on the page for the half hour after which **Copy a challenge** is left out.
 
 ## The code
 
-- site/src/rules/ has the game, with no vars or views. Read shift, pattern, coat and run first, which hold most of the claims.
+- site/src/rules/ has the game, with no vars or views. Read shift, pattern, coat, run and race first, which hold most of the claims.
 - site/src/picture/ draws a run in SVG, and site/src/views/ is the page round it. The styles are in site/styles/.
 - game.stet has the state and the frame loop, controls.stet the input, and app.stet the layout and the keys.
 
