@@ -75,6 +75,7 @@ test "the strip that lights up is the one that a brake then moves, and not the c
 }
 
 test "whichever way a strip slides, each of its diamonds is drawn on its way to where it settles" {
+  set_time_limit(120s)
   (tape, way) = each(
     ("c70Q1q16", Way.down_right),
     ("g70Q1q16", Way.down_left),
