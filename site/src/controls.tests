@@ -1,4 +1,4 @@
-import test_tabs { css, open_blank_tab, open_tab, wait }
+import test_tabs { BrowserTab, css, open_blank_tab, open_tab, wait }
 import ./helpers { button_place, coat_letters, dig_in, hold, mended, play, points, run_up, slipped }
 
 with test_tabs
@@ -187,4 +187,42 @@ test "the browser's own shortcuts don't start the run" {
   expect tab.is_disabled("Pause")
   tab.press("s")
   expect not tab.is_disabled("Pause")
+}
+
+fn middle(tab: BrowserTab, selector: Str) -> Vector {
+  box = tab.bounding_box(css(selector))
+  Vector { x: box.x + box.width / 2.0, y: box.y + box.height / 2.0 }
+}
+
+// Touches the middle of a diamond at the hem, and gives its place in the window. A test that
+// touched the whole stage would scroll that into view first.
+fn touch_hem(tab: BrowserTab) -> Vector {
+  hem = ".diamonds > :last-child"
+  box = tab.bounding_box(css(hem))
+  tab.finger_down(css(hem), box.width / 2.0, box.height / 2.0)
+  middle(tab, hem)
+}
+
+// Slides the finger to a point of the window, wherever the stage has scrolled to.
+fn slide_to(tab: BrowserTab, point: Vector) {
+  box = tab.bounding_box(stage)
+  tab.finger_move(stage, point.x - box.x, point.y - box.y)
+}
+
+test "a drag steers true on a phone that was scrolled down to the tools" {
+  tab = open_tab("/")
+  tab.resize(390, 760)
+  tab.scroll_by(stage, 0.0, 350.0)
+  wait(500ms)
+  base = touch_hem(tab)
+  expect tab.bounding_box(stage).y < -200.0
+  slide_to(tab, base + Vector { x: 40.0 })
+  wait(50ms)
+  slide_to(tab, base + Vector { x: 42.0 })
+  wait(500ms)
+
+  // The first move brought the coat back into view, and the button went level to the right.
+  place = points(tab, "#player", "transform")[0]
+  expect tab.bounding_box(stage).y >= 0.0
+  expect place.x > 350.0 and place.y == 40.0
 }
