@@ -226,3 +226,27 @@ test "a drag steers true on a phone that was scrolled down to the tools" {
   expect tab.bounding_box(stage).y >= 0.0
   expect place.x > 350.0 and place.y == 40.0
 }
+
+test "only the finger moves the stick, on any screen and however the page scrolls under it" {
+  set_time_limit(120s)
+  (width, height) = each((390, 760), (844, 390), (820, 1180))
+  (scrolls_midway, x) = each((false, 1.0), (true, -1.0))
+  tab = open_tab("/")
+  tab.resize(width, height)
+  if not scrolls_midway { tab.scroll_by(stage, 0.0, 120.0) }
+  wait(500ms)
+
+  (base, level) = (touch_hem(tab), Vector { x })
+  top = tab.bounding_box(stage).y
+  slide_to(tab, base + level * 20.0)
+  wait(50ms)
+  if scrolls_midway { tab.scroll_by(css(".prompter"), 0.0, 120.0) }
+  wait(200ms)
+  slide_to(tab, base + level * 30.0)
+  wait(300ms)
+
+  moved = points(tab, "#player", "transform")[0] - Vector { x: 300.0, y: 40.0 }
+  expect tab.bounding_box(stage).y != top and moved.with_length(1.0) == level
+  expect (middle(tab, ".stick-base") - base).length() < 1.0
+  expect (middle(tab, ".stick-tip") - base - level * 30.0).length() < 1.0
+}
