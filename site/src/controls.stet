@@ -7,6 +7,7 @@ import ./rules/vector { Vector }
 const stick_reach = 42.0
 const stick_slack = 10.0
 
+// Its points are in the window, since the stage can scroll under a finger that's holding still.
 pub data Stick { pointer: Int, base: Vector, tip: Vector, has_moved: Bool = false }
 
 pub var stick: Stick? = none
@@ -47,7 +48,7 @@ pub fn touch(event: PointerEvent) {
   if @stick is some(held) and held.pointer != event.id {
     @is_brake_tapped = true
   } else {
-    at = Vector { x: event.x, y: event.y }
+    at = place_in_window(event)
     @stick = Stick { pointer: event.id, base: at, tip: at }
   }
 }
@@ -56,7 +57,7 @@ pub fn touch(event: PointerEvent) {
 pub fn drag(event: PointerEvent) {
   held = @stick else return
   if held.pointer != event.id { return }
-  tip = Vector { x: event.x, y: event.y }
+  tip = place_in_window(event)
   lean = (tip - held.base).limited_to(stick_reach)
   has_moved = held.has_moved or lean.length() > stick_slack
   @stick = Stick { pointer: event.id, base: tip - lean, tip, has_moved }
@@ -77,6 +78,10 @@ pub fn release_all() {
   @is_brake_held = false
   @is_brake_tapped = false
   @stick = none
+}
+
+fn place_in_window(event: PointerEvent) -> Vector {
+  Vector { x: event.client_x, y: event.client_y }
 }
 
 fn keys_push() -> Vector {

@@ -39,7 +39,6 @@ h1 small { display: block; font-size: 1.1rem; font-style: italic; font-weight: 4
 }
 
 .stage {
-  position: relative;
   overflow: hidden;
   outline: none;
   cursor: grab;
@@ -51,7 +50,7 @@ h1 small { display: block; font-size: 1.1rem; font-style: italic; font-weight: 4
 .scene { display: block; width: 100%; height: 100%; }
 
 .stick-base, .stick-tip {
-  position: absolute;
+  position: fixed;
   translate: -50% -50%;
   aspect-ratio: 1;
   border-radius: 50%;
