@@ -250,3 +250,15 @@ test "only the finger moves the stick, on any screen and however the page scroll
   expect (middle(tab, ".stick-base") - base).length() < 1.0
   expect (middle(tab, ".stick-tip") - base - level * 30.0).length() < 1.0
 }
+
+test "Space stays down while the mouse crosses the pedal" {
+  tab = open_tab("/")
+  play(tab, "c60")
+  tab.key_down("space")
+  wait(50ms)
+  tab.hover("Dig in")
+  tab.hover(stage)
+  wait(2s)
+  tab.click("Copy a challenge")
+  expect (tab.copied() else "").ends_with("#ghost=understudy-c60q10Q31")
+}
