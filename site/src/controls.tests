@@ -262,3 +262,61 @@ test "Space stays down while the mouse crosses the pedal" {
   tab.click("Copy a challenge")
   expect (tab.copied() else "").ends_with("#ghost=understudy-c60q10Q31")
 }
+
+type Presser = space | mouse | finger(number: Int)
+
+fn push_brake(tab: BrowserTab, presser: Presser) {
+  match presser {
+    :space => tab.key_down("space")
+    :mouse => {
+      tab.hover("Dig in")
+      tab.pointer_down()
+    }
+    :finger(number) => tab.finger_down("Dig in", 30.0 * F64(number), 20.0, finger: number)
+  }
+}
+
+fn let_go(tab: BrowserTab, presser: Presser) {
+  match presser {
+    :space => tab.key_up("space")
+    :mouse => tab.pointer_up()
+    :finger(number) => tab.finger_up(finger: number)
+  }
+}
+
+// A button at rest can't be steered away while the brake is on.
+fn is_held_still(tab: BrowserTab) -> Bool {
+  wait(50ms)
+  place = button_place(tab)
+  hold(tab, ["left"], 100ms)
+  button_place(tab) == place
+}
+
+test "the brake stays on until the last key, mouse or finger that's holding it lets go" {
+  set_time_limit(120s)
+  pressers: List<Presser> = [:space, :mouse, :finger(1), :finger(2)]
+  tab = open_tab("/")
+  for first in pressers {
+    for last in pressers.filter(presser => presser != first) {
+      tab.press("r")
+      tab.press("up")
+      push_brake(tab, last)
+      push_brake(tab, first)
+      let_go(tab, first)
+      expect is_held_still(tab)
+      let_go(tab, last)
+      expect not is_held_still(tab)
+    }
+  }
+}
+
+test "a drag goes on when another pointer lifts or is interrupted" {
+  tab = open_tab("/")
+  tab.point_at(stage, 100.0, 100.0)
+  tab.pointer_down()
+  tab.point_at(stage, 60.0, 100.0)
+  tab.finger_down(stage, 200.0, 300.0)
+  if each(true, false) { tab.finger_up() } else { tab.cancel_touch() }
+  wait(500ms)
+  expect tab.count(css(".stick-base")) == 1 and points(tab, "#player", "transform")[0].x < 260.0
+}
