@@ -63,7 +63,7 @@ fn press(event: KeyEvent) {
   } else if event.code == "Space" and (game.phase == :skating or event.repeat) {
     // Between runs Space presses buttons as usual, but one that's still held mustn't scroll.
     event.prevent_default()
-    controls.press_brake()
+    controls.press_brake(:space)
   } else if @listener.press(event, commands) is some(shortcut) and not event.repeat {
     match shortcut {
       :restart => game.restart()
@@ -76,5 +76,9 @@ fn press(event: KeyEvent) {
 }
 
 fn release(event: KeyEvent) {
-  if event.code == "Space" { controls.release_brake() } else { controls.release_key(event.code) }
+  if event.code == "Space" {
+    controls.release_brake(:space)
+  } else {
+    controls.release_key(event.code)
+  }
 }

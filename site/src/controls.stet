@@ -10,11 +10,14 @@ const stick_slack = 10.0
 // Its points are in the window, since the stage can scroll under a finger that's holding still.
 pub data Stick { pointer: Int, base: Vector, tip: Vector, has_moved: Bool = false }
 
+// What can hold the brake down. Several may at once, and each lets go only of its own hold.
+pub type Holder = space | pointer(id: Int)
+
 pub var stick: Stick? = none
 
 // Keys go by their place on the keyboard, so that W, A, S and D suit every layout.
 var held_keys = Set<Text>()
-var is_brake_held = false
+var brake_holders = Set<Holder>()
 
 // A tap can begin and end between two ticks, so it's remembered until a tick has seen it.
 var is_brake_tapped = false
@@ -22,7 +25,7 @@ var is_brake_tapped = false
 pub live is_steering = keys_push().length() > 0.0 or stick_push().length() > 0.0
 
 pub fn next_input(rink: Rink) -> Input {
-  is_braking = @is_brake_held or @is_brake_tapped
+  is_braking = not @brake_holders.is_empty() or @is_brake_tapped
   @is_brake_tapped = false
   heading = heading_toward(keys_push())
   if heading is not none { return Input { heading, is_braking } }
@@ -34,12 +37,12 @@ pub fn is_steering_key(code: Str) -> Bool { push_of(code) != Vector {} }
 pub fn press_key(code: Str) { @held_keys.add(code) }
 pub fn release_key(code: Str) { @held_keys.swap_remove(code) }
 
-pub fn press_brake() {
-  @is_brake_held = true
+pub fn press_brake(holder: Holder) {
+  @brake_holders.add(holder)
   @is_brake_tapped = true
 }
 
-pub fn release_brake() { @is_brake_held = false }
+pub fn release_brake(holder: Holder) { @brake_holders.swap_remove(holder) }
 
 pub fn forget_tap() { @is_brake_tapped = false }
 
@@ -71,11 +74,14 @@ pub fn lift(event: PointerEvent) {
   @stick = none
 }
 
-pub fn drop_stick() { @stick = none }
+// A press that the browser interrupts isn't a tap.
+pub fn cancel(event: PointerEvent) {
+  if @stick?.pointer == event.id { @stick = none }
+}
 
 pub fn release_all() {
   @held_keys = Set<Text>()
-  @is_brake_held = false
+  @brake_holders = Set<Holder>()
   @is_brake_tapped = false
   @stick = none
 }

@@ -26,10 +26,10 @@ pub view Prompter() {
     <button
       class="pedal"
       tabindex="-1"
-      on.pointerdown={controls.press_brake()}
-      on.pointerup={controls.release_brake()}
-      on.pointerleave={controls.release_brake()}
-      on.pointercancel={controls.release_brake()}
+      on.pointerdown={controls.press_brake(:pointer(event.id))}
+      on.pointerup={controls.release_brake(:pointer(event.id))}
+      on.pointerleave={controls.release_brake(:pointer(event.id))}
+      on.pointercancel={controls.release_brake(:pointer(event.id))}
       on.contextmenu.prevent={}
     >
       "Dig in"

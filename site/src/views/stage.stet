@@ -14,7 +14,7 @@ pub view Stage() {
       game.wake()
     }
     on.pointerup={controls.lift(event)}
-    on.pointercancel={controls.drop_stick()}
+    on.pointercancel={controls.cancel(event)}
     on.contextmenu.prevent={}
   >
     <Scene
