@@ -144,6 +144,19 @@ test "the question mark opens the help" {
   expect tab.is_visible("Back to the coat")
 }
 
+test "the help opens at its top, and the keyboard can reach its end, on any screen" {
+  set_time_limit(120s)
+  (width, height) = each((320, 568), (844, 390), (1280, 640))
+  tab = open_tab("/")
+  tab.resize(width, height)
+  tab.press("?")
+  wait(500ms)
+  expect tab.bounding_box(css(".help h2")).y >= tab.bounding_box(css(".help")).y
+  tab.press("tab")
+  tab.press("enter")
+  expect tab.count(css(".help")) == 0
+}
+
 test "the coat and the pedal are both in view, on a phone and on a laptop" {
   (width, height) = each((320, 568), (390, 760), (844, 390), (820, 1180), (1280, 640))
   tab = open_tab("/")
