@@ -84,7 +84,7 @@ button[aria-pressed="true"] { color: #0d2f3d; background: #b9f4ff; }
 @keyframes rise { from { opacity: 0; translate: 0 1.5rem; pointer-events: none; } }
 
 dialog.help { width: 40rem; border: 1px solid var(--gilt); color: var(--chalk); background: #1b0c23; }
-.help h2 { font-size: 1.6rem; }
+.help h2 { font-size: 1.6rem; outline: none; }
 .help h2, .help strong { color: var(--gilt); }
 .help li + li { margin-top: 0.4rem; }
 .fabrics { display: grid; grid-template-columns: 1fr 1fr; gap: 1.25rem; }

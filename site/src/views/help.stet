@@ -7,7 +7,8 @@ import ../rules/vector { Vector }
 
 pub view Help(on.close, children: view()) {
   <dialog.Dialog class="help" aria-label="How to play" on.close={on.close()}>
-    <h2>"How to play"</h2>
+    // Otherwise the button at the end would take the focus, and scroll the start out of sight.
+    <h2 tabindex="-1" autofocus>"How to play"</h2>
     <p>
       "Strips of the Harlequin's coat have slipped. Skate the loose button over the cloth and shove them back, until no diamond wears a patch."
     </p>
