@@ -175,6 +175,25 @@ test "finishing a run drops a daily coat's record after 30 days, and no sooner" 
   expect days.map(day => after.get(:daily(day)) is not none) == [true, true, true, false]
 }
 
+test "a best on an old daily coat from a link outlasts a run on another coat" {
+  set_time_limit(120s)
+  tape = "a39Q1q30a30g50Q1q30c39Q1q30g39Q1q30"
+  tab = open_tab("/")
+  wait(24h * 40)
+
+  // The page's own day is out of date if it's been open all this time.
+  if each(true, false) { tab.reload() }
+  tab.visit("/#ghost=day20879-{tape}")
+  play(tab, tape)
+  expect tab.is_visible("Your best")
+  tab.reload()
+  tab.click(css("#coat-understudy"))
+  mend_after(tab, 0s)
+  expect first_hanger(tab).starts_with("★")
+  tab.reload()
+  expect tab.texts(css(".scoreboard h2")) == ["Daily coat 20879"] and tab.is_visible("Your best")
+}
+
 test "two tabs that run at the same time both keep the faster run" {
   set_time_limit(120s)
   (quick, slow) = (open_tab("/"), open_tab("/"))
