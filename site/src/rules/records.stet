@@ -57,6 +57,29 @@ pub fn Records.enter(edit self, course: Course, run: Record, today: u32) {
   @add(course, run)
 }
 
+// Whichever coat a run was on, and whatever else is played, it or a faster one is there to race for
+// the next 30 days.
+pub proof fn a_best_lasts(records: Records, first: Finish, later: [Finish]) {
+  require every finish in later { finish.day <= first.day + 30 }
+  claim if saved_in_turn(records, first, later) is some(after) {
+    after.get(first.course) is some(kept) and kept.ticks <= first.run.ticks
+  }
+}
+
+pub data Finish { course: Course, run: Record, day: u32 }
+
+spec fn saved_in_turn(records: Records, first: Finish, later: [Finish]) -> Records? {
+  last = later.last() else return records.entered(first)
+  (try saved_in_turn(records, first, later[..later.size - 1])).entered(last)
+}
+
+// Only claims call this. To them it's none if saving panics.
+fn Records.entered(self, finish: Finish) -> Records? {
+  var next = self
+  next.enter(finish.course, finish.run, finish.day)
+  next
+}
+
 fn Records.add(edit self, course: Course, run: Record) {
   claim @get(course) == if (old self).get(course) is some(best) { merged(best, run) } else { run }
   claim every key, record in old @by_course { key == course.key() or @by_course.get(key) == record }
