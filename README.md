@@ -28,7 +28,7 @@ A coat earns a star for being mended, one for par, and one for beating the Tailo
 - A brake that's too slow stirs its strip, which settles back. The lining round the edge handles as velvet does, and has no strip to shove.
 - Par is the number of strips that slipped. There may be a shorter way. Hints and pauses cost nothing. A dead heat doesn't beat the Tailor, or replace a best.
 - The clock starts with the first move, and leaving the window pauses it.
-- The coat of the day changes at midnight UTC, when the page is next loaded. Records are kept in the browser. Once a daily coat is more than 30 days old, its record is dropped when a run on another coat is next finished.
+- The coat of the day changes at midnight UTC, when the page is next loaded. Records are kept in the browser. Once a daily coat is more than 30 days old, and hasn't been mended for as long, its record is dropped when a run on another coat is next finished.
 - A link holds a run's inputs, and is only accepted if playing them mends the coat. A run of over half an hour can't be sent.
 - Ghosts are inputs too, so a change to the skating or to a coat would spoil the links and best runs that people already have. rules/first_version.tests pins both, and shouldn't be recorded anew to let such a change through.
 
@@ -45,7 +45,7 @@ The proofs cover the rules in site/src/rules/, for every input, and say nothing 
 | **Every pattern can be put back** | The reverse of a shift undoes it. Every coat, at the start and after any shoves, has a list of shifts of its own strips that mends it. The list is empty just when the coat is mended. The hint is its first shift, and making that shortens it. | That the chalk draws the hint. That each course starts out astray. That a player can really skate the shifts: the Tailor, who has only the player's controls, shoves every strip of the eight coats both ways, and mends them and a year of daily coats in par. |
 | **A ghost repeats its run** | A run's tape holds just the inputs that it was given. A ghost with that tape, on the same coat, is where the player was on every tick, even if it joins late. It makes no difference to the player's run. | That the page gives each rival the right tape, and draws its ghost. Writing a tape as text and reading it back. |
 | **A link is a real run** | Once read, it's accepted just when its inputs mend its coat on their last tick, within half an hour. Every finished run within that time makes a challenge that passes this, and a longer one makes none. A course's name reads back as that course. | That the page names the course that was raced. The rest of the link's text, and copying and opening it. |
-| **Stars and bests** | A run's ticks and shoves are counted exactly. Equaling par makes it, and only a lower time beats the Tailor. Saving a run keeps the faster of it and the old best, with its own tape, and every star of both. It touches no other record, except to drop those of daily coats more than 30 days old. | That the page passes the right course, par, time and day, and that the records outlast a reload and a second tab. |
+| **Stars and bests** | A run's ticks and shoves are counted exactly. Equaling par makes it, and only a lower time beats the Tailor. Saving a run keeps the faster of it and the old best, with its own tape, and every star of both. That best, or a faster one, outlasts whatever is saved in the next 30 days. Saving touches no other record, except to drop those of daily coats that are more than 30 days old and haven't been mended for as long. | That the page passes the right course, par, time and day, and that the records outlast a reload and a second tab. |
 
 These are only tested too:
 

@@ -26,8 +26,8 @@ pub table Rival | label: Str    | mention: Str {
   friend        | "Your friend" | "your friend"
 }
 
-// The day changes at midnight UTC, so that friends anywhere have the same coat.
-pub var today = u32(Clock.now().ms() / 24h.ms())
+// The day on which the page was loaded.
+pub var today = day_now()
 
 pub var course = opening_course()
 pub var race = Race(@course.slipped_coat())
@@ -199,8 +199,11 @@ fn finish() {
   @last_tape = @race.tape
   ticks = u32(@race.run.ticks)
   @is_new_best = saved.records.get(@course) is some(best) and ticks < best.ticks
-  saved.add_run(@course, Record { ticks, tape: @race.tape.text(), feats: @feats }, @today)
+  saved.add_run(@course, Record { ticks, tape: @race.tape.text(), feats: @feats }, day_now())
 }
+
+// The day changes at midnight UTC, so that friends anywhere have the same coat.
+fn day_now() -> u32 { u32(Clock.now().ms() / 24h.ms()) }
 
 // The first coat that hasn't been mended, or else the coat of the day.
 fn opening_course() -> Course {

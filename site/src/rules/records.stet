@@ -9,8 +9,9 @@ const days_kept = 30
 pub data Feats { made_par: Bool, beat_tailor: Bool }
 Feats is Json
 
-// `tape` is the fastest run, as a tape's text.
-pub data Record { ticks: u32, tape: Text, feats: Feats }
+// `tape` is the fastest run, as a tape's text. `last_mended` is the day of the latest run, which
+// Records.enter fills in, and is 0 in a record from before it was kept.
+pub data Record { ticks: u32, tape: Text, feats: Feats, last_mended: u32 = 0 }
 Record is Json
 
 pub type Records { by_course: Map<Text, Record> = Map() }
@@ -43,18 +44,24 @@ pub fn Records.enter(edit self, course: Course, run: Record, today: u32) {
     and kept.tape == (if run.ticks < best.ticks { run.tape } else { best.tape })
     and kept.feats.made_par == (best.feats.made_par or run.feats.made_par)
     and kept.feats.beat_tailor == (best.feats.beat_tailor or run.feats.beat_tailor)
+    and kept.last_mended == max((old self).get(course)?.last_mended else 0, today)
 
-  // No other record is touched, unless it's for a daily coat of more than 30 days ago.
+  // No other record is touched, unless it's for a daily coat of more than 30 days ago, which hasn't
+  // been mended in that time either.
   claim every other: Course {
     if other != course {
-      @get(other)
-        == if other is :daily(day) and today - day > 30 { none } else { (old self).get(other) }
+      before = (old self).get(other)
+      is_stale = other is :daily(day)
+        and today - day > 30
+        and before is some(record)
+        and today - record.last_mended > 30
+      @get(other) == if is_stale { none } else { before }
     }
   }
 
   prove every other: Course { Course.from_key(other.key()) == other } by { key_reads_back(other) }
-  @forget_days_before(Int(today) - days_kept, course)
-  @add(course, run)
+  @add(course, Record { ..run, last_mended: today })
+  @forget_days_before(Int(today) - days_kept)
 }
 
 // Whichever coat a run was on, and whatever else is played, it or a faster one is there to race for
@@ -62,8 +69,12 @@ pub fn Records.enter(edit self, course: Course, run: Record, today: u32) {
 pub proof fn a_best_lasts(records: Records, first: Finish, later: [Finish]) {
   require every finish in later { finish.day <= first.day + 30 }
   claim if saved_in_turn(records, first, later) is some(after) {
-    after.get(first.course) is some(kept) and kept.ticks <= first.run.ticks
+    after.get(first.course) is some(kept)
+      and kept.ticks <= first.run.ticks
+      and kept.last_mended >= first.day
   }
+
+  if later.size > 0 { a_best_lasts(records, first, later[..later.size - 1]) }
 }
 
 pub data Finish { course: Course, run: Record, day: u32 }
@@ -87,12 +98,12 @@ fn Records.add(edit self, course: Course, run: Record) {
   @by_course[course.key()] = if @get(course) is some(best) { merged(best, run) } else { run }
 }
 
-// Coats of the day would otherwise fill the browser's storage in time. The one that's being played
-// is spared, since a friend's link can lead to an old one.
-fn Records.forget_days_before(edit self, first_kept: Int, playing: Course) {
-  claim @get(playing) == (old self).get(playing)
-
-  @by_course.retain((key, _) => key == playing.key() or not is_day_before(key, first_kept))
+// Coats of the day would otherwise fill the browser's storage in time. A friend's link can lead to
+// an old one, so any that was mended lately is spared.
+fn Records.forget_days_before(edit self, first_kept: Int) {
+  @by_course.retain((key, record) => {
+    record.last_mended >= first_kept or not is_day_before(key, first_kept)
+  })
 }
 
 fn is_day_before(key: Str, first_kept: Int) -> Bool {
@@ -110,5 +121,6 @@ fn merged(best: Record, run: Record) -> Record {
     beat_tailor: best.feats.beat_tailor or run.feats.beat_tailor,
   }
 
-  Record { ..if run.ticks < best.ticks { run } else { best }, feats }
+  last_mended = max(best.last_mended, run.last_mended)
+  Record { ..if run.ticks < best.ticks { run } else { best }, feats, last_mended }
 }
