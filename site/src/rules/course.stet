@@ -37,15 +37,18 @@ pub fn Course.next(self) -> Course? {
 // The coat as the player first finds it. It starts whole, and only shifts are made to it.
 pub fn Course.slipped_coat(self) -> Coat {
   claim result.wanted == @design().pattern()
+  claim not result.is_mended()
 
   var coat = Coat(@design().pattern())
   var rng = random.new(@seed())
   var slipped = List<Strip>()
   for count in 0..@design().slips {
+    invariant count == 0 or not coat.is_mended()
+
     // The slants take turns, so that the strips cross and their order matters.
     slant = Slant.all[(@seed() + count) % 2]
     choices = worsening_shifts(coat, slant).filter(shift => not slipped.has(shift.strip))
-    shift = rng.choice(choices) else continue
+    shift = rng.choice(choices) else panic("every design has a strip left to slip")
     coat.shove(shift)
     slipped.push(shift.strip)
   }
@@ -80,6 +83,7 @@ fn Course.seed(self) -> Int {
 // The shifts of long strips that would leave more diamonds astray than there are now.
 fn worsening_shifts(coat: Coat, slant: Slant) -> List<Shift> {
   claim every shift in result { coat.wanted.has_strip(shift.strip) }
+  claim every shift in result { coat.worn.shifted(shift) != coat.wanted }
 
   spots = coat.worn.spots
   var shifts = List<Shift>()

@@ -22,6 +22,9 @@ pub fn Pattern.drawn(drawing: Str) -> Pattern {
 }
 
 pub fn Pattern.count_differences(self, other: Pattern) -> Int {
+  claim result
+    == range_list(0, @colors.size).count(index => other.colors.get(index) != @colors[index])
+
   var count = 0
   for index, color in @colors {
     if other.colors.get(index) != color { count += 1 }

@@ -37,7 +37,11 @@ pub fn Run.new(coat: Coat) -> Run {
 // Starts somewhere else than at the collar.
 pub fn Run.with_skater(coat: Coat, skater: Skater) -> Run { Run { ..Run(coat), skater } }
 
-pub fn Run.is_finished(self) -> Bool { @coat.is_mended() }
+pub fn Run.is_finished(self) -> Bool {
+  claim result == (@coat.worn.colors == @coat.wanted.colors)
+
+  @coat.is_mended()
+}
 
 // The diamond under the button and its color, or none on the lining.
 pub fn Run.diamond_under(self) -> (Spot, Color)? {

@@ -34,6 +34,9 @@ pub data Shift { strip: Strip, is_downward: Bool }
 pub fn Shift.through(spot: Spot, way: Way) -> Shift {
   claim result.way() == way
 
+  // The diamonds slide down the coat just when the way points down it.
+  claim result.is_downward == (way.down > 0)
+
   // It moves just the diamonds that lie on the line through the spot in that direction.
   claim every other: Spot {
     result.strip.has(other)
@@ -44,6 +47,9 @@ pub fn Shift.through(spot: Spot, way: Way) -> Shift {
 }
 
 pub fn Shift.way(self) -> Way {
+  // The picture of a slide, and the chalk's arrows, go the way that the diamonds do.
+  claim result.slant == @strip.slant and (result.down > 0) == @is_downward
+
   match @strip.slant {
     :falling => if @is_downward { :down_right } else { :up_left }
     :rising => if @is_downward { :down_left } else { :up_right }
