@@ -63,3 +63,14 @@ test "the page takes up the first version's links" {
       and tab.count(css(".toast")) == 0
   }
 }
+
+test "a run of over half an hour is saved, but can't be copied as a challenge" {
+  set_time_limit(5m)
+  tab = open_tab("/")
+
+  // These are the fewest frames at which the clock keeps real time.
+  tab.set_frame_rate(10)
+  mend_after(tab, 30m)
+  expect tab.texts(css(".curtain-call button")) == ["Race this run", "Next coat"]
+  expect tab.has_text(css("#coat-understudy small"), "★★☆ 30:0")
+}

@@ -24,3 +24,20 @@ test "a diagonal heading runs along a strip" {
   heading = heading_toward(Vector { x: F64(way.across), y: F64(way.down) }) else panic("a push")
   expect (small.direction(heading) - small.stride(way).with_length(1.0)).length() < 1e-9
 }
+
+test "any point is on the one diamond whose outline is round it, or else on the lining" (
+  design: Design,
+  x: u16,
+  y: u16,
+) {
+  pattern = design.pattern()
+  panel = Rink.for_pattern(pattern)
+  point = Vector { x: F64(x % 6001), y: F64(y % 6001) } * 0.1
+  for spot in pattern.spots {
+    away = point - panel.center(spot)
+    reach = away.x.abs() / panel.half_width + away.y.abs() / panel.half_height
+
+    // A point that's on a seam may go to either side.
+    if not reach.is_near(1.0, 1e-9) { expect (panel.spot_under(point) == spot) == (reach < 1.0) }
+  }
+}

@@ -1,3 +1,4 @@
+import random
 import ./course { Course }
 import ./shift { Way }
 import ./wardrobe { Design }
@@ -29,4 +30,26 @@ test "every strip of every coat can be shoved both ways, without moving any othe
     while run.shoves == 0 and run.ticks < 10 * ticks_a_second { run.step(input_toward(run, shift)) }
     expect run.shoves == 1 and run.coat.worn == coat.worn.shifted(shift)
   }
+}
+
+// He steers as a drag can, with sixteen headings.
+test "the keyboard's eight headings can line up every one of those shoves too" {
+  set_time_limit(120s)
+  coat = Course.wardrobe(each(Design.all)).slipped_coat()
+  var unseen =
+    Set.of(coat.worn.spots.flat_map(spot => Way.all.map(way => Shift.through(spot, way))))
+  var rng = random.new(1)
+  for _ in 0..10_000 {
+    if unseen.is_empty() { break }
+    var run = Run(coat)
+    for _ in 0..5 {
+      input = Input { heading: Heading.of(rng.below(8) * 2) }
+      for _ in 0..20 + rng.below(120) {
+        run.step(input)
+        if run.shoves == 0 and run.aim() is some(shift) { unseen.swap_remove(shift) }
+      }
+    }
+  }
+
+  expect unseen.is_empty()
 }

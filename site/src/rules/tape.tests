@@ -21,6 +21,11 @@ test "a tape reads back from its text" (holds: List<(Input, u8)>) {
   expect Tape.from_text(tape.text()) == tape
 }
 
+test "so does a tape of holds that last for hours" (holds: List<(Input, u32)>) {
+  tape = Tape { holds: holds.map(((input, ticks)) => Hold { input, ticks: max(Int(ticks), 1) }) }
+  expect Tape.from_text(tape.text()) == tape
+}
+
 test "text that isn't a tape is refused" {
   expect Tape.from_text(each("4", "c", "c0", "z3", "c3 ", "c-3", "é1", "c99999999999")) is none
 }
