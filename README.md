@@ -9,6 +9,13 @@ It's a web page of HTML and SVG, written in Stet. Stet's pages are experimental,
     stet prove          # proves the claims
     stet release        # writes the site to site/dist
 
+## Questions for the owner
+
+- **Should a bounce be able to shove a strip?** A button that glances off the piping onto a diamond's tip, while it's still steered at the piping, can count as turning sharply. That happened in about one of 7,000 random runs with no brake and no sharp turn. It's been left, since any change to the skating spoils some saved ghosts and links. The alternative is a second version of the skating, with the first kept for old tapes.
+- **Should daily records be dropped at all?** They go after 30 days, to save storage, so a device whose clock is far ahead drops them all when a run is finished. The alternative is to keep them. A minute's dragging is a few kilobytes, of about five megabytes.
+- **What should happen to damaged records?** A saved best isn't played through as a link is, so a time that was edited by hand stands. One record that can't be read hides them all, with no notice, and the next save moves their text to `harlequin.records.unread`. The alternative is to check each record, and keep the good ones.
+- **Should a best be sendable later?** A run can only be copied as a challenge from its result card, and only if it took no more than half an hour.
+
 ## How to play
 
 | To | Keyboard | Mouse or touch |
@@ -28,6 +35,7 @@ A coat earns a star for being mended, one for par, and one for beating the Tailo
 - A brake that's too slow stirs its strip, which settles back. The lining round the edge handles as velvet does, and has no strip to shove.
 - Par is the number of strips that slipped. There may be a shorter way. Hints and pauses cost nothing. A dead heat doesn't beat the Tailor, or replace a best.
 - The clock starts with the first move, and leaving the window pauses it.
+- The brake is on while Space, the mouse or any finger holds it. A drag steers by how it moves in the window, even if the page scrolls.
 - The coat of the day changes at midnight UTC, when the page is next loaded. Records are kept in the browser. Once a daily coat is more than 30 days old, and hasn't been mended for as long, its record is dropped when a run on another coat is next finished.
 - A link holds a run's inputs, and is only accepted if playing them mends the coat. A run of over half an hour can't be sent.
 - Ghosts are inputs too, so a change to the skating or to a coat would spoil the links and best runs that people already have. rules/first_version.tests pins both, and shouldn't be recorded anew to let such a change through.
@@ -40,21 +48,21 @@ The proofs cover the rules in site/src/rules/, for every input, and say nothing 
 |-|-|-|
 | **Strips settle by whole diamonds** | A skid runs for a fixed number of ticks. The pattern changes only on its last, and then either not at all or by one strip moving one place along its length, with the end diamond wrapping round. The slide starts from the strip's place and ends on a whole diamond. | That the coats have no gaps, so that the next place is the diamond beside it. How a sliding strip is drawn. |
 | **The number of each color never changes** | A coat always has the same diamonds as its finished pattern. | That the page draws those diamonds. |
-| **The skid's direction picks the strip** | It's the diagonal through the button's diamond that runs with the skid, both across the coat and down it, or the clockwise one for a level or upright skid. A brake or a sharp turn shoves it if the button is fast enough and on a diamond, and nothing else does. That's also the shift that the game aims at. | Finding the diamond under the button, how fast is fast enough, that a sharp turn is one beyond 120 degrees, and drawing the aim. |
-| **Every repair changes the course** | The button glides and skids by the fabric of the diamond that's under it now. That's silk for the three pale colors, and velvet for the rest and for the lining. | How the two fabrics differ, and that the button stays on the coat. |
-| **Every pattern can be put back** | The reverse of a shift undoes it. Every coat, at the start and after any shoves, has a list of shifts of its own strips that mends it. The list is empty just when the coat is mended. The hint is its first shift, and making that shortens it. | That the chalk draws the hint. That each course starts out astray. That a player can really skate the shifts: the Tailor, who has only the player's controls, shoves every strip of the eight coats both ways, and mends them and a year of daily coats in par. |
+| **The skid's direction picks the strip** | It's the diagonal through the button's diamond that runs with the skid, both across the coat and down it, or the clockwise one for a level or upright skid, and its diamonds slide with the skid. A brake or a sharp turn shoves it if the button is fast enough and on a diamond, and nothing else does. That's also the shift that the game aims at. | Finding the diamond under the button, how fast is fast enough, that a sharp turn is one beyond 120 degrees, and drawing the aim. |
+| **Every repair changes the course** | The button glides by the fabric of the diamond that's under it now, and a skid is told that fabric. That's silk for the three pale colors, and velvet for the rest and for the lining. | How the two fabrics differ, where a skid leaves the button and how fast, and that the button stays on the coat. |
+| **Every pattern can be put back** | Every course starts out astray, and the reverse of a shift undoes it. Every coat, at the start and after any shoves, has a list of shifts of its own strips that mends it. The list is empty just when the coat is mended. The hint is its first shift, and making that shortens it. | That the chalk draws the hint. That a course never runs out of strips to slip, which would panic: a test tries every roll of the dice. That a player can really skate the shifts: the Tailor, who steers as a drag can, shoves every strip of the eight coats both ways, and mends them and a year of daily coats in par. The keyboard can line up each of those shoves too. |
 | **A ghost repeats its run** | A run's tape holds just the inputs that it was given. A ghost with that tape, on the same coat, is where the player was on every tick, even if it joins late. It makes no difference to the player's run. | That the page gives each rival the right tape, and draws its ghost. Writing a tape as text and reading it back. |
 | **A link is a real run** | Once read, it's accepted just when its inputs mend its coat on their last tick, within half an hour. Every finished run within that time makes a challenge that passes this, and a longer one makes none. A course's name reads back as that course. | That the page names the course that was raced. The rest of the link's text, and copying and opening it. |
-| **Stars and bests** | A run's ticks and shoves are counted exactly. Equaling par makes it, and only a lower time beats the Tailor. Saving a run keeps the faster of it and the old best, with its own tape, and every star of both. That best, or a faster one, outlasts whatever is saved in the next 30 days. Saving touches no other record, except to drop those of daily coats that are more than 30 days old and haven't been mended for as long. | That the page passes the right course, par, time and day, and that the records outlast a reload and a second tab. |
+| **Stars and bests** | A run ends just when every diamond has the right color, and its ticks and shoves are counted exactly. Equaling par makes it, and only a lower time beats the Tailor. Saving a run keeps the faster of it and the old best, with its own tape, and every star of both. That best, or a faster one, outlasts whatever is saved in the next 30 days. Saving touches no other record, except to drop those of daily coats that are more than 30 days old and haven't been mended for as long. | That the page passes the right course, par, time and day, and that the records outlast a reload and a second tab. |
 
 These are only tested too:
 
 - That the coats and the skating are the first version's. The tests pin the eight coats, two years of daily ones, thirteen links, the Tailor's times, and every bit of the button's path through five minutes of blundering on each coat. The links are also played by the page's JavaScript, but only in Chromium and Stet's simulated browser.
 - The controls, the clock, pausing, the change of day, and the figures that the page shows, which page tests read back.
 
-Indexes, sums and conversions that the compiler can't prove safe are checked as the page runs, and so is the form of the saved records when they're read. Unlike a link, a saved best isn't played through first, so its time is taken on trust.
+Indexes, sums and conversions that the compiler can't prove safe are checked as the page runs, and so is the form of the saved records when they're read.
 
-No test listens to the sound, watches the sparks and the shimmer, or plays on the page for the half hour after which **Copy a challenge** is left out.
+No test listens to the sound, or watches the sparks and the shimmer.
 
 ## The code
 

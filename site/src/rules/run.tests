@@ -126,11 +126,22 @@ test "braking on the lining stops the button, and moves nothing" {
   expect run.shoves == 0 and run.skater.speed() < 1.0
 }
 
-test "steering into the piping is never taken for a sharp turn" {
+test "steering straight into the piping is never taken for a sharp turn" {
   heading = Heading.of(each(0..16))
   var run = Run.with_skater(pierrot(), passing(each(silk, velvet), :up_left, 0.0).skater)
   hold(edit run, Input { heading }, 600)
   expect run.shoves == 0
+}
+
+// README.md asks the owner about this, since changing it would spoil some people's ghosts.
+test "but a glancing bounce onto a diamond's tip is" {
+  var run = Run(Course.wardrobe(:finale).slipped_coat())
+  hold(edit run, Input { heading: 2 }, 44)
+  hold(edit run, steer_down_left, 164)
+  hold(edit run, Input { heading: 8 }, 26)
+  expect run.shoves == 0 and run.skid is none and run.skater.position.x < 1.0
+  run.step(Input { heading: 8 })
+  expect run.skid?.bites == true
 }
 
 test "the clock stops when the coat is mended" {

@@ -12,8 +12,8 @@ pub const top_speed = 400.0
 // At this speed or more, an edge that digs in takes its strip along.
 pub const biting_speed = 150.0
 
-// Even from top speed, the button comes off the piping too slowly to bite. Otherwise steering into
-// the piping would count as a sharp turn.
+// Even from top speed, a button that meets the piping head on comes off it too slowly to bite.
+// Otherwise steering into the piping would count as a sharp turn. A glancing bounce still can.
 const bounce = 0.3
 
 const braking_drag = 14.0
