@@ -1,7 +1,14 @@
 // Ways to play the page and to read it back, for the page tests.
-import test_tabs { BrowserTab, css, wait }
+import test_tabs { BrowserTab, css, open_blank_tab, wait }
 import ./rules/cloth { Color }
 import ./rules/vector { Vector }
+
+pub fn open_with_records(stored: Str) -> BrowserTab {
+  tab = open_blank_tab()
+  tab.store(:local, "harlequin.records", stored)
+  tab.visit("/")
+  tab
+}
 
 // The colors of the coat's diamonds as their letters, in reading order.
 pub fn coat_letters(tab: BrowserTab) -> Text {

@@ -1,6 +1,8 @@
 import json
 import test_tabs { BrowserTab, css, open_blank_tab, open_tab, wait }
-import ./helpers { clock, coat_letters, dig_in, hold, mend_after, play, run_up, slipped }
+import ./helpers {
+  clock, coat_letters, dig_in, hold, mend_after, open_with_records, play, run_up, slipped,
+}
 import ./rules/records { Feats }
 import ./rules/wardrobe { Design }
 
@@ -206,3 +208,38 @@ test "two tabs that run at the same time both keep the faster run" {
   expect not slow.is_visible("New best")
   for tab in [quick, slow] { expect first_hanger(tab) == "★★★ {clock(quick).to_fixed(2)}" }
 }
+
+const notice = "Some of your saved records couldn't be read, so their coats show as unmended."
+
+fn notices(tab: BrowserTab) -> List<Text> { tab.texts(css(".toast")) }
+
+test "a record that can't be read costs only itself, and the page says so until the next save" {
+  set_time_limit(120s)
+  good = `{"ticks":72,"tape":"e40c1m31","feats":{"made_par":true,"beat_tailor":true}}`
+  stored = `{"by_course":{"understudy":` + good + `,"arlecchino":{"ticks":"x"}}}`
+  tab = open_with_records(stored)
+  expect tab.texts(css(".scoreboard h2")) == ["Arlecchino"] and notices(tab) == [notice]
+  expect first_hanger(tab) == "★★★ 0.72" and tab.texts(css("#coat-arlecchino small")) == ["2 slips"]
+  tab.reload()
+  expect notices(tab) == [notice]
+
+  tab.click(css("#coat-understudy"))
+  expect tab.is_visible("0.72 to beat")
+  mend_in(tab, 401)
+  tab.reload()
+  expect first_hanger(tab) == "★★★ 0.72" and notices(tab).is_empty()
+  expect tab.stored(:local, "harlequin.records.unread") == stored
+}
+
+test "if none of the records can be read, the game says so and starts afresh" {
+  set_time_limit(120s)
+  tab = open_with_records("[oops")
+  expect tab.texts(css(".scoreboard h2")) == ["Understudy"] and notices(tab) == [notice]
+  expect tab.count(css(".stars")) == 0
+  mend_in(tab, 401)
+  tab.reload()
+  expect first_hanger(tab) == "★★☆ 4.01" and notices(tab).is_empty()
+  expect tab.stored(:local, "harlequin.records.unread") == "[oops"
+}
+
+test "there's no notice when nothing has been saved" { expect notices(open_tab("/")).is_empty() }
