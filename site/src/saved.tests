@@ -243,3 +243,63 @@ test "if none of the records can be read, the game says so and starts afresh" {
 }
 
 test "there's no notice when nothing has been saved" { expect notices(open_tab("/")).is_empty() }
+
+const bests: List<(Text, Text, Text)> = [
+  ("arlecchino", "e37c1m36d74p37f37n58Q31", "3.11"),
+  ("day20878", "q900", "9.00"),
+  ("pierrot", "e35g35b35o35g35h35c35i35c35d15Q31b24c35o45g31", "4.96"),
+]
+
+fn entry_for(key: Str, tape: Str, time: Str) -> Text {
+  feats = Feats { made_par: true, beat_tailor: false }
+  ticks = u32(time.replace(".", "").to_int() else panic("it's a time"))
+  "\"{key}\":{json.encode(Record { ticks, tape, feats })}"
+}
+
+// Some of these leave the text as JSON, and most don't.
+fn damaged_forms(entry: Str) -> List<Text> {
+  (key, _) = entry.cut(':')
+  [
+    "{key}:null",
+    entry.replace(`"ticks":`, `"ticks":-`),
+    entry.replace("true", `"yes"`),
+    entry.replace(`"tape"`, `"tap"`),
+    entry.replace(`"tape":"`, `"tape":`),
+    entry.replace("}}", "}"),
+    "{entry}}}",
+    Text(entry[1..]),
+    Text(entry[..entry.size / 2]),
+    Text(entry[entry.size / 2..]),
+  ]
+}
+
+fn expect_bests_but(tab: BrowserTab, victim: Int) {
+  for at, (key, _, time) in bests {
+    hanger = tab.texts(css("#coat-{key} small"))[0]
+    if at == victim {
+      expect hanger.ends_with(" slips")
+    } else {
+      tab.click(css("#coat-{key}"))
+      expect hanger == "★★☆ {time}" and tab.is_visible("{time} to beat")
+    }
+  }
+}
+
+test "however one record is damaged, the others show with their ghosts, and outlast a save" {
+  set_time_limit(120s)
+  (victim, form) = (each(0..3), each(0..10))
+  var entries = bests.map(((key, tape, time)) => entry_for(key, tape, time))
+  entries[victim] = damaged_forms(entries[victim])[form]
+  stored = `{"by_course":{` + entries.join(",") + "}}"
+  tab = open_with_records(stored)
+  expect_bests_but(tab, victim)
+  expect notices(tab) == [notice]
+
+  tab.set_frame_rate(10)
+  tab.click(css("#coat-understudy"))
+  mend_after(tab, 0s)
+  tab.reload()
+  expect_bests_but(tab, victim)
+  expect first_hanger(tab).starts_with("★") and notices(tab).is_empty()
+  expect tab.stored(:local, "harlequin.records.unread") == stored
+}
