@@ -12,9 +12,16 @@ It's a web page of HTML and SVG, written in Stet. Stet's pages are experimental,
 ## Questions for the owner
 
 - **Should a bounce be able to shove a strip?** A button that glances off the piping onto a diamond's tip, while it's still steered at the piping, can count as turning sharply. That happened in about one of 7,000 random runs with no brake and no sharp turn. It's been left, since any change to the skating spoils some saved ghosts and links. The alternative is a second version of the skating, with the first kept for old tapes.
-- **Should daily records be dropped at all?** They go after 30 days, to save storage, so a device whose clock is far ahead drops them all when a run is finished. The alternative is to keep them. A minute's dragging is a few kilobytes, of about five megabytes.
-- **What should happen to damaged records?** A saved best isn't played through as a link is, so a time that was edited by hand stands. One record that can't be read hides them all, with no notice, and the next save moves their text to `harlequin.records.unread`. The alternative is to check each record, and keep the good ones.
 - **Should a best be sendable later?** A run can only be copied as a challenge from its result card, and only if it took no more than half an hour.
+
+## Records, bounces and links
+
+**Damage to one record never costs another.** A record that can't be read leaves its coat unmended. Every other best, star and ghost shows, and outlasts the next save, even if the text round it is cut short or is no longer JSON. While anything can't be read, the page says so each time that it opens. The next save keeps the whole damaged text under `harlequin.records.unread`, and the notice stops. If nothing can be read, the game starts afresh, with that notice.
+
+There are two limits:
+
+- **Daily records go after 30 days,** to save storage. Once a daily coat is more than 30 days old, and hasn't been mended for as long, its record is dropped when a run on another coat is next finished. So a device whose clock is far ahead drops them all.
+- **A record that can be read is believed.** It isn't played through as a link is, so a time that was edited by hand stands, which fools nobody else. One whose inputs were spoiled keeps its time and its stars.
 
 ## How to play
 
@@ -36,7 +43,7 @@ A coat earns a star for being mended, one for par, and one for beating the Tailo
 - Par is the number of strips that slipped. There may be a shorter way. Hints and pauses cost nothing. A dead heat doesn't beat the Tailor, or replace a best.
 - The clock starts with the first move, and leaving the window pauses it.
 - The brake is on while Space, the mouse or any finger holds it. A drag steers by how it moves in the window, even if the page scrolls.
-- The coat of the day changes at midnight UTC, when the page is next loaded. Records are kept in the browser. Once a daily coat is more than 30 days old, and hasn't been mended for as long, its record is dropped when a run on another coat is next finished.
+- The coat of the day changes at midnight UTC, when the page is next loaded. Records are kept in the browser.
 - A link holds a run's inputs, and is only accepted if playing them mends the coat. A run of over half an hour can't be sent.
 - Ghosts are inputs too, so a change to the skating or to a coat would spoil the links and best runs that people already have. rules/first_version.tests pins both, and shouldn't be recorded anew to let such a change through.
 
@@ -58,6 +65,7 @@ The proofs cover the rules in site/src/rules/, for every input, and say nothing 
 These are only tested too:
 
 - That the coats and the skating are the first version's. The tests pin the eight coats, two years of daily ones, thirteen links, the Tailor's times, and every bit of the button's path through five minutes of blundering on each coat. The links are also played by the page's JavaScript, but only in Chromium and Stet's simulated browser.
+- That damage to one record costs no other. The tests lose, change and add a byte at every place in a record, overwrite stretches of it, and cut the text short at every length. Page tests read back the notice, the hangers, the ghosts and what's kept aside.
 - The controls, the clock, pausing, the change of day, and the figures that the page shows, which page tests read back.
 
 Indexes, sums and conversions that the compiler can't prove safe are checked as the page runs, and so is the form of the saved records when they're read.

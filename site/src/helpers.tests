@@ -58,6 +58,11 @@ pub fn clock(tab: BrowserTab) -> F64 {
 // The diamonds astray, the shoves and the par.
 pub fn figures(tab: BrowserTab) -> List<Text> { tab.texts(css(".scoreboard dd")) }
 
+// What each toast says, without the × that dismisses it.
+pub fn notices(tab: BrowserTab) -> List<Text> {
+  tab.texts(css(".toast")).map(text => text.replace(" ×", ""))
+}
+
 // Mends the first coat in about a second, after standing still with the clock running.
 pub fn mend_after(tab: BrowserTab, delay: Duration) {
   tab.press("up")

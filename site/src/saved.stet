@@ -1,16 +1,44 @@
 // What's kept in the browser between visits.
 import storage
+import widgets/toasts
 import ./rules/course { Course }
 import ./rules/records { Record, Records }
 
-live records_slot = storage.slot("harlequin.records", Records())
+const records_key = "harlequin.records"
+
+// This refuses a text with any damage, and keeps that text aside at the next save.
+live records_slot = storage.slot(records_key, Records(), from_text: Records.from_text)
+
+// This is only read, for the good records in a text that's been refused.
+live text_slot = storage.slot(records_key, "", from_text: as_written)
+
+live damaged_text = if @records_slot.is_unreadable { @text_slot.value } else { "" }
+
 live mute_slot = storage.slot("harlequin.is_muted", false)
 
-pub live records = @records_slot.value
+pub live records = @records_slot.value.with_salvage(@damaged_text)
 pub live is_muted = @mute_slot.value
 
 pub fn toggle_sound() { @mute_slot.set(not @is_muted) }
 
 pub fn add_run(course: Course, run: Record, today: u32) {
-  @records_slot.change(it => it.enter(course, run, today))
+  // A tab that was frozen may not have heard of the latest text.
+  @records_slot.read_again()
+  @text_slot.read_again()
+  damaged = @damaged_text
+  @records_slot.change(it => {
+    it = it.with_salvage(damaged)
+    it.enter(course, run, today)
+  })
 }
+
+task mention_damage {
+  if not @records_slot.is_unreadable { return }
+  toasts.show(
+    "Some of your saved records couldn't be read, so their coats show as unmended.",
+    kind: :warning,
+    duration: 10s,
+  )
+}
+
+fn as_written(text: Str) -> Text? { Text(text) }

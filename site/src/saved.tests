@@ -1,7 +1,7 @@
 import json
 import test_tabs { BrowserTab, css, open_blank_tab, open_tab, wait }
 import ./helpers {
-  clock, coat_letters, dig_in, hold, mend_after, open_with_records, play, run_up, slipped,
+  clock, coat_letters, dig_in, hold, mend_after, notices, open_with_records, play, run_up, slipped,
 }
 import ./rules/records { Feats }
 import ./rules/wardrobe { Design }
@@ -211,8 +211,6 @@ test "two tabs that run at the same time both keep the faster run" {
 
 const notice = "Some of your saved records couldn't be read, so their coats show as unmended."
 
-fn notices(tab: BrowserTab) -> List<Text> { tab.texts(css(".toast")) }
-
 test "a record that can't be read costs only itself, and the page says so until the next save" {
   set_time_limit(120s)
   good = `{"ticks":72,"tape":"e40c1m31","feats":{"made_par":true,"beat_tailor":true}}`
@@ -265,8 +263,8 @@ fn damaged_forms(entry: Str) -> List<Text> {
     entry.replace("true", `"yes"`),
     entry.replace(`"tape"`, `"tap"`),
     entry.replace(`"tape":"`, `"tape":`),
-    entry.replace("}}", "}"),
-    "{entry}}}",
+    entry.replace(`"feats":{`, `"feats":{{`),
+    entry.replace(`,"feats"`, `}},"feats"`),
     Text(entry[1..]),
     Text(entry[..entry.size / 2]),
     Text(entry[entry.size / 2..]),
@@ -302,4 +300,62 @@ test "however one record is damaged, the others show with their ghosts, and outl
   expect_bests_but(tab, victim)
   expect first_hanger(tab).starts_with("★") and notices(tab).is_empty()
   expect tab.stored(:local, "harlequin.records.unread") == stored
+}
+
+test "even a run that betters nothing puts the damage aside" {
+  set_time_limit(120s)
+  tab = open_tab("/")
+  mend_in(tab, 120)
+  damaged = (tab.stored(:local, "harlequin.records") else panic("a run was saved")) + "oops"
+  tab.store(:local, "harlequin.records", damaged)
+  tab.reload()
+  tab.click(css("#coat-understudy"))
+  mend_in(tab, 130)
+  tab.reload()
+  expect first_hanger(tab) == "★★★ 1.20" and notices(tab).is_empty()
+  expect tab.stored(:local, "harlequin.records.unread") == damaged
+}
+
+test "two tabs that opened on the same damage both keep the good records, and the faster run" {
+  set_time_limit(120s)
+  (key, tape, time) = bests[0]
+  stored = `{"by_course":{"finale":{"ti,` + entry_for(key, tape, time) + "}}"
+  (quick, slow) = (open_with_records(stored), open_tab("/"))
+  slow.press("up")
+  mend_in(quick, 120)
+  run_up(slow)
+  dig_in(slow)
+  expect slow.count(css(".curtain-call")) == 1
+  quick.reload()
+  for tab in [quick, slow] {
+    expect first_hanger(tab) == "★★★ 1.20"
+    expect tab.texts(css("#coat-arlecchino small")) == ["★★☆ 3.11"]
+  }
+
+  expect notices(quick).is_empty() and quick.stored(:local, "harlequin.records.unread") == stored
+}
+
+test "the good records outlast a save that finds the storage full" {
+  (key, tape, time) = bests[0]
+  stored = `{"by_course":{` + entry_for(key, tape, time) + `,"finale":`
+  tab = open_with_records(stored)
+  tab.set_storage_full(true)
+  mend_after(tab, 0s)
+  expect tab.texts(css("#coat-arlecchino small")) == ["★★☆ 3.11"]
+  tab.reload()
+  expect tab.texts(css("#coat-arlecchino small")) == ["★★☆ 3.11"] and notices(tab) == [notice]
+}
+
+test "a tab that never heard of a best, or of the damage beside it, still keeps that best" {
+  (key, tape, time) = bests[0]
+  stored = `{"by_course":{"finale":{"ti,` + entry_for(key, tape, time) + "}}"
+  tab = open_with_records(`{"by_course":{` + entry_for("finale", "q900", "9.00") + "}}")
+  tab.store(:local, "harlequin.records", stored, is_heard: false)
+  mend_after(tab, 0s)
+  tab.reload()
+  expect tab.texts(css("#coat-arlecchino small")) == ["★★☆ 3.11"] and notices(tab).is_empty()
+  expect first_hanger(tab).starts_with("★★★")
+
+  // The tab had read this one before it was damaged.
+  expect tab.texts(css("#coat-finale small")) == ["★★☆ 9.00"]
 }

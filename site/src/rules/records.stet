@@ -1,5 +1,6 @@
 // The player's best on each course.
 import json { Json }
+import ./challenge { Challenge }
 import ./course { Course, key_reads_back }
 import ./run { Run }
 
@@ -19,6 +20,55 @@ pub Records is Json
 
 pub fn Records.new() -> Records { Records {} }
 
+// The saved records, or none if any part of them can't be read.
+pub fn Records.from_text(text: Str) -> Records? {
+  // Damage can leave good JSON that has its records in a field that nothing reads.
+  whole = try json.try_decode<Records>(text)
+  if salvage(text).size > whole.by_course.size { none } else { whole }
+}
+
+// A page that was open when its text was damaged still has the records that it read before.
+pub fn Records.with_salvage(take self, damaged: Str) -> Records {
+  var all = self
+  for key, record in salvage(damaged) {
+    all.by_course[key] = if all.by_course.get(key) is some(best) {
+      merged(best, record)
+    } else {
+      record
+    }
+  }
+
+  all
+}
+
+// Every record that can be read, whatever has become of the text round it. One is found by its own
+// braces and name alone, so that a quote or a brace that's astray elsewhere can't hide it.
+fn salvage(text: Str) -> Map<Text, Record> {
+  var by_course = Map<Text, Record>(), openings = List<Int>()
+  for at, byte in text.bytes {
+    if byte == '{' { openings.push(at) }
+    if byte != '}' { continue }
+    start = openings.pop() else continue
+    key = name_at_end(text[..start]) else continue
+    record = json.try_decode<Record>(text[start..=at]) else continue
+
+    // A damaged name may be that of another coat, whose own record is the one that mends it.
+    if by_course.get(key) is some(first) and Challenge.from_text("{key}-{first.tape}") is not none {
+      continue
+    }
+
+    by_course[key] = record
+  }
+
+  by_course
+}
+
+// The name in a text that ends as `"name":` does.
+fn name_at_end(text: Str) -> Str? {
+  quoted = (try text.trim_end().strip_suffix(":")).trim_end()
+  (try quoted.strip_suffix("\"")).cut_last('"').1
+}
+
 pub fn Feats.earned_by(run: Run, par: Int, tailor_ticks: Int?) -> Feats {
   // Par is made by equaling it, but a dead heat doesn't beat the Tailor.
   claim result.made_par == (run.shoves <= par)
@@ -35,7 +85,7 @@ pub fn Feats.stars(self) -> Int {
 
 pub fn Records.get(self, course: Course) -> Record? { @by_course.get(course.key()) }
 
-// This is the only change that other files can make.
+// This is the only way for other files to add a run or to drop a record.
 pub fn Records.enter(edit self, course: Course, run: Record, today: u32) {
   // The course keeps its fastest run, with that run's own tape, and every star that it has earned.
   spec best = (old self).get(course) else run
