@@ -1,5 +1,7 @@
 import test_tabs { BrowserTab, css, open_blank_tab, open_tab, wait }
-import ./helpers { button_place, coat_letters, dig_in, hold, mended, play, points, run_up, slipped }
+import ./helpers {
+  button_place, coat_letters, dig_in, figures, hold, mended, play, points, run_up, slipped,
+}
 
 with test_tabs
 
@@ -319,4 +321,33 @@ test "a drag goes on when another pointer lifts or is interrupted" {
   if each(true, false) { tab.finger_up() } else { tab.cancel_touch() }
   wait(500ms)
   expect tab.count(css(".stick-base")) == 1 and points(tab, "#player", "transform")[0].x < 260.0
+}
+
+test "keys that are held through a bounce off the piping shove nothing" {
+  set_time_limit(120s)
+  (coat, keys, astray) =
+    each(("finale", "c44g164i27q40", "28"), ("pierrot", "g50e37g115i60q40", "8"))
+
+  tab = open_tab("/")
+  tab.click(css("#coat-{coat}"))
+  play(tab, keys)
+  expect figures(tab)[0] == astray and figures(tab)[1] == "0"
+}
+
+test "nor does a drag that's held through a bounce" {
+  set_time_limit(120s)
+  tab = open_tab("/")
+  tab.click(css("#coat-finale"))
+  tab.set_frame_rate(100)
+  for (x, y, time) in [(25.0, 30.0, 440ms), (-25.0, 30.0, 1640ms), (-30.0, 0.0, 270ms)] {
+    tab.point_at(stage, 100.0, 100.0)
+    tab.pointer_down()
+    tab.point_at(stage, 100.0 + x, 100.0 + y)
+    wait(time)
+    tab.pointer_up()
+  }
+
+  expect points(tab, "#player", "transform")[0].x < 5.0
+  wait(500ms)
+  expect figures(tab) == ["28", "0", "6"]
 }

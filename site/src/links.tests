@@ -74,3 +74,14 @@ test "a run of over half an hour is saved, but can't be copied as a challenge" {
   expect tab.texts(css(".curtain-call button")) == ["Race this run", "Next coat"]
   expect tab.has_text(css("#coat-understudy small"), "★★☆ 30:0")
 }
+
+test "an old link whose first shove came from a bounce plays as it did" {
+  text = "pierrot-g50e37g115i60m30a40Q1q30o80a80Q1q30g80c70Q1q30"
+  sent = Challenge.from_text(text) else panic("it's accepted")
+  expect sent.tape.played_on(sent.course.slipped_coat()).shoves == 4
+
+  tab = open_tab("/#ghost={text}")
+  tab.set_frame_rate(10)
+  hold(tab, ["up"], 8s)
+  expect tab.texts(css(".ghost-progress p > *")) == ["7.35 to beat", "Its coat is mended"]
+}
