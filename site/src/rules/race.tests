@@ -1,5 +1,9 @@
+import random
 import ./course { Course }
+import ./input { Heading }
+import ./skater { is_sharp_turn }
 import ./tailor { tailors_tape }
+import ./wardrobe { Design }
 
 const columbine = Course.wardrobe(:columbine).slipped_coat()
 
@@ -44,4 +48,67 @@ test "nothing more is taped after the finish" {
   var race = Race(columbine), playback = Playback(tailors())
   for _ in 0..tailors().ticks() + 50 { race.step(playback.next()) }
   expect race.run.is_finished() and race.tape == tailors()
+}
+
+fn gap_to_piping(race: Race) -> F64 {
+  at = race.run.skater.position
+  min(min(at.x, 600.0 - at.x), min(at.y, 600.0 - at.y))
+}
+
+fn is_sharp(race: Race, heading: Heading) -> Bool {
+  is_sharp_turn(race.run.skater.velocity, race.run.rink.direction(heading))
+}
+
+// Races that have wandered near to the piping at speed. A random run seldom bounces hard.
+fn near_the_piping(design: Design) -> List<Race> {
+  var found = List<Race>(), rng = random.new(1)
+  start = Race(Course.wardrobe(design).slipped_coat())
+  while found.size < 2000 {
+    var race = copy start
+    for _ in 0..5 {
+      input = Input { heading: Heading.of(rng.below(16)) }
+      for _ in 0..20 + rng.below(120) {
+        was_clear = gap_to_piping(race) > 12.0
+        race.step(input)
+        is_fast = race.run.skid is none and race.run.skater.speed() > 200.0
+        if was_clear and gap_to_piping(race) <= 12.0 and is_fast { found.push(race) }
+      }
+    }
+  }
+
+  found
+}
+
+// Holds a heading, and says whether the piping made it look sharp while the button could bite.
+fn expect_no_shove_by_bounce(take race: Race, heading: Heading) -> Bool {
+  // A wider turn can tighten into a sharp one by itself, as the cloth grips.
+  var is_innocent = race.run.skater.velocity.dot(race.run.rink.direction(heading)) >= 0.0
+  var was_at_risk = false
+  for _ in 0..60 {
+    was_sharp = is_sharp(race, heading)
+    if is_innocent and was_sharp and race.run.aim() is not none { was_at_risk = true }
+    race.step(Input { heading })
+    if race.run.skid is not none {
+      expect not is_innocent
+      break
+    }
+
+    is_bounce = gap_to_piping(race) == 0.0
+    if is_bounce and not was_sharp and is_sharp(race, heading) { is_innocent = true }
+  }
+
+  was_at_risk
+}
+
+test "no heading that's held becomes a sharp turn by bouncing, on any coat" {
+  set_time_limit(120s)
+  var at_risk = 0
+  for design in Design.all {
+    for race in near_the_piping(design) {
+      for heading in 0..16 { at_risk += Int(expect_no_shove_by_bounce(race, heading)) }
+    }
+  }
+
+  // Otherwise this would pass without trying anything.
+  expect at_risk >= 30
 }
