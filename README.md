@@ -11,12 +11,15 @@ It's a web page of HTML and SVG, written in Stet. Stet's pages are experimental,
 
 ## Questions for the owner
 
-- **Should a bounce be able to shove a strip?** A button that glances off the piping onto a diamond's tip, while it's still steered at the piping, can count as turning sharply. That happened in about one of 7,000 random runs with no brake and no sharp turn. It's been left, since any change to the skating spoils some saved ghosts and links. The alternative is a second version of the skating, with the first kept for old tapes.
 - **Should a best be sendable later?** A run can only be copied as a challenge from its result card, and only if it took no more than half an hour.
 
 ## Records, bounces and links
 
 **Damage to one record never costs another.** A record that can't be read leaves its coat unmended. Every other best, star and ghost shows, and outlasts the next save, even if the text round it is cut short or is no longer JSON. While anything can't be read, the page says so each time that it opens. The next save keeps the whole damaged text under `harlequin.records.unread`, and the notice stops. If nothing can be read, the game starts afresh, with that notice.
+
+**A bounce shoves nothing.** A heading that wasn't a sharp turn before a bounce off the piping doesn't become one because of it, for as long as it's held, by keys or by a drag. The button glides on, and is still steered that way. A brake or a sharp change of heading shoves even straight after a bounce, and its skid ends as any other does. A heading that's let go and taken again, or a drag that moves to the next of the sixteen, is a change of heading.
+
+**Every ghost repeats just what its player did,** whenever it was saved. A tape has an `x` on each tick where that rule stopped a shove, and an unmarked tick plays as in the first version. So an old link or best in which a bounce shoved a strip still shoves it, and a run with no such bounce has the path, the time and the link that it always had.
 
 There are two limits:
 
@@ -49,22 +52,23 @@ A coat earns a star for being mended, one for par, and one for beating the Tailo
 
 ## The rules, and how they're checked
 
-The proofs cover the rules in site/src/rules/, for every input, and say nothing about a call that panics. No claim reaches the controls, the frame loop, the browser's storage or anything that's drawn. But the page can only play through a `Race`, and it's proved that a race's run is always just what `Run.step` makes of the inputs so far. So the rules of a run hold on the page, whatever inputs it gives.
+The proofs cover the rules in site/src/rules/, for every input, and say nothing about a call that panics. No claim reaches the controls, the frame loop, the browser's storage or anything that's drawn. But the page can only play through a `Race`, and it's proved that a race's run is always just what `Run.step` makes of its tape so far. So the rules of a run hold on the page, whatever inputs it gives.
 
 | Rule | Proved | Where the proof stops, and tests take over |
 |-|-|-|
 | **Strips settle by whole diamonds** | A skid runs for a fixed number of ticks. The pattern changes only on its last, and then either not at all or by one strip moving one place along its length, with the end diamond wrapping round. The slide starts from the strip's place and ends on a whole diamond. | That the coats have no gaps, so that the next place is the diamond beside it. How a sliding strip is drawn. |
 | **The number of each color never changes** | A coat always has the same diamonds as its finished pattern. | That the page draws those diamonds. |
-| **The skid's direction picks the strip** | It's the diagonal through the button's diamond that runs with the skid, both across the coat and down it, or the clockwise one for a level or upright skid, and its diamonds slide with the skid. A brake or a sharp turn shoves it if the button is fast enough and on a diamond, and nothing else does. That's also the shift that the game aims at. | Finding the diamond under the button, how fast is fast enough, that a sharp turn is one beyond 120 degrees, and drawing the aim. |
+| **The skid's direction picks the strip** | It's the diagonal through the button's diamond that runs with the skid, both across the coat and down it, or the clockwise one for a level or upright skid, and its diamonds slide with the skid. A brake, or a sharp turn that isn't excused by a bounce, shoves it if the button is fast enough and on a diamond, and nothing else does. That's also the shift that the game aims at. | Finding the diamond under the button, how fast is fast enough, that a sharp turn is one beyond 120 degrees, and drawing the aim. |
+| **A bounce shoves nothing** | Once a bounce has deflected a heading, a player who holds it without braking stirs nothing and glides on, tick after tick. It stops counting as deflected when it's let go or the button digs in. Nothing else is excused, even by a tape that's written by hand, and a tick is only marked where it would have shoved. | Which bounces deflect a heading: those that throw the button further from one that wasn't sharp. A test tries every heading from 16,000 approaches to the piping. |
 | **Every repair changes the course** | The button glides by the fabric of the diamond that's under it now, and a skid is told that fabric. That's silk for the three pale colors, and velvet for the rest and for the lining. | How the two fabrics differ, where a skid leaves the button and how fast, and that the button stays on the coat. |
 | **Every pattern can be put back** | Every course starts out astray, and the reverse of a shift undoes it. Every coat, at the start and after any shoves, has a list of shifts of its own strips that mends it. The list is empty just when the coat is mended. The hint is its first shift, and making that shortens it. | That the chalk draws the hint. That a course never runs out of strips to slip, which would panic: a test tries every roll of the dice. That a player can really skate the shifts: the Tailor, who steers as a drag can, shoves every strip of the eight coats both ways, and mends them and a year of daily coats in par. The keyboard can line up each of those shoves too. |
-| **A ghost repeats its run** | A run's tape holds just the inputs that it was given. A ghost with that tape, on the same coat, is where the player was on every tick, even if it joins late. It makes no difference to the player's run. | That the page gives each rival the right tape, and draws its ghost. Writing a tape as text and reading it back. |
+| **A ghost repeats its run** | A run's tape holds just the headings and brakes that it was given, and which were excused. A ghost with that tape, on the same coat, is where the player was on every tick, even if it joins late. It makes no difference to the player's run. | That the page gives each rival the right tape, and draws its ghost. Writing a tape as text and reading it back. |
 | **A link is a real run** | Once read, it's accepted just when its inputs mend its coat on their last tick, within half an hour. Every finished run within that time makes a challenge that passes this, and a longer one makes none. A course's name reads back as that course. | That the page names the course that was raced. The rest of the link's text, and copying and opening it. |
 | **Stars and bests** | A run ends just when every diamond has the right color, and its ticks and shoves are counted exactly. Equaling par makes it, and only a lower time beats the Tailor. Saving a run keeps the faster of it and the old best, with its own tape, and every star of both. That best, or a faster one, outlasts whatever is saved in the next 30 days. Saving touches no other record, except to drop those of daily coats that are more than 30 days old and haven't been mended for as long. | That the page passes the right course, par, time and day, and that the records outlast a reload and a second tab. |
 
 These are only tested too:
 
-- That the coats and the skating are the first version's. The tests pin the eight coats, two years of daily ones, thirteen links, the Tailor's times, and every bit of the button's path through five minutes of blundering on each coat. The links are also played by the page's JavaScript, but only in Chromium and Stet's simulated browser.
+- That the coats are the first version's, and so is the skating of a tape with no marks. The tests pin the eight coats, two years of daily ones, thirteen links, the Tailor's times, and every bit of the button's path through five minutes of blundering on each coat. The links are also played by the page's JavaScript, but only in Chromium and Stet's simulated browser.
 - That damage to one record costs no other. The tests lose, change and add a byte at every place in a record, overwrite stretches of it, and cut the text short at every length. Page tests read back the notice, the hangers, the ghosts and what's kept aside.
 - The controls, the clock, pausing, the change of day, and the figures that the page shows, which page tests read back.
 

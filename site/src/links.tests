@@ -1,5 +1,5 @@
 import test_tabs { css, open_tab, wait }
-import ./helpers { clock, coat_letters, hold, mend_after, slipped }
+import ./helpers { clock, coat_letters, figures, hold, mend_after, play, slipped }
 import ./rules/course { Course }
 import ./rules/first_version { old_links }
 import ./rules/tailor { tailors_tape }
@@ -84,4 +84,22 @@ test "an old link whose first shove came from a bounce plays as it did" {
   tab.set_frame_rate(10)
   hold(tab, ["up"], 8s)
   expect tab.texts(css(".ghost-progress p > *")) == ["7.35 to beat", "Its coat is mended"]
+}
+
+test "a run that glided on from a bounce is sent with its time, and its ghost glides on too" {
+  set_time_limit(120s)
+  tab = open_tab("/")
+  tab.click(css("#coat-pierrot"))
+  play(tab, "g50e37g115i60q40o40Q1q30o100c60Q1q30o30a40Q1q30")
+  expect clock(tab) == 6.65 and figures(tab) == ["0", "3", "3"]
+  tab.click("Copy a challenge")
+  (_, run) = (tab.copied() else "").cut('#')
+
+  // The first shove that the player made began at 3.42.
+  friend = open_tab("/#{run else ""}", browser: "friend")
+  friend.set_frame_rate(10)
+  hold(friend, ["up"], 3300ms)
+  expect friend.texts(css(".ghost-progress p > *")) == ["6.65 to beat", "8 astray on its coat"]
+  wait(4s)
+  expect friend.is_visible("Its coat is mended")
 }

@@ -5,7 +5,9 @@ import ./vector { Vector }
 // a whole run can be written into a link.
 pub type Heading = Int where 0 <= it < 16
 
-pub data Input { heading: Heading? = none, is_braking: Bool = false }
+// `is_excused` marks a tick whose heading is a sharp turn only because of a bounce, and so shoves
+// nothing. The first version had no such mark, which is why its tapes still play as they did.
+pub data Input { heading: Heading? = none, is_braking: Bool = false, is_excused: Bool = false }
 
 // These are whole numbers and not sines, since a ghost has to skate the same in every browser.
 const compass: List<(Int, Int)> = [

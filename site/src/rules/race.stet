@@ -45,22 +45,30 @@ pub fn Race.set_ghost(edit self, tape: Tape?) {
 }
 
 pub fn Race.step(edit self, input: Input) {
-  claim identical(some(@run), (old @run).stepped(input))
+  spec taped = (old @run).excusing(input)
+  claim identical(some(@run), (old @run).stepped(taped))
   claim if (old @run).is_finished() {
     identical(self, old self)
   } else {
-    @tape.inputs() == old @tape.inputs() + [input]
+    @tape.inputs() == old @tape.inputs() + [taped]
   }
 
   claim @ghost?.playback.tape == old @ghost?.playback.tape
+
+  // A player who goes on holding a deflected heading moves nothing, and it stays deflected.
+  spec is_holding = input.heading is not none and input.heading == old @run.deflected
+  claim if is_holding and not input.is_braking and old @run.skid is none {
+    @run.skid is none and @run.coat == old @run.coat and @run.deflected == input.heading
+  }
 
   if @run.is_finished() { return }
   if @ghost is some(ghost) {
     proof one_more_input(@start, ghost.playback.tape.inputs(), @run.ticks)
   }
 
-  @tape.record(input)
-  @run.step(input)
+  played = @run.excusing(input)
+  @tape.record(played)
+  @run.step(played)
   if edit @ghost is some(ghost) { ghost.step() }
 }
 

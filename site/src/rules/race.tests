@@ -112,3 +112,26 @@ test "no heading that's held becomes a sharp turn by bouncing, on any coat" {
   // Otherwise this would pass without trying anything.
   expect at_risk >= 30
 }
+
+test "the ghost of a run that glided on from a bounce does so too, from its tape's text" {
+  finale = Course.wardrobe(:finale).slipped_coat()
+  holds: List<(Input, u8)> = [
+    (Input { heading: 2 }, 44),
+    (Input { heading: 6 }, 164),
+    (Input { heading: 8 }, 60),
+  ]
+  var first = Race(finale), again = Race(finale)
+  skate(edit first, holds)
+  expect first.tape.text().starts_with("c44g164i26xi") and first.run.shoves == 0
+  again.set_ghost(Tape.from_text(first.tape.text()))
+  skate(edit again, [(Input {}, 200), (Input {}, 68)])
+  expect again.ghost?.run == first.run
+}
+
+test "the Tailor's lesson is played just as he taped it" {
+  coat = Course.wardrobe(each(Design.all)).slipped_coat()
+  his = tailors_tape(coat) else panic("the Tailor mends every coat")
+  var race = Race(coat), playback = Playback(his)
+  for _ in 0..his.ticks() { race.step(playback.next()) }
+  expect race.run.is_finished() and race.tape == his
+}

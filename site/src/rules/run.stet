@@ -2,10 +2,10 @@
 // same inputs always play out the same way.
 import ./cloth { Color, Fabric }
 import ./coat { Coat }
-import ./input { Input }
+import ./input { Heading, Input }
 import ./rink { Rink }
 import ./shift { Shift, Spot }
-import ./skater { Skater, biting_speed, is_sharp_turn, skid_way }
+import ./skater { Bounce, Skater, biting_speed, is_sharp_turn, skid_way }
 import ./skid { Skid, skid_ticks }
 import ./vector { Vector }
 
@@ -25,11 +25,15 @@ pub type Run {
   pub readonly skid: Skid? = none,
   pub readonly ticks: Int = 0,
   pub readonly shoves: Int = 0,
+
+  // The heading that a bounce threw the button away from, if it's been held ever since.
+  pub readonly deflected: Heading? = none,
 }
   claim if @skid is some(dug) { @coat.wanted.has_strip(dug.shift.strip) }
 
 pub fn Run.new(coat: Coat) -> Run {
   claim result.coat == coat and result.skid is none and result.ticks == 0 and result.shoves == 0
+  claim result.deflected is none
 
   Run { coat, rink: Rink.for_pattern(coat.wanted), skater: Skater { position: starting_point } }
 }
@@ -102,6 +106,22 @@ pub fn Run.button_at(self, lead: F64) -> Vector {
   )
 }
 
+// A player's input as it's played and taped. It's only marked where the mark stops a shove, so any
+// other run has the tape that it would have had in the first version.
+pub fn Run.excusing(self, input: Input) -> Input {
+  claim result.heading == input.heading and result.is_braking == input.is_braking
+
+  // A brake is never excused, and nor is a change of heading.
+  claim if result.is_excused { not input.is_braking and input.heading == @deflected }
+  claim if result.is_excused { @aim() is not none and @turns_sharply(input) }
+
+  is_excused = @holds_deflected(input)
+    and not input.is_braking
+    and @aim() is not none
+    and @turns_sharply(input)
+  Input { ..input, is_excused }
+}
+
 pub fn Run.step(edit self, input: Input) {
   claim @coat.wanted == old @coat.wanted and identical(@rink, old @rink)
   claim if (old self).is_finished() { identical(self, old self) }
@@ -135,11 +155,13 @@ pub fn Run.step(edit self, input: Input) {
   }
 
   // Braking or turning sharply makes the shift that the game was aiming at, and nothing else
-  // makes one. Gliding and gentle turns don't even stir the cloth.
+  // makes one. Gliding and gentle turns don't even stir the cloth. A tape can only excuse a heading
+  // that was deflected, so a link that's written by hand can't skate as no player could.
   spec is_free = not (old self).is_finished() and old @skid is none
   spec is_digging = input.is_braking
     or (input.heading is some(heading)
-      and is_sharp_turn(old @skater.velocity, (old @rink).direction(heading)))
+      and is_sharp_turn(old @skater.velocity, (old @rink).direction(heading))
+      and not (input.is_excused and old @deflected == heading))
   claim if is_free {
     @shoving() == if is_digging { (old self).aim() } else { none }
   }
@@ -154,16 +176,23 @@ pub fn Run.step(edit self, input: Input) {
 
   claim if is_free and @skid is some(dug) { dug.fabric == fabric }
 
+  // A heading counts as deflected from its bounce until it's let go, or the button digs in.
+  spec is_deflected = old @deflected == input.heading or (old self).is_deflected_now(input)
+  claim if is_free {
+    @deflected == if is_deflected and @skid is none { input.heading } else { none }
+  }
+
   if @is_finished() { return }
   @ticks += 1
   if @skid is some(dug) {
     @ride(dug, input)
   } else if @skid_from_here() is some(dug) and @digs_in(dug, input) {
     @skid = dug
+    @deflected = none
   } else if input.is_braking {
-    @skater.brake()
+    @note_deflection(input, @skater.brake())
   } else {
-    @skater.glide(@fabric_under(), @steering(input))
+    @note_deflection(input, @skater.glide(@fabric_under(), @steering(input)))
   }
 }
 
@@ -192,6 +221,32 @@ spec fn glided(before: Skater, fabric: Fabric, steering: Vector?) -> Skater {
   after
 }
 
+spec fn Run.is_deflected_now(self, input: Input) -> Bool {
+  var skater = @skater
+  direction = @steering(input) else return false
+  if input.is_braking {
+    met = skater.brake()
+    return met is some(bounce) and bounce.deflects_from(direction)
+  }
+
+  met = skater.glide(@fabric_under(), direction)
+  met is some(bounce) and bounce.deflects_from(direction)
+}
+
+fn Run.note_deflection(edit self, input: Input, met: Bounce?) {
+  is_new =
+    met is some(bounce) and @steering(input) is some(direction) and bounce.deflects_from(direction)
+  @deflected = if is_new or @holds_deflected(input) { input.heading } else { none }
+}
+
+fn Run.holds_deflected(self, input: Input) -> Bool {
+  @deflected is not none and input.heading == @deflected
+}
+
+fn Run.turns_sharply(self, input: Input) -> Bool {
+  @steering(input) is some(direction) and is_sharp_turn(@skater.velocity, direction)
+}
+
 fn Run.steering(self, input: Input) -> Vector? { @rink.direction(try input.heading) }
 
 fn Run.skid_from_here(self) -> Skid? {
@@ -209,8 +264,8 @@ fn Run.skid_from_here(self) -> Skid? {
 // A slow button can turn as it likes.
 fn Run.digs_in(self, dug: Skid, input: Input) -> Bool {
   if input.is_braking { return true }
-  direction = @steering(input) else return false
-  dug.bites and is_sharp_turn(dug.velocity, direction)
+  if input.is_excused and @holds_deflected(input) { return false }
+  dug.bites and @turns_sharply(input)
 }
 
 // The button rides on its diamond while the strip slides.

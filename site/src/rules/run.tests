@@ -133,14 +133,91 @@ test "steering straight into the piping is never taken for a sharp turn" {
   expect run.shoves == 0
 }
 
-// README.md asks the owner about this, since changing it would spoil some people's ghosts.
-test "but a glancing bounce onto a diamond's tip is" {
+// The button has just glanced off the piping onto a diamond's tip, with left held.
+fn glancing() -> Run {
   var run = Run(Course.wardrobe(:finale).slipped_coat())
   hold(edit run, Input { heading: 2 }, 44)
   hold(edit run, steer_down_left, 164)
   hold(edit run, Input { heading: 8 }, 26)
   expect run.shoves == 0 and run.skid is none and run.skater.position.x < 1.0
+  run
+}
+
+test "a glancing bounce still shoves on a tape that doesn't excuse it" {
+  var run = glancing()
   run.step(Input { heading: 8 })
+  expect run.skid?.bites == true
+}
+
+test "a player's button glides on from it, and is still steered" {
+  var run = glancing(), expected = glancing().skater
+  expected.glide(run.fabric_under(), Vector { x: -1.0 })
+  run.step(run.excusing(Input { heading: 8 }))
+  expect run.skid is none and run.skater == expected
+}
+
+test "a brake or a sharp change of heading shoves, even straight after a bounce" {
+  var run = glancing()
+  aim = run.aim() else panic("it's fast enough, and on a diamond")
+  input = each(brake, Input { ..brake, heading: 8 }, Input { heading: 9 }, Input { heading: 12 })
+  run.step(run.excusing(input))
+  expect run.skid is some(dug) and dug.bites and dug.shift == aim
+}
+
+test "a turn that the cloth's grip tightens after a bounce is excused too" {
+  var run = Run(Course.wardrobe(:innamorata).slipped_coat())
+  for (heading, ticks) in [(6, 24), (7, 131), (13, 41), (15, 151)] {
+    hold(edit run, Input { heading: Heading.of(heading) }, ticks)
+  }
+
+  input = Input { heading: 11 }
+  while run.deflected is none and run.skid is none { run.step(input) }
+  expect run.skid is none and not run.turns_sharply(input)
+  var unexcused = copy run
+  hold(edit unexcused, input, 60)
+  expect unexcused.shoves == run.shoves + 1
+  for _ in 0..60 {
+    run.step(run.excusing(input))
+    expect run.skid is none
+  }
+}
+
+// The button is on the lining, and meets the piping on its next tick as it goes down and left.
+fn about_to_bounce() -> Run {
+  skater = Skater {
+    position: Vector { x: 0.5, y: 200.0 },
+    velocity: Vector { x: -200.0, y: 300.0 },
+  }
+
+  Run.with_skater(pierrot(), skater)
+}
+
+test "a bounce deflects a heading unless that was sharp already, or it turns the button that way" {
+  // These are left, left and up, up, and right and down.
+  (heading, is_deflected) = each((8, true), (10, true), (12, false), (2, false))
+  var run = about_to_bounce()
+  run.step(Input { heading: Heading.of(heading), is_braking: each(false, true) })
+  expect run.skater.velocity.x > 0.0
+  expect run.deflected == if is_deflected { Heading.of(heading) } else { none }
+}
+
+test "a heading that's let go or changed is judged afresh, but a brake on the lining keeps it" {
+  left = Input { heading: 8 }
+  (between, is_kept) = each(
+    (left, true),
+    (Input { ..left, is_braking: true }, true),
+    (Input {}, false),
+    (Input { heading: 7 }, false),
+  )
+
+  var run = about_to_bounce()
+  for input in [left, between, left] { run.step(input) }
+  expect run.skid is none and (run.deflected is not none) == is_kept
+}
+
+test "no mark on a tape excuses a turn that no bounce made sharp" {
+  var run = passing(silk, :down_right, 300.0)
+  run.step(Input { ..steer_up_left, is_excused: true })
   expect run.skid?.bites == true
 }
 

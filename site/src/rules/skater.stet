@@ -13,7 +13,7 @@ pub const top_speed = 400.0
 pub const biting_speed = 150.0
 
 // Even from top speed, a button that meets the piping head on comes off it too slowly to bite.
-// Otherwise steering into the piping would count as a sharp turn. A glancing bounce still can.
+// A glancing bounce can leave it fast enough.
 const bounce = 0.3
 
 const braking_drag = 14.0
@@ -32,10 +32,20 @@ table handling(fabric: Fabric) -> Handling {
 
 pub data Skater { position: Vector, velocity: Vector = Vector {} }
 
+// The button's velocity as it meets the piping, and as it leaves.
+pub data Bounce { before: Vector, after: Vector }
+
+// Whether it threw the button further from a direction that hadn't been a sharp turn. The turn
+// needn't be sharp yet, since the cloth's grip can go on to tighten it.
+pub fn Bounce.deflects_from(self, direction: Vector) -> Bool {
+  not is_sharp_turn(@before, direction)
+    and @after.with_length(1.0).dot(direction) < @before.with_length(1.0).dot(direction)
+}
+
 pub fn Skater.speed(self) -> F64 { @velocity.length() }
 
 // `steering` has a length of one, if the player is steering at all.
-pub fn Skater.glide(edit self, fabric: Fabric, steering: Vector?) {
+pub fn Skater.glide(edit self, fabric: Fabric, steering: Vector?) -> ignorable Bounce? {
   feel = handling(fabric)
   if steering is some(direction) {
     sideways = @velocity - direction * @velocity.dot(direction)
@@ -45,7 +55,7 @@ pub fn Skater.glide(edit self, fabric: Fabric, steering: Vector?) {
   @roll_on(feel.drag)
 }
 
-pub fn Skater.brake(edit self) { @roll_on(braking_drag) }
+pub fn Skater.brake(edit self) -> Bounce? { @roll_on(braking_drag) }
 
 pub fn is_sharp_turn(travel: Vector, direction: Vector) -> Bool {
   travel.dot(direction) < sharp_turn_cosine * travel.length()
@@ -77,10 +87,13 @@ pub fn skid_way(velocity: Vector) -> Way {
   }
 }
 
-fn Skater.roll_on(edit self, drag: F64) {
+fn Skater.roll_on(edit self, drag: F64) -> Bounce? {
   @velocity = (@velocity * (1.0 - drag * tick_seconds)).limited_to(top_speed)
   reached = @position + @velocity * tick_seconds
   @position = rink.kept_inside(reached)
+  if reached == @position { return none }
+  before = @velocity
   if reached.x != @position.x { @velocity.x *= -bounce }
   if reached.y != @position.y { @velocity.y *= -bounce }
+  Bounce { before, after: @velocity }
 }

@@ -59,15 +59,18 @@ pub fn Tape.played_on(self, coat: Coat) -> Run {
 }
 
 // Each hold is written as a letter and a count of ticks, as in "c40Q1". The letters from a to p
-// are the headings and q is none, and a capital means that the brake is on.
+// are the headings and q is none, and a capital means that the brake is on. An x comes before
+// the letter of an input that's excused.
 pub fn Tape.text(self) -> Text {
-  @holds.map(hold => "{letter_for(hold.input)}{hold.ticks}").join("")
+  @holds.map(hold => "{mark_for(hold.input)}{letter_for(hold.input)}{hold.ticks}").join("")
 }
 
 pub fn Tape.from_text(text: Str) -> Tape? {
   var holds = List<Hold>(), at = 0
   while at < text.size {
-    input = try input_for(text[at])
+    is_excused = text[at] == 'x'
+    if is_excused { at += 1 }
+    input = Input { ..try input_for(try text.bytes.get(at)), is_excused }
     end = text.bytes.skip(at + 1, digits)
 
     // A count is read as a u32 so that the total can't overflow.
@@ -117,6 +120,10 @@ pub fn Playback.next(edit self) -> Input {
 const digits = ascii_set("0123456789")
 const gliding_letters = "abcdefghijklmnopq"
 const braking_letters = "ABCDEFGHIJKLMNOPQ"
+
+fn mark_for(input: Input) -> Str {
+  if input.is_excused { "x" } else { "" }
+}
 
 fn letter_for(input: Input) -> Char {
   letters = if input.is_braking { braking_letters } else { gliding_letters }

@@ -14,6 +14,7 @@ test "a tape is written as letters and counts" {
   inputs = stretched([(Input { heading: 2 }, 40), (Input { is_braking: true }, 1), (Input {}, 12)])
   expect tape_of(inputs).text() == "c40Q1q12"
   expect tape_of(inputs).ticks() == 53
+  expect tape_of([Input { heading: 8 }, Input { heading: 8, is_excused: true }]).text() == "i1xi1"
 }
 
 test "a tape reads back from its text" (holds: List<(Input, u8)>) {
@@ -27,7 +28,9 @@ test "so does a tape of holds that last for hours" (holds: List<(Input, u32)>) {
 }
 
 test "text that isn't a tape is refused" {
-  expect Tape.from_text(each("4", "c", "c0", "z3", "c3 ", "c-3", "é1", "c99999999999")) is none
+  expect Tape.from_text(
+    each("4", "c", "c0", "z3", "c3 ", "c-3", "é1", "c99999999999", "x", "x3", "xxc3", "c3x")
+  ) is none
 }
 
 test "playback gives the inputs that were recorded, and then none" (holds: List<(Input, u8)>) {
