@@ -9,10 +9,6 @@ It's a web page of HTML and SVG, written in Stet. Stet's pages are experimental,
     stet prove          # proves the claims
     stet release        # writes the site to site/dist
 
-## Questions for the owner
-
-- **Should a best be sendable later?** A run can only be copied as a challenge from its result card, and only if it took no more than half an hour.
-
 ## Records, bounces and links
 
 **Damage to one record never costs another.** A record that can't be read leaves its coat unmended. Every other best, star and ghost shows, and outlasts the next save, even if the text round it is cut short or is no longer JSON. While anything can't be read, the page says so each time that it opens. The next save keeps the whole damaged text under `harlequin.records.unread`, and the notice stops. If nothing can be read, the game starts afresh, with that notice.
@@ -20,6 +16,8 @@ It's a web page of HTML and SVG, written in Stet. Stet's pages are experimental,
 **A bounce shoves nothing.** A heading that wasn't a sharp turn before a bounce off the piping doesn't become one because of it, for as long as it's held, by keys or by a drag. The button glides on, and is still steered that way. A brake or a sharp change of heading shoves even straight after a bounce, and its skid ends as any other does. A heading that's let go and taken again, or a drag that moves to the next of the sixteen, is a change of heading.
 
 **Every ghost repeats just what its player did,** whenever it was saved. A tape has an `x` on each tick where that rule stopped a shove, and an unmarked tick plays as in the first version. So an old link or best in which a bounce shoved a strip still shoves it, and a run with no such bounce has the path, the time and the link that it always had.
+
+**The page never copies a link that a friend's page would refuse.** Whenever the chosen coat has a best, "Race a ghost" offers **Copy my best**, which copies the link that the run's result card would have given. It leaves the rival, and any run that's under way, as they are. If the best took over half an hour, or its saved inputs don't mend the coat on their last tick, nothing is copied and the page says which. Inputs that can't be read mend nothing.
 
 There are two limits:
 
