@@ -10,6 +10,9 @@ const longest_challenge = 30 * 60 * ticks_a_second
 
 pub data Challenge { course: Course, tape: Tape }
 
+// Why a friend's page would refuse a challenge.
+pub type Flaw = too_long | does_not_mend
+
 // The challenge that a race on this course makes, once it's finished, unless it took too long.
 pub fn Challenge.from_race(course: Course, race: Race) -> Challenge? {
   claim (result is not none) == (race.run.is_finished() and race.run.ticks <= 180_000)
@@ -24,6 +27,18 @@ pub fn Challenge.from_race(course: Course, race: Race) -> Challenge? {
   Challenge { course, tape: race.tape }
 }
 
+// The challenge that a saved run makes. Its inputs are played through, as a friend's page will.
+pub fn Challenge.from_saved(course: Course, inputs: Str) -> Challenge fails Flaw {
+  spec saved = Tape.from_text(inputs)
+  claim succeeds == (saved is some(tape) and Challenge { course, tape }.is_fair())
+  claim if succeeds { result.course == course and result.tape == saved }
+
+  tape = Tape.from_text(inputs) else fail Flaw.does_not_mend
+  made = Challenge { course, tape }
+  if made.flaw() is some(flaw) { fail flaw }
+  made
+}
+
 pub fn Challenge.text(self) -> Text { "{@course.key()}-{@tape.text()}" }
 
 // A link carries no time of its own to be believed. It's only accepted if its inputs mend the coat,
@@ -33,10 +48,16 @@ pub fn Challenge.from_text(text: Str) -> Challenge? {
   claim result == if parse(text) is some(sent) and sent.is_fair() { some(sent) } else { none }
 
   sent = try parse(text)
-  if sent.tape.ticks() > longest_challenge { return none }
-  run = sent.tape.played_on(sent.course.slipped_coat())
-  if not run.is_finished() or run.ticks != sent.tape.ticks() { return none }
-  sent
+  if sent.flaw() is none { sent } else { none }
+}
+
+fn Challenge.flaw(self) -> Flaw? {
+  claim (result is none) == @is_fair()
+  claim (result == :too_long) == (@tape.inputs().size > 180_000)
+
+  if @tape.ticks() > longest_challenge { return :too_long }
+  run = @tape.played_on(@course.slipped_coat())
+  if run.is_finished() and run.ticks == @tape.ticks() { none } else { :does_not_mend }
 }
 
 fn parse(text: Str) -> Challenge? {

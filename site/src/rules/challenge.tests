@@ -37,3 +37,35 @@ test "any text at all can be read without a panic" (text: Text) {
   _ = Challenge.from_text(text)
   _ = Challenge.from_text("finale-{text}")
 }
+
+test "a saved run is refused for the right reason" {
+  (inputs, flaw) = each(
+    ("q179900c70Q1q30", Flaw.too_long),
+    ("q4294967295q4294967295", Flaw.too_long),
+    ("q900", Flaw.does_not_mend),
+    ("c70Q1q29", Flaw.does_not_mend),
+    ("c70Q1q31", Flaw.does_not_mend),
+    ("", Flaw.does_not_mend),
+    ("oops", Flaw.does_not_mend),
+  )
+
+  _ = Challenge.from_saved(:wardrobe(:understudy), inputs) catch found {
+    expect found == flaw
+    return
+  }
+
+  panic("it was accepted")
+}
+
+test "a saved run makes a link just when a friend's page would take that link" (
+  course: Course,
+  cut: u8,
+  extra: Text,
+) {
+  his = (tailors_tape(course.slipped_coat()) else panic("the Tailor mends every coat")).text()
+  for inputs in [his, "{his[..max(his.size - cut, 0)]}{extra}"] {
+    link = some(Challenge.from_saved(course, inputs).text()) catch _ { none }
+    if link is some(text) { expect Challenge.from_text(text) is not none }
+    expect link == Challenge.from_text("{course.key()}-{inputs}")?.text()
+  }
+}
