@@ -3,7 +3,8 @@ import browser
 import router
 import widgets/toasts
 import ./game
-import ./rules/challenge { Challenge }
+import ./rules/challenge { Challenge, Flaw }
+import ./saved
 
 const marker = "ghost="
 
@@ -17,7 +18,27 @@ pub live can_challenge = @own_challenge is not none
 pub action copy_challenge() {
   skip if running
 
-  challenge = @own_challenge else return
+  await copy_link(@own_challenge else return)
+}
+
+pub action copy_best() {
+  skip if running
+
+  best = saved.records.get(game.course) else return
+  challenge = Challenge.from_saved(game.course, best.tape) catch flaw {
+    toasts.show(explanation(flaw), kind: :error)
+    return
+  }
+
+  await copy_link(challenge)
+}
+
+table explanation(flaw: Flaw) -> Str {
+  :too_long      => "That run is too long to send, since it took over half an hour."
+  :does_not_mend => "That saved run doesn't mend the coat, so it can't be sent."
+}
+
+fn copy_link(challenge: Challenge) {
   (page, _) = Window.address().cut('#')
   if await Clipboard.write("{window.origin}{page}#{marker}{challenge.text()}") {
     toasts.show("Link copied. Whoever opens it races your ghost.", kind: :success)

@@ -1,5 +1,8 @@
-import test_tabs { css, open_tab, wait }
-import ./helpers { clock, coat_letters, figures, hold, mend_after, play, slipped }
+import test_tabs { BrowserTab, css, open_tab, wait }
+import ./helpers {
+  button_place, clock, coat_letters, figures, hold, mend_after, notices, open_with_records, play,
+  slipped,
+}
 import ./rules/course { Course }
 import ./rules/first_version { old_links }
 import ./rules/tailor { tailors_tape }
@@ -93,13 +96,100 @@ test "a run that glided on from a bounce is sent with its time, and its ghost gl
   play(tab, "g50e37g115i60q40o40Q1q30o100c60Q1q30o30a40Q1q30")
   expect clock(tab) == 6.65 and figures(tab) == ["0", "3", "3"]
   tab.click("Copy a challenge")
-  (_, run) = (tab.copied() else "").cut('#')
 
   // The first shove that the player made began at 3.42.
-  friend = open_tab("/#{run else ""}", browser: "friend")
+  friend = open_as_friend(tab.copied())
   friend.set_frame_rate(10)
   hold(friend, ["up"], 3300ms)
   expect friend.texts(css(".ghost-progress p > *")) == ["6.65 to beat", "8 astray on its coat"]
   wait(4s)
   expect friend.is_visible("Its coat is mended")
+}
+
+const confirmation = "Link copied. Whoever opens it races your ghost."
+
+fn open_as_friend(link: Text?) -> BrowserTab {
+  (_, run) = (link else panic("a link was copied")).cut('#')
+  open_tab("/#{run else ""}", browser: "friend")
+}
+
+test "a best is copied later as the same link that its card gave" {
+  set_time_limit(120s)
+  tab = open_tab("/")
+  expect not tab.is_visible("Copy my best")
+  play(tab, "e40c1m31")
+  wait(1s)
+  tab.click("Copy a challenge")
+  from_card = tab.copied()
+  expect clock(tab) == 0.72 and notices(tab) == [confirmation]
+
+  // The slower run's link takes its place on the clipboard.
+  tab.press("r")
+  mend_after(tab, 3s)
+  tab.click("Copy a challenge")
+  expect clock(tab) == 4.01 and tab.copied() != from_card
+  tab.reload()
+  tab.click(css("#coat-understudy"))
+  tab.click("Copy my best")
+  expect tab.copied() == from_card and notices(tab) == [confirmation]
+  expect open_as_friend(tab.copied()).is_visible("0.72 to beat")
+  tab.click(css("#coat-columbine"))
+  expect not tab.is_visible("Copy my best")
+}
+
+// The saved time is wrong, since only the inputs should matter.
+fn open_with_best(tape: Str) -> BrowserTab {
+  record = `{"ticks":50,"feats":{"made_par":true,"beat_tailor":true},"tape":"` + tape + `"}`
+  tab = open_with_records(`{"by_course":{"understudy":` + record + "}}")
+  tab.click(css("#coat-understudy"))
+  tab
+}
+
+test "a best of just half an hour can be sent" {
+  set_time_limit(120s)
+  tab = open_with_best("q179899c70Q1q30")
+  tab.click("Copy my best")
+  expect open_as_friend(tab.copied()).is_visible("30:00.00 to beat")
+}
+
+test "a best that a friend's page would refuse isn't copied, and the page says why" {
+  (tape, reason) = each(
+    ("q179900c70Q1q30", "That run is too long to send, since it took over half an hour."),
+    ("q900", "That saved run doesn't mend the coat, so it can't be sent."),
+    ("oops", "That saved run doesn't mend the coat, so it can't be sent."),
+  )
+
+  tab = open_with_best(tape)
+  tab.click("Copy my best")
+  expect tab.copied() is none and notices(tab) == [reason]
+}
+
+test "copying a best leaves the run that's under way, its keys and its rival alone" {
+  set_time_limit(120s)
+  tab = open_with_best(each("e40c1m31", "q900"))
+  tab.click("The Tailor")
+  tab.set_frame_rate(100)
+  tab.key_down("down")
+  tab.key_down("right")
+  wait(300ms)
+  tab.click("Copy my best")
+  wait(400ms)
+  tab.key_up("down")
+  tab.key_up("right")
+  hold(tab, ["space"], 10ms)
+  wait(1500ms)
+  expect notices(tab).size == 1 and tab.texts(css(".choices [aria-pressed=true]")) == ["The Tailor"]
+  tab.click("Copy a challenge")
+  expect (tab.copied() else "").ends_with("#ghost=understudy-c70Q1q30")
+}
+
+test "and a paused run stays paused" {
+  tab = open_with_best("e40c1m31")
+  hold(tab, ["left"], 300ms)
+  tab.press("p")
+  (time, place) = (clock(tab), button_place(tab))
+  tab.click("Copy my best")
+  wait(1s)
+  expect notices(tab) == [confirmation] and tab.is_visible("Paused")
+  expect clock(tab) == time and button_place(tab) == place
 }

@@ -21,6 +21,7 @@ button:where(:not(.primary, .plain, .pedal):enabled:hover) { background: #502762
 .tools button { padding-inline: 0.4rem; }
 
 .rivals { display: grid; gap: 0.6rem; }
+.rivals > button { justify-self: start; }
 .choices { display: flex; flex-wrap: wrap; gap: 0.35rem; }
 button[aria-pressed="true"] { color: #0d2f3d; background: #b9f4ff; }
 .ghost-progress { display: grid; grid-template-columns: 4rem 1fr; gap: 0.8rem; align-items: center; }

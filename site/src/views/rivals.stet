@@ -1,8 +1,11 @@
 // Whose ghost is being raced, and how it's getting on.
+import icons { Icon }
 import ../game { Rival }
+import ../links
 import ../picture/diamonds { Swatch }
 import ../rules/clock { stopwatch }
 import ../rules/race { Ghost }
+import ../saved
 
 pub view Rivals() {
   <section class="rivals">
@@ -16,6 +19,9 @@ pub view Rivals() {
       }
     </div>
     if game.race.ghost is some(ghost) { <GhostProgress ghost={ghost}/> }
+    if saved.records.get(game.course) is not none {
+      <button class="small" on.click={links.copy_best()}><Icon name={icons.link}/>"Copy my best"</button>
+    }
   </section>
 }
 
