@@ -62,7 +62,7 @@ The proofs cover the rules in site/src/rules/, for every input, and say nothing 
 | **Every pattern can be put back** | Every course starts out astray, and the reverse of a shift undoes it. Every coat, at the start and after any shoves, has a list of shifts of its own strips that mends it. The list is empty just when the coat is mended. The hint is its first shift, and making that shortens it. | That the chalk draws the hint. That a course never runs out of strips to slip, which would panic: a test tries every roll of the dice. That a player can really skate the shifts: the Tailor, who steers as a drag can, shoves every strip of the eight coats both ways, and mends them and a year of daily coats in par. The keyboard can line up each of those shoves too. |
 | **A ghost repeats its run** | A run's tape holds just the headings and brakes that it was given, and which were excused. A ghost with that tape, on the same coat, is where the player was on every tick, even if it joins late. It makes no difference to the player's run. | That the page gives each rival the right tape, and draws its ghost. Writing a tape as text and reading it back. |
 | **A link is a real run** | Once read, it's accepted just when its inputs mend its coat on their last tick, within half an hour. Every finished run within that time makes a challenge that passes this, and a longer one makes none. A saved best makes a challenge just when its inputs pass it. A course's name reads back as that course. | That the page names the course that was raced, and gives the right reason for a best that it won't copy. The rest of the link's text, and copying and opening it. |
-| **Stars and bests** | A run ends just when every diamond has the right color, and its ticks and shoves are counted exactly. Equaling par makes it, and only a lower time beats the Tailor. Saving a run keeps the faster of it and the old best, with its own tape, and every star of both. That best, or a faster one, outlasts whatever is saved in the next 30 days. Saving touches no other record, except to drop those of daily coats that are more than 30 days old and haven't been mended for as long. | That the page passes the right course, par, time and day, and that the records outlast a reload and a second tab. |
+| **Stars and bests** | A run ends just when every diamond has the right color, and its ticks and shoves are counted exactly. Equaling par makes it, and only a lower time beats the Tailor. Saving a run keeps the faster of it and the old best, with its own tape, and every star of both. That best, or a faster one, outlasts whatever is saved in the next 30 days. Saving touches no other record, except to drop those of daily coats that are more than 30 days old and haven't been mended for as long. Taking in the records of a damaged text loses no time or star that the page already had. | That the page passes the right course, par, time and day, and that the records outlast a reload and a second tab. |
 
 These are only tested too:
 

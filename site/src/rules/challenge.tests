@@ -12,6 +12,12 @@ test "a link from the first version still mends its coat" {
   expect Challenge.from_text("understudy-c70Q1q30")?.course == Course.wardrobe(:understudy)
 }
 
+test "so does a link with a tick that's excused, and it wouldn't without the mark" {
+  text = "pierrot-g50e37g115i27xi1i32q40o40Q1q30o100c60Q1q30o30a40Q1q30"
+  expect Challenge.from_text(text)?.tape.ticks() == 665
+  expect Challenge.from_text(text.replace("x", "")) is none
+}
+
 test "a run that stops short, runs on or is for another coat is refused" {
   text = each("understudy-c70Q1q29", "understudy-c70Q1q31", "pierrot-c70Q1q30", "understudy-")
   expect Challenge.from_text(text) is none

@@ -29,8 +29,14 @@ pub fn Records.from_text(text: Str) -> Records? {
 
 // A page that was open when its text was damaged still has the records that it read before.
 pub fn Records.with_salvage(take self, damaged: Str) -> Records {
+  // Whatever the text holds, no best that was read before is lost, made slower or loses a star.
+  claim every key, best in old @by_course { result.has_as_good(key, best) }
+
+  spec before = @by_course
   var all = self
   for key, record in salvage(damaged) {
+    invariant every name, best in before { all.has_as_good(name, best) }
+
     all.by_course[key] = if all.by_course.get(key) is some(best) {
       merged(best, record)
     } else {
@@ -39,6 +45,12 @@ pub fn Records.with_salvage(take self, damaged: Str) -> Records {
   }
 
   all
+}
+
+spec fn Records.has_as_good(self, key: Str, best: Record) -> Bool {
+  @by_course.get(key) is some(kept)
+    and kept.ticks <= best.ticks
+    and kept.feats.stars() >= best.feats.stars()
 }
 
 // Every record that can be read, whatever has become of the text round it. One is found by its own
