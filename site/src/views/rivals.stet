@@ -20,7 +20,9 @@ pub view Rivals() {
     </div>
     if game.race.ghost is some(ghost) { <GhostProgress ghost={ghost}/> }
     if saved.records.get(game.course) is not none {
-      <button class="small" on.click={links.copy_best()}><Icon name={icons.link}/>"Copy my best"</button>
+      <button class="small" on.click={links.copy_best()}>
+        <Icon name={icons.link}/>"Copy my best"
+      </button>
     }
   </section>
 }
