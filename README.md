@@ -1,6 +1,6 @@
 # Running on Harlequin
 
-The diamonds of a harlequin's coat have slipped. Skate a loose button over the cloth, dig in an edge to shove each diagonal strip back, and then race your own ghost. There are eight coats and a coat of the day.
+The diamonds of a harlequin's coat have slipped. Skate a loose button over the cloth, dig in an edge to shove each diagonal strip back, and then race your own ghost. There are eight coats, a coat of the day, and any that you sew yourself.
 
 It's a web page of HTML and SVG, written in Stet. Stet's pages are experimental, and this one has only been tried in Chromium.
 
@@ -8,6 +8,29 @@ It's a web page of HTML and SVG, written in Stet. Stet's pages are experimental,
     stet test           # runs the tests, many of them in Chromium
     stet prove          # proves the claims
     stet release        # writes the site to site/dist
+
+## Sewn coats
+
+**Every coat that can be hung or opened starts astray, has just its pattern's diamonds, and can be mended in par.**
+
+**A sewn coat is the same for everyone who has it.** It's nothing but its pattern, its start and its par. Its chalk and its Tailor are worked out from those three, and not from the slips that happened to make it, since different slips can lead to one start. Its best is saved under all three, so a best or a ghost only ever shows on the coat where it was skated. Its name is no part of it.
+
+**The workshop.** **Sew a coat** pauses any run, and the Tailor's lesson too. It opens on the chosen coat's finished pattern and par, and leaving it drops the draft and changes nothing else.
+
+- Paint by click, tap or drag. On the keyboard, the arrows move over the coat, Space or Enter paints, and 1 to 6 choose a color. Another size starts again in plain pearl.
+- A name has up to 24 characters, counted as Unicode code points, and shows just as it was typed. A blank one is "My coat".
+- **Slip it** makes up to the 1 to 8 slips that were asked for. Each moves a different strip of four or more diamonds, and leaves more astray. The slants take turns while they can, and when neither has such a strip left, it stops and says how many it made. That's the par. The start differs from the last one that was shown, and a pattern of one color is refused.
+- Changing the pattern or the number of slips discards the start. Painting a diamond the color that it already has changes nothing.
+- **Hang it** needs a start. It adds the coat to the end of the wardrobe, and chooses it. One that's already hung is only chosen, even if the wardrobe is full, and keeps its name.
+
+**The wardrobe** holds 12 sewn coats, which never change once they're hung.
+
+- If it's full, or the browser won't save, the page says so and the draft stays open, with a button that copies its link.
+- **Take down** is on each sewn hanger and in the workshop. It pauses any run, and asks first. If that coat is on the stage, it stays there until another is chosen, and can be kept again.
+- Each coat is saved under a key of its own, so coats from two tabs are all kept, and one that can't be read costs only itself. The page mentions that each time it opens, until a coat is next hung or taken down, which sets the damaged text aside under the same key with `.unread` added. Two tabs that take the last hanger in the same instant both keep their coats, which makes 13.
+- A hung coat's best never expires. The best on a sewn coat that isn't hung goes when a run on another coat is finished, once it hasn't been mended for more than 30 days.
+
+**Links.** **Copy this coat** gives a link to a sewn coat and its name, with no ghost, and its challenges carry the coat and its name too. Either kind opens ready to play, and the coat is only hung by **Keep this coat**. If it's already hung, its hanger is chosen, under the name that it has there. A link that's cut short, or whose start couldn't come from slipping its pattern as many times as its par, gets a message and changes nothing. Once another coat is chosen, a link of any kind is taken out of the address, so a reload doesn't go back to it.
 
 ## Records, bounces and links
 
