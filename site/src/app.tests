@@ -1,4 +1,4 @@
-import test_tabs { css, open_blank_tab, open_tab, role, wait }
+import test_tabs { BrowserTab, css, open_blank_tab, open_tab, role, wait }
 import ./helpers { button_place, clock, coat_letters, dig_in, figures, hold, run_up, slipped }
 
 with test_tabs
@@ -175,4 +175,38 @@ test "choosing a coat on a phone brings the coat and the clock back into view" {
   tab.click(css("#coat-finale"))
   wait(1s)
   expect tab.bounding_box(css(".clock")).y >= 0.0
+}
+
+fn expect_in_view(tab: BrowserTab, targets: [Text], height: Int) {
+  for target in targets {
+    box = tab.bounding_box(target)
+    expect box.y >= 0.0 and box.y + box.height <= F64(height)
+  }
+}
+
+test "on a phone, Restart and Pause are in view with the stage, even after choosing a coat" {
+  set_time_limit(120s)
+  (width, height) = each((390, 800), (390, 664), (320, 568))
+  targets = [css(".clock"), css("#stage"), role(:button, "Restart"), role(:button, "Pause")]
+  tab = open_blank_tab()
+  tab.add_touch_screen()
+  tab.visit("/")
+  tab.resize(width, height)
+  expect_in_view(tab, targets, height)
+  tab.click(css("#coat-finale"))
+  wait(1s)
+  expect_in_view(tab, targets, height)
+}
+
+// A message stays put while the page scrolls, so it has to be off to one side.
+test "no message covers the pedal, on any screen and however the page is scrolled" {
+  set_time_limit(120s)
+  (width, height) = each((320, 568), (390, 800), (568, 320), (768, 1024), (820, 1180), (1280, 640))
+  tab = open_tab("/#ghost=understudy-c70Q")
+  tab.resize(width, height)
+  wait(500ms)
+  (pedal, message) = (tab.bounding_box(css(".pedal")), tab.bounding_box(css(".toast")))
+  expect message.x + message.width <= pedal.x or message.x >= pedal.x + pedal.width
+  expect message.x >= 0.0 and message.x + message.width <= F64(width)
+  expect_in_view(tab, [css(".toast")], height)
 }

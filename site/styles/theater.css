@@ -88,6 +88,9 @@ h1 small { display: block; font-size: 1.1rem; font-style: italic; font-weight: 4
 }
 .pedal:active { translate: 0 3px; box-shadow: 0 1px 0 #a83a16; }
 
+/* Messages keep to the right wing, and on a phone to the left of the pedal, so they never cover it. */
+.toasts { --toasts-inset: auto 0.75rem 0.75rem auto; width: 16rem; }
+
 .with-touch { display: none; }
 
 @media (pointer: coarse) {
@@ -109,10 +112,12 @@ h1 small { display: block; font-size: 1.1rem; font-style: italic; font-weight: 4
   .wing { display: contents; }
   h1 { order: -1; margin: 0.5rem 1rem 0; font-size: 1.1rem; }
   h1 small { display: inline; }
-  .wing.right > * { order: 1; margin: 1rem 1rem 0; }
+  .wing.right > * { order: 2; margin: 1rem 1rem 0; }
   .wing.right > .scoreboard { order: 0; margin: 0.5rem 1rem; }
-  .wardrobe { order: 2; margin: 1rem 0.5rem; }
-  .boards { height: min(100svh - 6rem, 137vw + 5.5rem); border: 0; }
+  .wing.right > .tools { order: 1; margin-top: 0; padding-top: 0.6rem; border: 0; }
+  .wardrobe { order: 3; margin: 1rem 0.5rem; }
+  .boards { height: min(100svh - 9.75rem, 137vw + 5.5rem); border: 0; }
   .stage { scroll-margin-top: 7rem; }
   .prompter { height: 5.5rem; padding-inline: 1rem; font-size: 0.95rem; }
+  .toasts { --toasts-inset: 6.75rem auto auto 0.5rem; width: min(100vw - 9rem, 22rem); }
 }
