@@ -34,10 +34,11 @@
 
 .torn-seam { fill: none; stroke: var(--outline); stroke-width: 7; stroke-linejoin: round; }
 
-.aim { fill: none; stroke: #fff; stroke-width: 4; stroke-linejoin: round; stroke-linecap: round; }
-.aim .under { stroke: var(--outline); stroke-width: 10; }
-.aim .edge { fill: #ffffff24; }
-.aim .arrows { stroke-width: 5; }
+/* No cloth is this color. It stands out on velvet, and its dark border does on silk. */
+.aim { fill: none; stroke: #ff5ce1; stroke-width: 8; stroke-linejoin: round; stroke-linecap: round; }
+.aim .under { stroke: var(--outline); stroke-width: 17; }
+.aim .edge { fill: #ff5ce112; }
+.aim .arrows { stroke-width: 7; }
 
 .chalk { fill: none; stroke: #8dffc4; stroke-width: 4; stroke-linejoin: round; stroke-linecap: round; }
 .chalk .under { stroke: var(--outline); stroke-width: 10; }
