@@ -4,12 +4,16 @@ import router
 import widgets/toasts
 import ./game
 import ./rules/challenge { Challenge, Flaw }
+import ./rules/course { Course }
 import ./saved
 
 const marker = "ghost="
 
 // The run goes after the #, so it's never sent to a server.
 live sent_text = router.fragment().strip_prefix(marker).map(text => Text(text))
+
+// The coat that was on the stage once the link in the address had been read.
+var linked_course: Course? = none
 
 live own_challenge = Challenge.from_race(game.course, game.race)
 
@@ -39,8 +43,7 @@ table explanation(flaw: Flaw) -> Str {
 }
 
 fn copy_link(challenge: Challenge) {
-  (page, _) = Window.address().cut('#')
-  if await Clipboard.write("{window.origin}{page}#{marker}{challenge.text()}") {
+  if await Clipboard.write("{window.origin}{bare_address()}#{marker}{challenge.text()}") {
     toasts.show("Link copied. Whoever opens it races your ghost.", kind: :success)
   } else {
     toasts.show("This browser wouldn't copy the link.", kind: :error)
@@ -50,6 +53,7 @@ fn copy_link(challenge: Challenge) {
 task take_up_challenge {
   restart on @sent_text
 
+  @linked_course = none
   text = @sent_text else return
   if Challenge.from_text(text) is some(challenge) {
     game.accept(challenge)
@@ -59,4 +63,15 @@ task take_up_challenge {
       kind: :error,
     )
   }
+
+  @linked_course = game.course
 }
+
+// Otherwise a reload would go back to the link's coat.
+task drop_link {
+  run while @linked_course is some(linked) and linked != game.course
+
+  router.replace(Href.on_this_site(bare_address()) else panic("the page is on its own site"))
+}
+
+fn bare_address() -> Text { Text(Window.address().cut('#').0) }

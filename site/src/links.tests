@@ -34,6 +34,27 @@ test "a friend's ghost stays with its own coat" {
   expect tab.is_visible("1.01 to beat") and tab.is_visible("Your friend")
 }
 
+test "a reload goes back to a link's coat, but only until another is chosen" {
+  tab = open_tab("/?from=chat#ghost=arlecchino-e37c1m36d74p37f37n58Q31")
+  tab.click(css("#coat-arlecchino"))
+  tab.reload()
+  expect tab.is_visible("3.11 to beat")
+  tab.click(css("#coat-pierrot"))
+  expect tab.address() == "/?from=chat" and tab.texts(css(".scoreboard h2")) == ["Pierrot"]
+  tab.reload()
+  expect tab.texts(css(".scoreboard h2")) == ["Understudy"] and tab.count(css("#ghost")) == 0
+}
+
+test "a link that's been left can be opened again, and a second link takes the first's place" {
+  tab = open_tab("/#ghost=understudy-c70Q1q30")
+  tab.click(css("#coat-pierrot"))
+  tab.visit("/#ghost=understudy-c70Q1q30")
+  expect tab.is_visible("1.01 to beat")
+  tab.visit("/#ghost=arlecchino-e37c1m36d74p37f37n58Q31")
+  tab.reload()
+  expect tab.is_visible("3.11 to beat")
+}
+
 test "a link's ghost comes before the player's own best" {
   tab = open_tab("/")
   mend_after(tab, 0s)

@@ -193,6 +193,7 @@ test "a best on an old daily coat from a link outlasts a run on another coat" {
   mend_after(tab, 0s)
   expect first_hanger(tab).starts_with("★")
   tab.reload()
+  tab.visit("/#ghost=day20879-{tape}")
   expect tab.texts(css(".scoreboard h2")) == ["Daily coat 20879"] and tab.is_visible("Your best")
 }
 
