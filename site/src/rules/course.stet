@@ -2,12 +2,9 @@
 // that times and ghosts can be compared.
 import random
 import ./coat { Coat }
-import ./pattern { places_in }
-import ./shift { Shift, Slant, Strip }
+import ./shift { Slant, Strip }
+import ./slipping { worsening_shifts }
 import ./wardrobe { Design }
-
-// A shorter strip is too easy to overlook.
-const shortest_slipped_strip = 4
 
 const daily_designs: List<Design> = [:scaramouche, :innamorata, :pantalone, :finale, :pierrot]
 
@@ -78,22 +75,4 @@ fn Course.seed(self) -> Int {
     :wardrobe(design) => Int(design)
     :daily(day) => Design.all.size + day
   }
-}
-
-// The shifts of long strips that would leave more diamonds astray than there are now.
-fn worsening_shifts(coat: Coat, slant: Slant) -> List<Shift> {
-  claim every shift in result { coat.wanted.has_strip(shift.strip) }
-  claim every shift in result { coat.worn.shifted(shift) != coat.wanted }
-
-  spots = coat.worn.spots
-  var shifts = List<Shift>()
-  for strip in Set.of(spots.map(spot => Strip.through(spot, slant))) {
-    if places_in(spots, strip).size < shortest_slipped_strip { continue }
-    shifts.push(Shift { strip, is_downward: true })
-    shifts.push(Shift { strip, is_downward: false })
-  }
-
-  shifts.filter(shift => {
-    coat.worn.shifted(shift).count_differences(coat.wanted) > coat.astray_count()
-  })
 }

@@ -21,6 +21,12 @@ pub fn Pattern.drawn(drawing: Str) -> Pattern {
   Pattern { spots, colors }
 }
 
+pub fn Pattern.recolored(self, colors: [Color]) -> Pattern {
+  require colors.size == @spots.size
+
+  Pattern { spots: copy @spots, colors: colors.list() }
+}
+
 pub fn Pattern.count_differences(self, other: Pattern) -> Int {
   claim result
     == range_list(0, @colors.size).count(index => other.colors.get(index) != @colors[index])

@@ -1,0 +1,94 @@
+// How a coat may slip, and how to tell from a start what its slips were.
+import ./coat { Coat }
+import ./pattern { Pattern, places_in }
+import ./shift { Shift, Slant, Spot, Strip }
+
+// A shorter strip is too easy to overlook.
+const shortest_slipped_strip = 4
+
+// The slips along this slant that could follow those that have been made.
+pub fn next_slips(coat: Coat, slant: Slant, made: [Shift]) -> List<Shift> {
+  worsening_shifts(coat, slant).filter(shift => made.all(slip => slip.strip != shift.strip))
+}
+
+// The shifts of long strips that would leave more diamonds astray than there are now.
+pub fn worsening_shifts(coat: Coat, slant: Slant) -> List<Shift> {
+  claim every shift in result { coat.wanted.has_strip(shift.strip) }
+  claim every shift in result { coat.worn.shifted(shift) != coat.wanted }
+
+  var shifts = List<Shift>()
+  for strip in long_strips(coat.worn.spots, slant) {
+    shifts.push(Shift { strip, is_downward: true })
+    shifts.push(Shift { strip, is_downward: false })
+  }
+
+  shifts.filter(shift => {
+    coat.worn.shifted(shift).count_differences(coat.wanted) > coat.astray_count()
+  })
+}
+
+fn long_strips(spots: [Spot], slant: Slant) -> List<Strip> {
+  var strips = List<Strip>()
+  for strip in Set.of(spots.map(spot => Strip.through(spot, slant))) {
+    if places_in(spots, strip).size >= shortest_slipped_strip { strips.push(strip) }
+  }
+
+  strips
+}
+
+// This many slips that lead from a pattern to a start, if there are any. Where several lists would
+// do, it's always the same one. The chalk and the Tailor follow it, so that mustn't change.
+pub fn slips_between(pattern: Pattern, start: Pattern, count: Int) -> List<Shift>? {
+  strips = Slant.all.flat_map(slant => long_strips(pattern.spots, slant))
+  slips_among(strips, pattern, start, count, none)
+}
+
+// Tries each strip as the last to have slipped. `later` is the one that slipped after that.
+fn slips_among(
+  strips: [Strip],
+  pattern: Pattern,
+  worn: Pattern,
+  count: Int,
+  later: Strip?,
+) -> List<Shift>? {
+  astray = worn.count_differences(pattern)
+  if count == 0 {
+    return if astray == 0 { List<Shift>() } else { none }
+  }
+
+  if astray < count or not might_reach(strips, count, pattern, worn) { return none }
+  for strip in strips {
+    // Strips that run side by side can slip in either order, so only one order is tried.
+    if later is some(next) and next.slant == strip.slant and next.number < strip.number { continue }
+    for is_downward in [true, false] {
+      slip = Shift { strip, is_downward }
+      before = worn.shifted(slip.reversed())
+      if before.count_differences(pattern) >= astray { continue }
+      others = strips.filter(other => other != strip)
+      if slips_among(others, pattern, before, count - 1, strip) is some(earlier) {
+        return earlier + [slip]
+      }
+    }
+  }
+
+  none
+}
+
+// False if no `count` of these strips run through every diamond that's astray. This only saves
+// time: diamonds that share none of the strips need one each.
+fn might_reach(strips: [Strip], count: Int, pattern: Pattern, worn: Pattern) -> Bool {
+  var taken = List<Strip>(), needed = 0
+  for choices in 0..=2 {
+    for index, spot in worn.spots {
+      if worn.colors[index] == pattern.colors[index] { continue }
+      through =
+        Slant.all.map(slant => Strip.through(spot, slant)).filter(strip => strips.has(strip))
+      if through.size != choices or through.any(strip => taken.has(strip)) { continue }
+      if choices == 0 { return false }
+      taken.extend(through)
+      needed += 1
+    }
+  }
+
+  needed <= count
+}
