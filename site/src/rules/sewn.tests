@@ -2,7 +2,7 @@ import random
 import ./course { Course }
 import ./shift { Shift, Slant, Way }
 
-fn random_pattern(cut: Cut, color_count: Int, edit rng: random.Rng) -> Pattern {
+pub fn random_pattern(cut: Cut, color_count: Int, edit rng: random.Rng) -> Pattern {
   colors = rng.sample(Color.all, color_count)
   patterned(List.filled_by(cut.diamonds, _ => colors[rng.below(color_count)]))
     else panic("it's the size of a cut")

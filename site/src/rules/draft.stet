@@ -1,0 +1,116 @@
+// A coat that's being sewn in the workshop.
+import random { Rng }
+import ./cloth { Color }
+import ./coat { Coat }
+import ./pattern { Pattern }
+import ./sewn { Cut, Par, Sewn }
+import ./shift { Shift, Slant }
+import ./slipping { next_slips }
+
+// No slip could leave anything astray.
+pub data OneColor {}
+
+// `sewn` is the coat that's ready to hang. `last_start` outlasts it, so that a change which makes
+// no difference to the slips can't bring the same start straight back.
+pub type Draft {
+  pub readonly pattern: Pattern,
+  pub readonly slips: Par,
+  pub readonly sewn: Sewn? = none,
+  last_start: List<Color> = [],
+}
+  // A start is never left over from another pattern, and has no more slips than were asked for.
+  claim if @sewn is some(ready) {
+    ready.coat.wanted.colors == @pattern.colors
+      and ready.par <= @slips
+      and ready.coat.worn.colors == @last_start
+  }
+
+pub fn Draft.new(pattern: Pattern, slips: Par) -> Draft {
+  claim result.pattern == pattern and result.slips == slips and result.sewn is none
+
+  Draft { pattern, slips }
+}
+
+pub fn Draft.paint(edit self, index: Size, color: Color) {
+  require index < @pattern.colors.size
+  claim @pattern.colors == (old @pattern.colors).with_item_at(index, color) and @slips == old @slips
+  claim @sewn == if @pattern == old @pattern { old @sewn } else { none }
+
+  if @pattern.colors[index] == color { return }
+  var colors = copy @pattern.colors
+  colors[index] = color
+  @sewn = none
+  @pattern = @pattern.recolored(colors)
+}
+
+pub fn Draft.resize(edit self, cut: Cut) {
+  claim if old @pattern.colors.size == cut.diamonds {
+    identical(self, old self)
+  } else {
+    @pattern.colors.size == cut.diamonds
+      and @pattern.colors.all(color => color == :pearl)
+      and @sewn is none
+  }
+
+  if @pattern.colors.size == cut.diamonds { return }
+  @sewn = none
+  @pattern = cut.model.pattern().recolored(List.filled(cut.diamonds, Color.pearl))
+}
+
+pub fn Draft.ask_for(edit self, slips: Par) {
+  claim @slips == slips and @pattern == old @pattern
+  claim @sewn == if slips == old @slips { old @sewn } else { none }
+
+  if slips != @slips { @sewn = none }
+  @slips = slips
+}
+
+pub fn Draft.slip(edit self, seed: u32) fails OneColor {
+  claim fails == (old @pattern.colors).all(color => color == old @pattern.colors[0])
+  claim @pattern == old @pattern and @slips == old @slips
+  claim if succeeds {
+    @sewn is some(ready) and ready.coat.worn.colors != old @last_start
+  }
+
+  if @pattern.colors.all(color => color == @pattern.colors[0]) { fail OneColor {} }
+  var rng = random.new(seed)
+  (start, made) = slipped_on(Coat(@pattern), [], @slips, @last_start, edit rng)
+    else panic("a pattern of two colors can slip in two ways")
+  @sewn = Sewn.of(@pattern.colors, start, made) else panic("its slips can be found again")
+  @last_start = start
+}
+
+// Slips a coat at random until it has `most` slips, or none is left to make, and gives its colors
+// and the number of slips. If that comes to `shunned`, it goes back and chooses again.
+fn slipped_on(
+  coat: Coat,
+  made: [Shift],
+  most: Par,
+  shunned: [Color],
+  edit rng: Rng,
+) -> (List<Color>, Int)? {
+  claim if result is some((start, count)) { start != shunned and count <= max(most, made.size) }
+
+  var choices = if made.size < most { in_turn(coat, made) } else { [] }
+  if choices.is_empty() {
+    return if coat.worn.colors == shunned { none } else { (copy coat.worn.colors, made.size) }
+  }
+
+  rng.shuffle(edit choices)
+  for slip in choices {
+    var next = coat
+    next.shove(slip)
+    if slipped_on(next, made.list() + [slip], most, shunned, edit rng) is some(found) {
+      return found
+    }
+  }
+
+  none
+}
+
+// The slants take turns while they can, so that the strips cross and their order matters.
+fn in_turn(coat: Coat, made: [Shift]) -> List<Shift> {
+  slips = Slant.all.flat_map(slant => next_slips(coat, slant, made))
+  crossing = slips.filter(slip => slip.strip.slant != made.last()?.strip.slant)
+  if crossing.is_empty() { slips } else { crossing }
+}
