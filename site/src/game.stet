@@ -59,7 +59,7 @@ live is_moving = @phase is :skating | :watching and not @race.run.is_finished()
 
 pub live tailor_ticks = @tailor_tape.map(tape => tape.ticks())
 
-pub live feats = Feats.earned_by(@race.run, @course.design().slips, @tailor_ticks)
+pub live feats = Feats.earned_by(@race.run, @course.par(), @tailor_ticks)
 
 // A rival's run on this course, if there is one.
 pub fn tape_of(whose: Rival) -> Tape? {

@@ -69,6 +69,6 @@ spec fn Challenge.is_fair(self) -> Bool {
   inputs = @tape.inputs()
   inputs.size <= 180_000
     and replayed(@course.slipped_coat(), inputs) is some(run)
-    and run.coat.worn == @course.design().pattern()
+    and run.coat.worn == @course.pattern()
     and run.ticks == inputs.size
 }

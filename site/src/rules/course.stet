@@ -2,6 +2,8 @@
 // that times and ghosts can be compared.
 import random
 import ./coat { Coat }
+import ./pattern { Pattern }
+import ./sewn { Par, Sewn }
 import ./shift { Slant, Strip }
 import ./slipping { worsening_shifts }
 import ./wardrobe { Design }
@@ -9,20 +11,40 @@ import ./wardrobe { Design }
 const daily_designs: List<Design> = [:scaramouche, :innamorata, :pantalone, :finale, :pierrot]
 
 // A day is counted from the start of 1970.
-pub type Course = wardrobe(Design) | daily(day: u32)
+pub type Course = wardrobe(Design) | daily(day: u32) | sewn(Sewn)
 
-pub fn Course.design(self) -> Design {
+pub fn Course.pattern(self) -> Pattern {
   match self {
-    :wardrobe(design) => design
-    :daily(day) => daily_designs[Int(day) % daily_designs.size]
+    :wardrobe(design) => design.pattern()
+    :daily(day) => daily_design(day).pattern()
+    :sewn(sewn) => sewn.coat.wanted
   }
 }
 
-// A link can lead to the coat of some other day, which then goes by its number.
+// How many strips have slipped.
+pub fn Course.par(self) -> Par {
+  match self {
+    :wardrobe(design) => design.slips
+    :daily(day) => daily_design(day).slips
+    :sewn(sewn) => sewn.par
+  }
+}
+
+pub fn Course.note(self) -> Str {
+  match self {
+    :wardrobe(design) => design.note
+    :daily(day) => daily_design(day).note
+    :sewn(_) => "Sewn by hand, and slipped on purpose."
+  }
+}
+
+// A link can lead to the coat of some other day, which then goes by its number. A sewn coat's name
+// is no part of its course.
 pub fn Course.title(self, today: Int) -> Text {
   match self {
     :wardrobe(design) => design.title
     :daily(day) => if day == today { "Coat of the day" } else { "Daily coat {day}" }
+    :sewn(_) => "A sewn coat"
   }
 }
 
@@ -33,17 +55,30 @@ pub fn Course.next(self) -> Course? {
 
 // The coat as the player first finds it. It starts whole, and only shifts are made to it.
 pub fn Course.slipped_coat(self) -> Coat {
-  claim result.wanted == @design().pattern()
+  claim result.wanted == @pattern()
   claim not result.is_mended()
+  claim result.way_home.size <= @par()
 
-  var coat = Coat(@design().pattern())
-  var rng = random.new(@seed())
+  match self {
+    :wardrobe(design) => slipped_by_dice(design, Int(design))
+    :daily(day) => slipped_by_dice(daily_design(day), Design.all.size + day)
+    :sewn(sewn) => sewn.coat
+  }
+}
+
+fn slipped_by_dice(design: Design, seed: Int) -> Coat {
+  claim result.wanted == design.pattern()
+  claim not result.is_mended()
+  claim result.way_home.size <= design.slips
+
+  var coat = Coat(design.pattern())
+  var rng = random.new(seed)
   var slipped = List<Strip>()
-  for count in 0..@design().slips {
+  for count in 0..design.slips {
     invariant count == 0 or not coat.is_mended()
 
     // The slants take turns, so that the strips cross and their order matters.
-    slant = Slant.all[(@seed() + count) % 2]
+    slant = Slant.all[(seed + count) % 2]
     choices = worsening_shifts(coat, slant).filter(shift => not slipped.has(shift.strip))
     shift = rng.choice(choices) else panic("every design has a strip left to slip")
     coat.shove(shift)
@@ -58,11 +93,13 @@ pub fn Course.key(self) -> Text {
   match self {
     :wardrobe(design) => design.name
     :daily(day) => "day{day}"
+    :sewn(sewn) => "sewn{sewn.text()}"
   }
 }
 
 pub fn Course.from_key(key: Str) -> Course? {
   if Design.from_name(key) is some(design) { return :wardrobe(design) }
+  if key.strip_prefix("sewn") is some(text) { return :sewn(try Sewn.from_text(text)) }
   digits = try key.strip_prefix("day")
   :daily(try u32.of(try digits.parse_digits(10)))
 }
@@ -70,9 +107,4 @@ pub fn Course.from_key(key: Str) -> Course? {
 // So no two courses share a record, and a link leads to the coat that it was made on.
 pub proof fn key_reads_back(course: Course) { claim Course.from_key(course.key()) == course }
 
-fn Course.seed(self) -> Int {
-  match self {
-    :wardrobe(design) => Int(design)
-    :daily(day) => Design.all.size + day
-  }
-}
+fn daily_design(day: u32) -> Design { daily_designs[Int(day) % daily_designs.size] }

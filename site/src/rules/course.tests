@@ -1,9 +1,11 @@
+import ./sewn { Cut, random_sewn, twin }
+
 fn expect_fairly_slipped(course: Course) {
   var coat = course.slipped_coat()
   expect not coat.is_mended()
-  expect coat.way_home.size == course.design().slips
+  expect coat.way_home.size == course.par()
   for shift in copy coat.way_home { coat.shove(shift) }
-  expect coat.worn == course.design().pattern()
+  expect coat.worn == course.pattern()
 }
 
 test "every coat in the wardrobe starts astray, and can be mended in par" {
@@ -39,7 +41,7 @@ test "no design runs out of strips to slip, whatever the dice say" {
 
 test "a design that comes round again has slipped in another way" {
   (first, again) = (Course.daily(20_827), Course.daily(20_832))
-  expect first.design() == again.design()
+  expect first.pattern() == again.pattern()
   expect first.slipped_coat().worn != again.slipped_coat().worn
 }
 
@@ -47,8 +49,20 @@ test "a course is found by its key" (course: Course) {
   expect Course.from_key(course.key()) == course
 }
 
+test "so is a sewn one" (seed: u32, cut: Cut, slips: Par) {
+  course = Course.sewn(random_sewn(cut, slips, seed))
+  expect Course.from_key(course.key()) == course
+}
+
+test "a sewn copy of a coat in the wardrobe is another course" {
+  (copied, original) = (Course.sewn(twin), Course.wardrobe(:understudy))
+  expect copied.slipped_coat().worn == original.slipped_coat().worn
+    and copied.key() != original.key()
+}
+
 test "a key that names no course is refused" {
-  expect Course.from_key(each("", "day", "day-1", "day4294967296", "Pierrot")) is none
+  expect Course.from_key(each("", "day", "day-1", "day4294967296", "Pierrot", "sewn", "sewn1"))
+    is none
 }
 
 test "every drawing fills a rectangle, with no gaps and no corners" {

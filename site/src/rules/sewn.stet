@@ -36,6 +36,34 @@ pub fn Sewn.of(pattern: [Color], start: [Color], par: Par) -> Sewn? {
   Sewn { coat: try slipped_to(pattern, start, par), par }
 }
 
+// The pattern's letters, the par and the start's letters, as in "ggg…1gCg…". The par comes between
+// them so that no text that's cut short reads as a smaller coat.
+pub fn Sewn.text(self) -> Text {
+  "{letters(@coat.wanted.colors)}{@par}{letters(@coat.worn.colors)}"
+}
+
+pub fn Sewn.from_text(text: Str) -> Sewn? {
+  if text.size % 2 == 0 { return none }
+  middle = text.size / 2
+  par = try Par.of(Int(text[middle]) - '0')
+  Sewn.of(try colors_for(text.bytes[..middle]), try colors_for(text.bytes[middle + 1..]), par)
+}
+
+fn letters(colors: [Color]) -> Text {
+  var text = ""
+  for color in colors { text.push(color.letter) }
+  text
+}
+
+fn colors_for(text: [u8]) -> List<Color>? {
+  var colors = List<Color>()
+  for letter in text {
+    colors.push(try Color.all.first_where(color => color.letter == letter))
+  }
+
+  colors
+}
+
 // The search only proposes the slips, and each is checked here as it's made.
 fn slipped_to(pattern: [Color], start: [Color], par: Par) -> Coat? {
   if start.size != pattern.size { return none }

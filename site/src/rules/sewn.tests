@@ -1,11 +1,28 @@
 import random
 import ./course { Course }
+import ./draft { Draft }
 import ./shift { Shift, Slant, Way }
+import ./tailor { tailors_tape }
+
+// Understudy's pattern, with its own start and with the mirror image of that, and a run on each.
+pub const twin = Sewn.from_text("gggCCCCgggCCCCggg1gCgCCgCggCCCCgggg") else panic("it's fair")
+pub const other_twin = Sewn.from_text("gggCCCCgggCCCCggg1gCgCgCCCgggCCCggg") else panic("it's fair")
+pub const twin_tape = "c70Q1q30"
+pub const other_twin_tape = "g70Q1q30"
 
 pub fn random_pattern(cut: Cut, color_count: Int, edit rng: random.Rng) -> Pattern {
   colors = rng.sample(Color.all, color_count)
   patterned(List.filled_by(cut.diamonds, _ => colors[rng.below(color_count)]))
     else panic("it's the size of a cut")
+}
+
+pub fn random_sewn(cut: Cut, slips: Par, seed: u32) -> Sewn {
+  var rng = random.new(seed)
+  var draft = Draft(random_pattern(cut, 2 + rng.below(5), edit rng), slips)
+  draft.paint(0, :gold)
+  draft.paint(1, :forest)
+  draft.slip(seed) catch _ { panic("it has two colors") }
+  draft.sewn else panic("it has slipped")
 }
 
 fn every_shift(pattern: Pattern) -> Set<Shift> {
@@ -74,6 +91,43 @@ test "a start that's mended, has other diamonds, or is of another size or par is
   expect Sewn.of(pattern, start[..16].list() + [:sky], 1) is none
   expect Sewn.of(pattern, start[..16], 1) is none and Sewn.of(pattern[..16], start[..16], 1) is none
   expect Sewn.of([], [], 1) is none
+}
+
+// Understudy's strip alternates, so slipping it up or down comes to the same start.
+test "two ways of slipping to one start make one coat, with one way home" {
+  pattern = Design.understudy.pattern()
+  var coats = List<Sewn?>()
+  for way in [Way.down_right, Way.up_left] {
+    start = pattern.shifted(Shift.through(pattern.spots[1], way))
+    coats.push(Sewn.of(pattern.colors, start.colors, 1))
+  }
+
+  expect coats.all(coat => coat == twin)
+}
+
+test "a coat reads back from its text, and from no part of it" (seed: u32, cut: Cut, slips: Par) {
+  sewn = random_sewn(cut, slips, seed)
+  text = sewn.text()
+  expect Sewn.from_text(text) == sewn
+  for size in 0..text.size { expect Sewn.from_text(text[..size]) is none }
+}
+
+test "any text at all can be read as a coat without a panic" (text: Text, at: u8) {
+  _ = Sewn.from_text(text)
+  whole = twin.text()
+  _ = Sewn.from_text("{whole[..at % 35]}{text}{whole[min(at % 35 + text.size, 35)..]}")
+}
+
+// A saved star for beating him would mean something else if these changed.
+test "the Tailor's times on sewn coats are what they always were" {
+  var times = List<Int>()
+  for design in Design.all {
+    coat = Course.wardrobe(design).slipped_coat()
+    sewn = Sewn.of(coat.wanted.colors, coat.worn.colors, design.slips) else panic("it's fair")
+    times.push(tailors_tape(sewn.coat)?.ticks() else 0)
+  }
+
+  expect times == [262, 591, 842, 1030, 1021, 1485, 1663, 2274]
 }
 
 test "each cut has as many diamonds as it says" {

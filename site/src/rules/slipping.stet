@@ -60,7 +60,7 @@ fn slips_among(
   for strip in strips {
     // Strips that run side by side can slip in either order, so only one order is tried.
     if later is some(next) and next.slant == strip.slant and next.number < strip.number { continue }
-    for is_downward in [true, false] {
+    for is_downward in [false, true] {
       slip = Shift { strip, is_downward }
       before = worn.shifted(slip.reversed())
       if before.count_differences(pattern) >= astray { continue }

@@ -8,7 +8,7 @@ fn expect_mended_in_par(course: Course) {
   tape = tailors_tape(coat) else panic("the Tailor gave up")
   run = tape.played_on(coat)
   expect run.is_finished() and run.ticks == tape.ticks()
-  expect run.shoves == course.design().slips
+  expect run.shoves == course.par()
 }
 
 test "the Tailor mends every coat in the wardrobe in par" {

@@ -14,7 +14,7 @@ pub view CurtainCall() {
       <Feat is_earned={true} label="Mended"/>
       <Feat
         is_earned={game.feats.made_par}
-        label="Par of {game.course.design().slips.with_noun("shove", "shoves")}"
+        label="Par of {game.course.par().with_noun("shove", "shoves")}"
       />
       if game.tailor_ticks is some(to_beat) {
         <Feat is_earned={game.feats.beat_tailor} label="Under the Tailor's {stopwatch(to_beat)}"/>

@@ -7,7 +7,7 @@ pub view Prompter() {
     <p role="status">
       match game.phase {
         :ready => {
-          <strong>{game.course.design().note}</strong>
+          <strong>{game.course.note()}</strong>
           <span class="with-keys">"Skate with the arrow keys, two for a diagonal, or drag."</span>
           <span class="with-touch">"Drag anywhere on the stage to skate."</span>
         }

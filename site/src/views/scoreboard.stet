@@ -14,7 +14,7 @@ pub view Scoreboard() {
     <dl>
       <div><dt>"Astray"</dt><dd id="astray">"{@coat.astray_count()}"</dd></div>
       <div><dt>"Shoves"</dt><dd id="shoves">"{game.race.run.shoves}"</dd></div>
-      <div><dt>"Par"</dt><dd id="par">"{game.course.design().slips}"</dd></div>
+      <div><dt>"Par"</dt><dd id="par">"{game.course.par()}"</dd></div>
     </dl>
   </section>
 }

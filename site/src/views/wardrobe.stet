@@ -20,7 +20,7 @@ view Hanger(course: Course) {
     aria-current={course == game.course}
     on.click={game.choose(course)}
   >
-    <Swatch pattern={course.design().pattern()} aria-hidden="true"/>
+    <Swatch pattern={course.pattern()} aria-hidden="true"/>
     <span class="name">{course.title(game.today)}</span>
     <small>
       if saved.records.get(course) is some(best) {
@@ -30,7 +30,7 @@ view Hanger(course: Course) {
         </span>
         " {stopwatch(best.ticks)}"
       } else {
-        {course.design().slips.with_noun("slip", "slips")}
+        {course.par().with_noun("slip", "slips")}
       }
     </small>
   </button>
