@@ -28,7 +28,7 @@ pub fn add_run(course: Course, run: Record, today: u32) {
   damaged = @damaged_text
   @records_slot.change(it => {
     it = it.with_salvage(damaged)
-    it.enter(course, run, today)
+    it.enter(course, run, today, [])
   })
 }
 

@@ -139,7 +139,7 @@ test "once the wardrobe is mended, the page opens on the coat of the day" {
   var all = Records()
   feats = Feats { made_par: false, beat_tailor: false }
   for design in Design.all {
-    all.enter(:wardrobe(design), Record { ticks: 6_205, tape: "q6205", feats }, first_day)
+    all.enter(:wardrobe(design), Record { ticks: 6_205, tape: "q6205", feats }, first_day, [])
   }
 
   tab = open_blank_tab()
@@ -165,7 +165,7 @@ test "finishing a run drops a daily coat's record after 30 days, and no sooner" 
   days = [first_day, first_day - 1, first_day - 30, first_day - 31]
   var before = Records()
   for day in days {
-    before.enter(:daily(day), Record { ticks: 900, tape: "q900", feats }, day)
+    before.enter(:daily(day), Record { ticks: 900, tape: "q900", feats }, day, [])
   }
 
   tab = open_blank_tab()

@@ -97,8 +97,9 @@ pub fn Feats.stars(self) -> Int {
 
 pub fn Records.get(self, course: Course) -> Record? { @by_course.get(course.key()) }
 
-// This is the only way for other files to add a run or to drop a record.
-pub fn Records.enter(edit self, course: Course, run: Record, today: u32) {
+// This is the only way for other files to add a run or to drop a record. `hung` has the keys of the
+// sewn coats that are in the wardrobe.
+pub fn Records.enter(edit self, course: Course, run: Record, today: u32, hung: [Text]) {
   // The course keeps its fastest run, with that run's own tape, and every star that it has earned.
   spec best = (old self).get(course) else run
   claim @get(course) is some(kept)
@@ -108,22 +109,21 @@ pub fn Records.enter(edit self, course: Course, run: Record, today: u32) {
     and kept.feats.beat_tailor == (best.feats.beat_tailor or run.feats.beat_tailor)
     and kept.last_mended == max((old self).get(course)?.last_mended else 0, today)
 
-  // No other record is touched, unless it's for a daily coat of more than 30 days ago, which hasn't
-  // been mended in that time either.
+  // No other record is touched, unless it hasn't been mended for more than 30 days, and is for a
+  // daily coat that's as old or for a sewn coat that isn't hung.
   claim every other: Course {
     if other != course {
       before = (old self).get(other)
-      is_stale = other is :daily(day)
-        and today - day > 30
-        and before is some(record)
-        and today - record.last_mended > 30
+      is_passing = (other is :daily(day) and today - day > 30)
+        or (other is :sewn(_) and not hung.has(other.key()))
+      is_stale = is_passing and before is some(record) and today - record.last_mended > 30
       @get(other) == if is_stale { none } else { before }
     }
   }
 
   prove every other: Course { Course.from_key(other.key()) == other } by { key_reads_back(other) }
   @add(course, Record { ..run, last_mended: today })
-  @forget_days_before(Int(today) - days_kept)
+  @forget_before(Int(today) - days_kept, hung)
 }
 
 // Whichever coat a run was on, and whatever else is played, it or a faster one is there to race for
@@ -139,7 +139,17 @@ pub proof fn a_best_lasts(records: Records, first: Finish, later: [Finish]) {
   if later.size > 0 { a_best_lasts(records, first, later[..later.size - 1]) }
 }
 
-pub data Finish { course: Course, run: Record, day: u32 }
+// However long it is before the next run, a coat that stays hung keeps its best.
+pub proof fn a_hung_best_lasts(records: Records, first: Finish, later: [Finish]) {
+  require first.course is :sewn(_) and every finish in later { finish.hung.has(first.course.key()) }
+  claim if saved_in_turn(records, first, later) is some(after) {
+    after.get(first.course) is some(kept) and kept.ticks <= first.run.ticks
+  }
+
+  if later.size > 0 { a_hung_best_lasts(records, first, later[..later.size - 1]) }
+}
+
+pub data Finish { course: Course, run: Record, day: u32, hung: List<Text> }
 
 spec fn saved_in_turn(records: Records, first: Finish, later: [Finish]) -> Records? {
   last = later.last() else return records.entered(first)
@@ -149,7 +159,7 @@ spec fn saved_in_turn(records: Records, first: Finish, later: [Finish]) -> Recor
 // Only claims call this. To them it's none if saving panics.
 fn Records.entered(self, finish: Finish) -> Records? {
   var next = self
-  next.enter(finish.course, finish.run, finish.day)
+  next.enter(finish.course, finish.run, finish.day, finish.hung)
   next
 }
 
@@ -160,16 +170,22 @@ fn Records.add(edit self, course: Course, run: Record) {
   @by_course[course.key()] = if @get(course) is some(best) { merged(best, run) } else { run }
 }
 
-// Coats of the day would otherwise fill the browser's storage in time. A friend's link can lead to
-// an old one, so any that was mended lately is spared.
-fn Records.forget_days_before(edit self, first_kept: Int) {
+// Coats of the day, and sewn ones that aren't hung, would otherwise fill the browser's storage in
+// time. A link can still lead to one, so any that was mended lately is spared.
+fn Records.forget_before(edit self, first_kept: Int, hung: [Text]) {
   @by_course.retain((key, record) => {
-    record.last_mended >= first_kept or not is_day_before(key, first_kept)
+    record.last_mended >= first_kept or not has_passed(key, first_kept, hung)
   })
 }
 
-fn is_day_before(key: Str, first_kept: Int) -> Bool {
-  Course.from_key(key) is some(:daily(day)) and day < first_kept
+fn has_passed(key: Str, first_kept: Int, hung: [Text]) -> Bool {
+  // Reading a sewn coat's key takes a search, which a hung one is spared after every run.
+  if key.starts_with("sewn") and hung.has(key) { return false }
+  match Course.from_key(key) {
+    some(:daily(day)) => day < first_kept
+    some(:sewn(_)) => true
+    else => false
+  }
 }
 
 fn merged(best: Record, run: Record) -> Record {

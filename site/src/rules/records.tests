@@ -1,3 +1,5 @@
+import ./sewn { other_twin, twin }
+
 const tidy = Record {
   ticks: 900,
   tape: "c900",
@@ -22,27 +24,27 @@ test "only old coats of the day are forgotten, and not the one that's being play
   courses: List<Course> = [:daily(8), :daily(9), :daily(10), :wardrobe(:pierrot)]
   var records = Records()
   for course in courses { records.add(course, tidy) }
-  records.enter(:daily(8), tidy, 40)
+  records.enter(:daily(8), tidy, 40, [])
   expect courses.map(course => records.get(course) is not none) == [true, false, true, true]
 }
 
 test "a daily coat's record is kept for 30 days" {
   (today, is_kept) = each((100, true), (101, true), (130, true), (131, false), (0, true))
   var records = Records()
-  records.enter(:daily(100), tidy, 100)
-  records.enter(:wardrobe(:pierrot), quick, u32(today))
+  records.enter(:daily(100), tidy, 100, [])
+  records.enter(:wardrobe(:pierrot), quick, u32(today), [])
   expect (records.get(:daily(100)) is not none) == is_kept
 }
 
 test "an old daily coat's record is kept for 30 days from its latest run, even a slower one" {
   (today, is_kept) = each((520, true), (550, true), (551, false))
   var records = Records()
-  records.enter(:daily(100), quick, 500)
-  records.enter(:daily(100), tidy, 520)
+  records.enter(:daily(100), quick, 500, [])
+  records.enter(:daily(100), tidy, 520, [])
 
   // A clock that's set back doesn't shorten that.
-  records.enter(:daily(100), tidy, 3)
-  records.enter(:wardrobe(:pierrot), quick, u32(today))
+  records.enter(:daily(100), tidy, 3, [])
+  records.enter(:wardrobe(:pierrot), quick, u32(today), [])
   expect records.get(:daily(100))?.ticks == if is_kept { some(u32(400)) } else { none }
 }
 
@@ -50,13 +52,24 @@ test "a record that the first version saved is kept for 30 days from its coat's 
   (today, is_kept) = each((130, true), (131, false))
   record = `{"ticks":72,"tape":"e40c1m31","feats":{"made_par":true,"beat_tailor":false}}`
   var records = json.decode<Records>(`{"by_course":{"day100":` + record + `}}`)
-  records.enter(:wardrobe(:pierrot), quick, u32(today))
+  records.enter(:wardrobe(:pierrot), quick, u32(today), [])
   expect (records.get(:daily(100)) is not none) == is_kept
+}
+
+test "a sewn coat's record is kept while it's hung, and otherwise for 30 days from its latest run" {
+  (today, is_kept) = each((0, true), (130, true), (131, false), (4_000_000_000, false))
+  (hung, loose) = (Course.sewn(twin), Course.sewn(other_twin))
+  var records = Records()
+  records.enter(hung, tidy, 100, [])
+  records.enter(loose, quick, 100, [])
+  records.enter(:wardrobe(:understudy), quick, u32(today), [hung.key()])
+  expect records.get(hung)?.ticks == 900 and (records.get(loose) is not none) == is_kept
 }
 
 // Real runs, since a record's tape is what tells it from another that has taken its name.
 const kept: List<(Course, Text)> = [
   (:wardrobe(:understudy), "e40c1m31"),
+  (:sewn(twin), "c70Q1q30"),
   (:daily(20_825), "c56b28g28b28h28o52g32h28c28j52b32i28h56m28p50Q31"),
   (:daily(20_826), "c37a37g37o37n12g62b37c1k36h37m37h37j37e37j37e37k37p37o10Q31g33i37m9a31"),
 ]
