@@ -10,7 +10,7 @@ import ./views/prompter { Prompter }
 import ./views/rivals { Rivals }
 import ./views/scoreboard { Goal, Scoreboard, Tools }
 import ./views/stage { Stage }
-import ./views/wardrobe { Wardrobe }
+import ./views/wardrobe { SewnCoat, Wardrobe }
 
 type Shortcut = restart | pause | chalk | sound | help
 
@@ -30,6 +30,7 @@ view Page() {
     <div class="wing right">
       <Scoreboard/>
       <Goal/>
+      if game.sewn_coat is some(coat) { <SewnCoat coat={coat}/> }
       <Rivals/>
       <Tools on.help={open_help()}/>
     </div>

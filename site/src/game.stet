@@ -2,6 +2,8 @@
 import ./controls
 import ./rules/challenge { Challenge }
 import ./rules/course { Course }
+import ./rules/link { Link }
+import ./rules/named { Named, default_name }
 import ./rules/race { Race }
 import ./rules/records { Feats, Record }
 import ./rules/skater { tick_seconds }
@@ -53,6 +55,14 @@ var lesson = Playback(Tape())
 var last_tape: Tape? = none
 var challenge: Challenge? = none
 
+// The name that the latest sewn coat had when it was chosen.
+var sewn_name = default_name
+
+// The coat on the stage, if it's a sewn one.
+pub live sewn_coat: Named? = if @course is :sewn(sewn) { Named { sewn, name: @sewn_name } } else { none }
+
+pub live title: Text = @sewn_coat?.name else @course.title(@today)
+
 live tailor_tape = tailors_tape(@course.slipped_coat())
 
 live is_moving = @phase is :skating | :watching and not @race.run.is_finished()
@@ -79,9 +89,23 @@ pub fn choose(chosen: Course) {
   race_against(usual_rival())
 }
 
-pub fn accept(sent: Challenge) {
-  @challenge = sent
-  choose(sent.course)
+pub fn choose_sewn(coat: Named) {
+  @sewn_name = coat.name
+  choose(:sewn(coat.sewn))
+}
+
+pub fn accept(link: Link) {
+  match link {
+    :coat(coat) => {
+      @challenge = none
+      choose_sewn(coat)
+    }
+    :ghost(sent, name) => {
+      @challenge = sent
+      if name is some(given) { @sewn_name = given }
+      choose(sent.course)
+    }
+  }
 }
 
 pub fn race_against(chosen: Rival) {

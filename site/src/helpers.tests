@@ -1,6 +1,9 @@
 // Ways to play the page and to read it back, for the page tests.
 import test_tabs { BrowserTab, css, open_blank_tab, wait }
 import ./rules/cloth { Color }
+import ./rules/link { Link }
+import ./rules/named { Name, Named }
+import ./rules/sewn { Sewn }
 import ./rules/vector { Vector }
 
 pub fn open_with_records(stored: Str) -> BrowserTab {
@@ -9,6 +12,17 @@ pub fn open_with_records(stored: Str) -> BrowserTab {
   tab.visit("/")
   tab
 }
+
+pub fn address_of(sewn: Sewn, name: Name) -> Text { "/#{Link.coat(Named { sewn, name }).text()}" }
+
+// The link that's been copied, as an address on this site.
+pub fn copied_address(tab: BrowserTab) -> Text {
+  "/#{(tab.copied() else "").cut('#').1 else panic("a link was copied")}"
+}
+
+pub fn title(tab: BrowserTab) -> Text { tab.texts(css(".scoreboard h2"))[0] }
+
+pub fn rivals(tab: BrowserTab) -> List<Text> { tab.texts(css(".choices button")) }
 
 // The colors of the coat's diamonds as their letters, in reading order.
 pub fn coat_letters(tab: BrowserTab) -> Text {

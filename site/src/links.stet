@@ -1,16 +1,16 @@
-// Sending a run to a friend, and taking up one that a friend has sent.
+// Sending a run or a coat to a friend, and taking up one that a friend has sent.
 import browser
 import router
 import widgets/toasts
 import ./game
 import ./rules/challenge { Challenge, Flaw }
 import ./rules/course { Course }
+import ./rules/link { Broken, Link }
+import ./rules/named { Named }
 import ./saved
 
-const marker = "ghost="
-
-// The run goes after the #, so it's never sent to a server.
-live sent_text = router.fragment().strip_prefix(marker).map(text => Text(text))
+// A link's coat and run go after the #, so they're never sent to a server.
+live sent_text = router.fragment()
 
 // The coat that was on the stage once the link in the address had been read.
 var linked_course: Course? = none
@@ -22,7 +22,7 @@ pub live can_challenge = @own_challenge is not none
 pub action copy_challenge() {
   skip if running
 
-  await copy_link(@own_challenge else return)
+  await copy_link(:ghost(@own_challenge else return, game.sewn_coat?.name))
 }
 
 pub action copy_best() {
@@ -34,7 +34,13 @@ pub action copy_best() {
     return
   }
 
-  await copy_link(challenge)
+  await copy_link(:ghost(challenge, game.sewn_coat?.name))
+}
+
+pub action copy_coat(coat: Named) {
+  skip if running
+
+  await copy_link(:coat(coat))
 }
 
 table explanation(flaw: Flaw) -> Str {
@@ -42,29 +48,34 @@ table explanation(flaw: Flaw) -> Str {
   :does_not_mend => "That saved run doesn't mend the coat, so it can't be sent."
 }
 
-fn copy_link(challenge: Challenge) {
-  if await Clipboard.write("{window.origin}{bare_address()}#{marker}{challenge.text()}") {
-    toasts.show("Link copied. Whoever opens it races your ghost.", kind: :success)
+table confirmation(link: Link) -> Str {
+  :coat(_)     => "Link copied. Whoever opens it can play this coat."
+  :ghost(_, _) => "Link copied. Whoever opens it races your ghost."
+}
+
+table complaint(broken: Broken) -> Str {
+  :coat  => "That link's coat can't be opened. It may have been cut short."
+  :ghost => "That link's ghost doesn't finish its run. It may have been cut short."
+}
+
+fn copy_link(link: Link) {
+  if await Clipboard.write("{window.origin}{bare_address()}#{link.text()}") {
+    toasts.show(confirmation(link), kind: :success)
   } else {
     toasts.show("This browser wouldn't copy the link.", kind: :error)
   }
 }
 
-task take_up_challenge {
+task take_up_link {
   restart on @sent_text
 
-  @linked_course = none
-  text = @sent_text else return
-  if Challenge.from_text(text) is some(challenge) {
-    game.accept(challenge)
-  } else {
-    toasts.show(
-      "That link's ghost doesn't finish its run. It may have been cut short.",
-      kind: :error,
-    )
+  found = Link.from_text(@sent_text) catch broken {
+    toasts.show(complaint(broken), kind: :error)
+    none
   }
 
-  @linked_course = game.course
+  if found is some(link) { game.accept(link) }
+  @linked_course = if @sent_text.is_empty() { none } else { game.course }
 }
 
 // Otherwise a reload would go back to the link's coat.

@@ -1,10 +1,11 @@
 import test_tabs { BrowserTab, css, open_tab, wait }
 import ./helpers {
-  button_place, clock, coat_letters, figures, hold, mend_after, notices, open_with_records, play,
-  slipped,
+  address_of, copied_address, rivals, title, button_place, clock, coat_letters, figures, hold,
+  mend_after, notices, open_with_records, play, slipped,
 }
 import ./rules/course { Course }
 import ./rules/first_version { old_links }
+import ./rules/sewn { other_twin, twin, twin_tape }
 import ./rules/tailor { tailors_tape }
 
 with test_tabs
@@ -127,7 +128,7 @@ test "a run that glided on from a bounce is sent with its time, and its ghost gl
   expect friend.is_visible("Its coat is mended")
 }
 
-const confirmation = "Link copied. Whoever opens it races your ghost."
+const copied_notice = "Link copied. Whoever opens it races your ghost."
 
 fn open_as_friend(link: Text?) -> BrowserTab {
   (_, run) = (link else panic("a link was copied")).cut('#')
@@ -142,7 +143,7 @@ test "a best is copied later as the same link that its card gave" {
   wait(1s)
   tab.click("Copy a challenge")
   from_card = tab.copied()
-  expect clock(tab) == 0.72 and notices(tab) == [confirmation]
+  expect clock(tab) == 0.72 and notices(tab) == [copied_notice]
 
   // The slower run's link takes its place on the clipboard.
   tab.press("r")
@@ -152,7 +153,7 @@ test "a best is copied later as the same link that its card gave" {
   tab.reload()
   tab.click(css("#coat-understudy"))
   tab.click("Copy my best")
-  expect tab.copied() == from_card and notices(tab) == [confirmation]
+  expect tab.copied() == from_card and notices(tab) == [copied_notice]
   expect open_as_friend(tab.copied()).is_visible("0.72 to beat")
   tab.click(css("#coat-columbine"))
   expect not tab.is_visible("Copy my best")
@@ -211,6 +212,53 @@ test "and a paused run stays paused" {
   (time, place) = (clock(tab), button_place(tab))
   tab.click("Copy my best")
   wait(1s)
-  expect notices(tab) == [confirmation] and tab.is_visible("Paused")
+  expect notices(tab) == [copied_notice] and tab.is_visible("Paused")
   expect clock(tab) == time and button_place(tab) == place
+}
+
+test "a sewn coat's link opens it with no ghost, even after a challenge on the same coat" {
+  tab = open_tab("/#ghost=VHdpbg.sewn{twin.text()}-{twin_tape}")
+  expect title(tab) == "Twin" and tab.is_visible("1.01 to beat")
+  tab.click("Copy this coat")
+  expect notices(tab) == ["Link copied. Whoever opens it can play this coat."]
+  tab.visit(copied_address(tab))
+  expect title(tab) == "Twin" and coat_letters(tab) == slipped and figures(tab) == ["4", "0", "1"]
+  expect rivals(tab) == ["Nobody", "The Tailor"] and tab.count(css("#ghost")) == 0
+}
+
+test "a friend's ghost doesn't show on another sewn coat, or on the coat that it was copied from" {
+  tab = open_tab("/#ghost=VHdpbg.sewn{twin.text()}-{twin_tape}")
+  tab.click(css("#coat-understudy"))
+  expect title(tab) == "Understudy" and rivals(tab) == ["Nobody", "The Tailor"]
+  tab.visit(address_of(other_twin, "Twin"))
+  expect coat_letters(tab) != slipped and rivals(tab) == ["Nobody", "The Tailor"]
+}
+
+test "a sewn coat's best is copied as the link that its card gave" {
+  set_time_limit(120s)
+  tab = open_tab(address_of(twin, "Twin"))
+  play(tab, twin_tape)
+  wait(1s)
+  tab.click("Copy a challenge")
+  from_card = tab.copied()
+  tab.click("Copy this coat")
+  tab.reload()
+  tab.click("Copy my best")
+  expect tab.copied() == from_card
+  expect copied_address(tab) == "/#ghost=VHdpbg.sewn{twin.text()}-{twin_tape}"
+}
+
+test "a link whose start couldn't come from its pattern gets a message, and changes nothing" {
+  pattern = "gggCCCCgggCCCCggg"
+
+  // These are mended, of the wrong par, short of a gold, and slipped along a strip of two.
+  rest = each("1{pattern}", "2{slipped}", "1CCgCCgCggCCCCgggg", "1CgggCCCgggCCCCggg")
+  tab = open_tab(address_of(other_twin, "Twin"))
+  hold(tab, ["left"], 300ms)
+  tab.press("p")
+  before = (coat_letters(tab), button_place(tab))
+  tab.visit("/#coat=VHdv.{pattern}{rest}")
+  expect notices(tab) == ["That link's coat can't be opened. It may have been cut short."]
+  expect title(tab) == "Twin" and (coat_letters(tab), button_place(tab)) == before
+  expect tab.is_visible("Paused") and tab.stored_keys(:local).is_empty()
 }

@@ -20,6 +20,11 @@ button:where(:not(.primary, .plain, .pedal):enabled:hover) { background: #502762
 .tools { display: grid; grid-template-columns: 1fr 1fr; gap: 0.5rem; }
 .tools button { padding-inline: 0.4rem; }
 
+/* A player's name for a coat shows just as it was typed, however wide that is. */
+bdi { white-space: pre-wrap; overflow-wrap: anywhere; }
+
+.sewn-coat { display: flex; flex-wrap: wrap; gap: 0.35rem; }
+
 .rivals { display: grid; gap: 0.6rem; }
 .rivals > button { justify-self: start; }
 .choices { display: flex; flex-wrap: wrap; gap: 0.35rem; }

@@ -9,7 +9,7 @@ pub view Scoreboard() {
   live coat = game.race.run.coat
 
   <section class="scoreboard" aria-label="Score">
-    <h2>{game.course.title(game.today)}</h2>
+    <h2><bdi>{game.title}</bdi></h2>
     <p class="clock" role="timer">{stopwatch(game.race.run.ticks)}</p>
     <dl>
       <div><dt>"Astray"</dt><dd id="astray">"{@coat.astray_count()}"</dd></div>

@@ -1,8 +1,11 @@
 // The list of coats to choose from.
+import icons { Icon }
 import ../game
+import ../links
 import ../picture/diamonds { Swatch }
 import ../rules/clock { stopwatch }
 import ../rules/course { Course }
+import ../rules/named { Named }
 import ../rules/wardrobe { Design }
 import ../saved
 
@@ -34,4 +37,13 @@ view Hanger(course: Course) {
       }
     </small>
   </button>
+}
+
+// What can be done with the sewn coat that's on the stage.
+pub view SewnCoat(coat: Named) {
+  <section class="sewn-coat" aria-label="This coat">
+    <button class="small" on.click={links.copy_coat(coat)}>
+      <Icon name={icons.link}/>"Copy this coat"
+    </button>
+  </section>
 }
