@@ -1,4 +1,5 @@
 // Running on Harlequin. This file lays the page out and listens to the keyboard.
+import widgets/dialog
 import widgets/shortcuts { Command }
 import widgets/toasts
 import ./controls
@@ -46,6 +47,7 @@ view Page() {
     if @shows_help {
       <Help on.close={@shows_help = false}><shortcuts.Sheet commands={commands}/></Help>
     }
+    <dialog.ConfirmDialog/>
     <toasts.ToastList/>
   </main>
 }

@@ -1,5 +1,6 @@
 // The game that's on the stage, and the loop that moves it on.
 import ./controls
+import ./hangers
 import ./rules/challenge { Challenge }
 import ./rules/course { Course }
 import ./rules/link { Link }
@@ -58,8 +59,11 @@ var challenge: Challenge? = none
 // The name that the latest sewn coat had when it was chosen.
 var sewn_name = default_name
 
-// The coat on the stage, if it's a sewn one.
-pub live sewn_coat: Named? = if @course is :sewn(sewn) { Named { sewn, name: @sewn_name } } else { none }
+// The coat on the stage, if it's a sewn one. One that's hung goes by the name on its hanger.
+pub live sewn_coat: Named? = match @course {
+  :sewn(sewn) => hangers.rail.find(sewn) else Named { sewn, name: @sewn_name }
+  else => none
+}
 
 pub live title: Text = @sewn_coat?.name else @course.title(@today)
 

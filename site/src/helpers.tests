@@ -1,9 +1,12 @@
 // Ways to play the page and to read it back, for the page tests.
+import json
 import test_tabs { BrowserTab, css, open_blank_tab, wait }
 import ./rules/cloth { Color }
 import ./rules/link { Link }
 import ./rules/named { Name, Named }
-import ./rules/sewn { Sewn }
+import ./rules/rail { Tag }
+import ./rules/records { Feats, Record, Records }
+import ./rules/sewn { Sewn, random_sewn }
 import ./rules/vector { Vector }
 
 pub fn open_with_records(stored: Str) -> BrowserTab {
@@ -19,6 +22,40 @@ pub fn address_of(sewn: Sewn, name: Name) -> Text { "/#{Link.coat(Named { sewn, 
 pub fn copied_address(tab: BrowserTab) -> Text {
   "/#{(tab.copied() else "").cut('#').1 else panic("a link was copied")}"
 }
+
+pub fn storage_key_of(sewn: Sewn) -> Text { "harlequin.coat.sewn{sewn.text()}" }
+
+pub fn store_coat(tab: BrowserTab, sewn: Sewn, name: Name, place: u32, is_heard: Bool = true) {
+  tab.store(:local, storage_key_of(sewn), json.encode(Tag { name, place }), is_heard: is_heard)
+}
+
+pub fn numbered_coat(number: u32) -> Sewn { random_sewn(:medium, 2, number) }
+
+// The wardrobe has "Coat 1", "Coat 2" and so on, whose bests are of 1.00, 2.00 and so on.
+pub fn open_with_coats(count: u32) -> BrowserTab {
+  tab = open_blank_tab()
+  var records = Records()
+  for number in 1..=count {
+    store_coat(tab, numbered_coat(number), "Coat {number}", number)
+    run = Record { ticks: number * 100, tape: "q1", feats: Feats { made_par: true, beat_tailor: true } }
+    records.enter(:sewn(numbered_coat(number)), run, 20_878, [])
+  }
+
+  tab.store(:local, "harlequin.records", json.encode(records))
+  tab.visit("/")
+  tab
+}
+
+// What each sewn hanger says, as in "My coat 1 slip".
+pub fn sewn_hangers(tab: BrowserTab) -> List<Text> { tab.texts(css(".sewn-hanger .hanger")) }
+
+pub fn numbered_hangers(numbers: [Int]) -> List<Text> {
+  numbers.map(number => "Coat {number} ★★★ {number}.00")
+}
+
+pub fn hanger_of(sewn: Sewn) -> Text { css("#coat-sewn{sewn.text()}") }
+
+pub fn confirm_take_down(tab: BrowserTab) { tab.click(css(".confirm button", text: "Take down")) }
 
 pub fn title(tab: BrowserTab) -> Text { tab.texts(css(".scoreboard h2"))[0] }
 

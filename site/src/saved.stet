@@ -1,6 +1,7 @@
 // What's kept in the browser between visits.
 import storage
 import widgets/toasts
+import ./hangers
 import ./rules/course { Course }
 import ./rules/records { Record, Records }
 
@@ -25,10 +26,10 @@ pub fn add_run(course: Course, run: Record, today: u32) {
   // A tab that was frozen may not have heard of the latest text.
   @records_slot.read_again()
   @text_slot.read_again()
-  damaged = @damaged_text
+  (damaged, hung) = (@damaged_text, hangers.hung_keys())
   @records_slot.change(it => {
     it = it.with_salvage(damaged)
-    it.enter(course, run, today, [])
+    it.enter(course, run, today, hung)
   })
 }
 

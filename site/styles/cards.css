@@ -14,8 +14,8 @@ h3 { margin: 0; font-size: 1.05rem; color: var(--gilt); }
 .goal { display: grid; grid-template-columns: 6.5rem 1fr; gap: 0.8rem; align-items: center; }
 .goal p { margin: 0.2rem 0 0; font-size: 0.8rem; line-height: 1.35; color: var(--faint); }
 
-button:where(:not(.primary, .plain, .pedal)) { border-color: transparent; color: var(--chalk); background: #3a1c47; }
-button:where(:not(.primary, .plain, .pedal):enabled:hover) { background: #502762; }
+button:where(:not(.primary, .danger, .plain, .pedal)) { border-color: transparent; color: var(--chalk); background: #3a1c47; }
+button:where(:not(.primary, .danger, .plain, .pedal):enabled:hover) { background: #502762; }
 
 .tools { display: grid; grid-template-columns: 1fr 1fr; gap: 0.5rem; }
 .tools button { padding-inline: 0.4rem; }
@@ -48,6 +48,13 @@ button[aria-pressed="true"] { color: #0d2f3d; background: #b9f4ff; }
 .hanger .swatch { grid-row: span 2; width: 3rem; height: 3rem; }
 .hanger .name { align-self: end; font-weight: 600; }
 .hanger small { align-self: start; color: var(--faint); }
+
+.sewn-hanger { display: grid; }
+.sewn-hanger > * { grid-area: 1 / 1; }
+.sewn-hanger .name { margin-right: 1.5rem; line-height: 1.2; }
+.take-down { place-self: start end; display: grid; place-items: center; width: 2.25rem; height: 2.25rem; border-radius: 0.6rem; color: var(--faint); }
+.take-down:hover { color: var(--chalk); background: #ffffff1c; }
+.wardrobe, .sewn-coat { outline: none; }
 
 .stars { color: var(--gilt); }
 
@@ -89,7 +96,9 @@ button[aria-pressed="true"] { color: #0d2f3d; background: #b9f4ff; }
 /* It's hidden at first, so that a last tap of the pedal doesn't land on one of its buttons. */
 @keyframes rise { from { opacity: 0; translate: 0 1.5rem; pointer-events: none; } }
 
-dialog.help { width: 40rem; border: 1px solid var(--gilt); color: var(--chalk); background: #1b0c23; }
+dialog.help, dialog.confirm { border: 1px solid var(--gilt); color: var(--chalk); background: #1b0c23; }
+dialog.confirm { overflow-wrap: anywhere; }
+dialog.help { width: 40rem; }
 .help h2 { font-size: 1.6rem; outline: none; }
 .help h2, .help strong { color: var(--gilt); }
 .help li + li { margin-top: 0.4rem; }

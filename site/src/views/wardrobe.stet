@@ -1,6 +1,9 @@
 // The list of coats to choose from.
 import icons { Icon }
+import widgets/dialog
+import widgets/toasts
 import ../game
+import ../hangers
 import ../links
 import ../picture/diamonds { Swatch }
 import ../rules/clock { stopwatch }
@@ -10,21 +13,38 @@ import ../rules/wardrobe { Design }
 import ../saved
 
 pub view Wardrobe() {
-  <nav class="wardrobe" aria-label="Wardrobe">
-    for design in Design.all { <Hanger course={:wardrobe(design)}/> }
-    <Hanger course={:daily(game.today)}/>
+  <nav class="wardrobe" aria-label="Wardrobe" tabindex="-1">
+    for course in Design.all.map(design => Course.wardrobe(design)) + [:daily(game.today)]
+        key course.key() {
+      <Hanger course={course} name={course.title(game.today)} on.choose={game.choose(course)}/>
+    }
+    for hung in hangers.rail.coats key hung.sewn.text() { <SewnHanger coat={hung.named()}/> }
   </nav>
 }
 
-view Hanger(course: Course) {
+view SewnHanger(coat: Named) {
+  <div class="sewn-hanger">
+    <Hanger course={:sewn(coat.sewn)} name={coat.name} on.choose={game.choose_sewn(coat)}/>
+    <button
+      class="plain take-down"
+      title="Take down"
+      aria-label="Take down {coat.name}"
+      on.click={ask_to_take_down(coat)}
+    >
+      <Icon name={icons.trash_2}/>
+    </button>
+  </div>
+}
+
+view Hanger(course: Course, name: Str, on.choose) {
   <button
     class="plain hanger"
     id="coat-{course.key()}"
     aria-current={course == game.course}
-    on.click={game.choose(course)}
+    on.click={on.choose()}
   >
     <Swatch pattern={course.pattern()} aria-hidden="true"/>
-    <span class="name">{course.title(game.today)}</span>
+    <span class="name"><bdi>{name}</bdi></span>
     <small>
       if saved.records.get(course) is some(best) {
         stars = best.feats.stars()
@@ -41,9 +61,37 @@ view Hanger(course: Course) {
 
 // What can be done with the sewn coat that's on the stage.
 pub view SewnCoat(coat: Named) {
-  <section class="sewn-coat" aria-label="This coat">
+  <section class="sewn-coat" aria-label="This coat" tabindex="-1">
+    if hangers.rail.find(coat.sewn) is none {
+      <button class="small primary" on.click={keep(coat)}>"Keep this coat"</button>
+    }
     <button class="small" on.click={links.copy_coat(coat)}>
       <Icon name={icons.link}/>"Copy this coat"
     </button>
   </section>
+}
+
+fn keep(coat: Named) {
+  _ = hangers.hang(coat) catch refusal {
+    toasts.show(hangers.explanation(refusal), kind: :error)
+    return
+  }
+
+  toasts.show("It's now at the end of the wardrobe.", kind: :success)
+}
+
+pub action ask_to_take_down(coat: Named) {
+  skip if running
+
+  game.pause()
+  is_sure = await dialog.confirm(
+    "Take down “{coat.name}”?",
+    detail: "Only a link to this coat can bring it back. Your best on it goes once it hasn't been mended for more than 30 days.",
+    accept: "Take down",
+    is_destructive: true,
+  )
+
+  if is_sure and not hangers.take_down(coat.sewn) {
+    toasts.show("This browser wouldn't remove the coat.", kind: :error)
+  }
 }
