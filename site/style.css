@@ -3,5 +3,6 @@
 @import "./styles/harlequin.css";
 @import "./styles/theater.css";
 @import "./styles/cards.css";
+@import "./styles/workshop.css";
 
 @palette { color: #f0b93c }

@@ -1,4 +1,5 @@
 // Running on Harlequin. This file lays the page out and listens to the keyboard.
+import icons { Icon }
 import widgets/dialog
 import widgets/shortcuts { Command }
 import widgets/toasts
@@ -12,6 +13,7 @@ import ./views/rivals { Rivals }
 import ./views/scoreboard { Goal, Scoreboard, Tools }
 import ./views/stage { Stage }
 import ./views/wardrobe { SewnCoat, Wardrobe }
+import ./views/workshop { Workshop }
 
 type Shortcut = restart | pause | chalk | sound | help
 
@@ -42,11 +44,15 @@ view Page() {
     </div>
     <div class="wing left">
       <h1><small>"Running on "</small>"Harlequin"</h1>
+      <button class="sew" on.click={game.enter_workshop()}>
+        <Icon name={icons.scissors}/>"Sew a coat"
+      </button>
       <Wardrobe/>
     </div>
     if @shows_help {
       <Help on.close={@shows_help = false}><shortcuts.Sheet commands={commands}/></Help>
     }
+    if game.is_sewing { <Workshop/> }
     <dialog.ConfirmDialog/>
     <toasts.ToastList/>
   </main>
@@ -58,7 +64,7 @@ fn open_help() {
 }
 
 fn press(event: KeyEvent) {
-  if event.ctrl or event.meta or event.alt { return }
+  if event.ctrl or event.meta or event.alt or game.is_sewing { return }
   if controls.is_steering_key(event.code) {
     event.prevent_default()
     controls.press_key(event.code)

@@ -50,6 +50,9 @@ pub var is_new_best = false
 // The chalk marks the next strip on the way home.
 pub var shows_chalk = starts_with_chalk(@course)
 
+// The workshop covers the stage, and even the Tailor waits for it.
+pub var is_sewing = false
+
 // The Tailor's inputs, while the player is watching him.
 var lesson = Playback(Tape())
 
@@ -69,7 +72,7 @@ pub live title: Text = @sewn_coat?.name else @course.title(@today)
 
 live tailor_tape = tailors_tape(@course.slipped_coat())
 
-live is_moving = @phase is :skating | :watching and not @race.run.is_finished()
+live is_moving = @phase is :skating | :watching and not @race.run.is_finished() and not @is_sewing
 
 pub live tailor_ticks = @tailor_tape.map(tape => tape.ticks())
 
@@ -172,6 +175,13 @@ pub fn pause() {
   controls.release_all()
   if @phase == :skating { @phase = :paused }
 }
+
+pub fn enter_workshop() {
+  pause()
+  @is_sewing = true
+}
+
+pub fn leave_workshop() { @is_sewing = false }
 
 task call_opening_ghost { set_rival(usual_rival()) }
 

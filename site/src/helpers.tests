@@ -37,7 +37,12 @@ pub fn open_with_coats(count: u32) -> BrowserTab {
   var records = Records()
   for number in 1..=count {
     store_coat(tab, numbered_coat(number), "Coat {number}", number)
-    run = Record { ticks: number * 100, tape: "q1", feats: Feats { made_par: true, beat_tailor: true } }
+    run = Record {
+      ticks: number * 100,
+      tape: "q1",
+      feats: Feats { made_par: true, beat_tailor: true },
+    }
+
     records.enter(:sewn(numbered_coat(number)), run, 20_878, [])
   }
 
@@ -61,11 +66,15 @@ pub fn title(tab: BrowserTab) -> Text { tab.texts(css(".scoreboard h2"))[0] }
 
 pub fn rivals(tab: BrowserTab) -> List<Text> { tab.texts(css(".choices button")) }
 
-// The colors of the coat's diamonds as their letters, in reading order.
-pub fn coat_letters(tab: BrowserTab) -> Text {
+pub fn coat_letters(tab: BrowserTab) -> Text { letters_of(tab, "#stage .diamonds > .diamond", "") }
+
+pub fn easel_letters(tab: BrowserTab) -> Text { letters_of(tab, ".easel > [role=button]", " > g") }
+
+// The colors of some diamonds as their letters, in reading order.
+fn letters_of(tab: BrowserTab, places: Str, inner: Str) -> Text {
   var letters = ""
-  for place in 1..=tab.count(css(".diamonds > .diamond")) {
-    name = tab.attribute(css(".diamonds > .diamond:nth-child({place})"), "data-color") else ""
+  for place in 1..=tab.count(css(places)) {
+    name = tab.attribute(css("{places}:nth-child({place}){inner}"), "data-color") else ""
     color = Color.from_name(name) else panic("a diamond has a color")
     letters.add("{Char(color.letter)}")
   }

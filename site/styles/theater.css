@@ -8,6 +8,7 @@
   --chalk: #f8f0e3;
   --faint: #bfa8c9;
   --rule: #ffffff1c;
+  --spotlight: radial-gradient(ellipse 72% 66% at 50% 40%, #86467a, #4a2252 58%, #22102b);
   --font-heading: "Iowan Old Style", "Palatino Linotype", Palatino, Georgia, serif;
 }
 
@@ -34,7 +35,7 @@ h1 small { display: block; font-size: 1.1rem; font-style: italic; font-weight: 4
   position: relative;
   display: grid;
   grid-template: minmax(0, 1fr) auto / minmax(0, 1fr);
-  background: radial-gradient(ellipse 72% 66% at 50% 40%, #86467a, #4a2252 58%, #22102b);
+  background: var(--spotlight);
   border-inline: 1px solid var(--rule);
 }
 
@@ -115,6 +116,7 @@ h1 small { display: block; font-size: 1.1rem; font-style: italic; font-weight: 4
   .wing.right > * { order: 2; margin: 1rem 1rem 0; }
   .wing.right > .scoreboard { order: 0; margin: 0.5rem 1rem; }
   .wing.right > .tools { order: 1; margin-top: 0; padding-top: 0.6rem; border: 0; }
+  .sew { order: 3; margin: 1.5rem 1rem 0; }
   .wardrobe { order: 3; margin: 1rem 0.5rem; }
   .boards { height: min(100svh - 9.75rem, 137vw + 5.5rem); border: 0; }
   .stage { scroll-margin-top: 7rem; }

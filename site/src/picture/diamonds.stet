@@ -29,19 +29,13 @@ pub view Dyes() {
 }
 
 // The lining is quilted, along lines that carry on from the diamonds' edges.
-pub view Quilting(rink: Rink) {
+pub view Quilting(id: Literal, rink: Rink) {
   live (wide, tall) = (rink.half_width, rink.half_height)
 
-  <pattern
-    id="quilting"
-    y={@tall}
-    width={@wide * 2.0}
-    height={@tall * 2.0}
-    patternUnits="userSpaceOnUse"
-  >
+  <pattern id={id} y={@tall} width={@wide * 2.0} height={@tall * 2.0} patternUnits="userSpaceOnUse">
     <path class="quilting" d={shapes.diamond(rink, 1.0)} transform="translate({@wide} {@tall})"/>
   </pattern>
-  <rect x="-22" y="-22" width="644" height="644" rx="22" fill="url(#quilting)"/>
+  <rect x="-22" y="-22" width="644" height="644" rx="22" fill="url(#{id})"/>
 }
 
 // A diamond that's in its place is stitched down. One that's astray has a patch pinned to it, of

@@ -10,13 +10,14 @@ const mirrored = "translate(600 0) scale(-1 1)"
 const between_the_eyes = Vector { x: 300.0, y: -128.0 }
 
 // Everything that's behind the diamonds. The sleeves and the hem take their colors from the coat.
-pub view Body(silk: Color, velvet: Color, is_cheering: Bool) {
-  <pattern id="motley" width="48" height="64" patternUnits="userSpaceOnUse" x="12">
+// `id` names the sleeves' cloth, and has to be unique on the page.
+pub view Body(id: Literal, silk: Color, velvet: Color, is_cheering: Bool) {
+  <pattern id={id} width="48" height="64" patternUnits="userSpaceOnUse" x="12">
     <rect class="motley {velvet.name}" width="48" height="64"/>
     <path class="motley {silk.name}" d="M 24 0 L 48 32 L 24 64 L 0 32 Z"/>
   </pattern>
-  <Arm is_cheering={is_cheering}/>
-  <g transform={mirrored}><Arm is_cheering={is_cheering}/></g>
+  <Arm motley={id} is_cheering={is_cheering}/>
+  <g transform={mirrored}><Arm motley={id} is_cheering={is_cheering}/></g>
   for dag in 0..11 {
     color = if dag % 2 == 0 { velvet } else { silk }
     <g transform="translate({dag * 70 - 50} 640)">
@@ -46,7 +47,7 @@ view Epaulet(silk: Color, velvet: Color) {
   }
 }
 
-view Arm(is_cheering: Bool) {
+view Arm(motley: Literal, is_cheering: Bool) {
   live (sleeve, wrist) = if is_cheering {
     ("M 10 60 Q -96 50 -108 -20 L -114 -104", "translate(-113 -88) rotate(176) scale(0.85)")
   } else {
@@ -58,7 +59,7 @@ view Arm(is_cheering: Bool) {
 
   <g class="arm" class.cheering={is_cheering}>
     <path class="sleeve-edge" d={@sleeve}/>
-    <path class="sleeve" d={@sleeve} stroke="url(#motley)"/>
+    <path class="sleeve" d={@sleeve} stroke="url(#{motley})"/>
     <path class="sleeve-shadow" d={@sleeve}/>
     <g transform={@wrist}>
       <path

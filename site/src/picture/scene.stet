@@ -28,8 +28,8 @@ pub view Scene(run: Run, ghost: Run?, thread: Thread, lead: F64, shows_chalk: Bo
     aria-label="The Harlequin's coat"
   >
     <Dyes/>
-    <harlequin.Body silk={@silk} velvet={@velvet} is_cheering={run.is_finished()}/>
-    <Quilting rink={@rink}/>
+    <harlequin.Body id="motley" silk={@silk} velvet={@velvet} is_cheering={run.is_finished()}/>
+    <Quilting id="quilting" rink={@rink}/>
     <Diamonds coat={@coat} rink={@rink}/>
     if @sliding is some(shift) {
       offset = run.skid.map(skid => skid.offset(lead: lead)) else 0.0
@@ -64,7 +64,7 @@ view GhostButton(run: Run, lead: F64) {
   />
 }
 
-fn commonest(pattern: Pattern, fabric: Fabric) -> Color {
+pub fn commonest(pattern: Pattern, fabric: Fabric) -> Color {
   colors = Color.all.filter(color => color.fabric == fabric)
   colors.max_by(color => pattern.colors.count(other => other == color))
     else panic("each fabric comes in some color")

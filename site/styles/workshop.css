@@ -1,0 +1,86 @@
+/* The workshop fills the window, and is laid out as the theater is. */
+
+:root:has(.workshop) { overflow: hidden; }
+
+dialog.workshop {
+  display: grid;
+  grid-template: minmax(0, 1fr) / 15rem minmax(0, 1fr) 17.5rem;
+  gap: 0;
+  inset: 0;
+  width: 100%;
+  max-width: none;
+  height: 100dvh;
+  max-height: none;
+  margin: 0;
+  padding: 0;
+  border: 0;
+  border-radius: 0;
+  color: var(--chalk);
+  background: var(--night);
+}
+.workshop > * { margin: 0; }
+
+.bench { display: flex; flex-direction: column; gap: 1.1rem; padding: 1.25rem; overflow-y: auto; }
+.bench > section { padding-top: 1.1rem; border-top: 1px solid var(--rule); }
+.bench header { display: flex; align-items: center; justify-content: space-between; gap: 0.5rem; }
+.bench h2 { margin: 0; font-size: 1.4rem; color: var(--gilt); outline: none; }
+.bench p { margin: 0; font-size: 0.85rem; line-height: 1.35; color: var(--faint); }
+.bench h3 small { font: 400 0.8rem var(--font-sans); color: var(--faint); }
+
+.cuts, .bolts { display: grid; grid-template-columns: repeat(3, minmax(0, 1fr)); gap: 0.5rem 0.3rem; }
+.cuts :is(h3, p), .bolts h3 { grid-column: 1 / -1; }
+
+.bolt { display: grid; justify-items: center; gap: 0.2rem; padding: 0.45rem 0 0.3rem; border-radius: 0.6rem; font-size: 0.8rem; }
+.bolt svg { width: auto; height: 3.5rem; }
+.bolt:hover { background: #ffffff12; }
+.bolt[aria-pressed="true"] { color: var(--gilt); background: #4a2252; box-shadow: inset 0 0 0 2px var(--gilt); }
+
+.fitting {
+  display: grid;
+  grid-template: minmax(0, 1fr) auto / minmax(0, 1fr);
+  background: var(--spotlight);
+  border-inline: 1px solid var(--rule);
+}
+.fitting > p { display: grid; align-content: center; min-height: 4rem; margin: 0; padding: 0.4rem 1.25rem; line-height: 1.35; background: #110617b0; }
+.fitting strong { color: var(--gilt); }
+.fitting span { font-size: 0.9rem; }
+
+/* The diamonds have a drawing of their own, over the rink, so that a finger elsewhere can scroll. */
+.mirror { container-type: size; display: grid; place-items: center; overflow: hidden; }
+.dummy { position: relative; width: min(100cqw, 100cqh * 688 / 940); }
+.dummy > svg { display: block; width: 100%; max-width: none; overflow: visible; }
+.dummy > .easel {
+  position: absolute;
+  top: calc(100% * 232 / 940);
+  left: calc(100% * 44 / 688);
+  width: calc(100% * 600 / 688);
+  cursor: crosshair;
+  touch-action: none;
+  user-select: none;
+  -webkit-user-select: none;
+  -webkit-tap-highlight-color: transparent;
+}
+.easel, .easel > g { outline: none; }
+.cursor { visibility: hidden; pointer-events: none; }
+.easel:has(:focus-visible) .cursor { visibility: visible; }
+
+/* On its side, a phone has only just room for the coat between the benches. */
+@media (max-width: 60rem) {
+  dialog.workshop { grid-template-columns: 12rem minmax(0, 1fr) 13rem; }
+  .bench { padding: 0.75rem; }
+}
+
+@media (max-width: 48rem) and (orientation: portrait) {
+  dialog.workshop { display: block; overflow-y: auto; }
+  .bench { padding: 1rem; overflow: visible; }
+  .paints { display: grid; grid-template-columns: 1fr 1fr; gap: 0.6rem 0.75rem; padding-block: 0.6rem; }
+  .paints > section { padding: 0; border: 0; }
+  .paints header, .cuts { grid-column: 1 / -1; }
+  .cuts { grid-template-columns: auto repeat(3, minmax(0, 1fr)); align-items: center; gap: 0.2rem 0.3rem; }
+  .cuts h3 { grid-column: auto; margin-right: 0.5rem; }
+  .bolts { gap: 0.2rem 0; }
+  .bolt { font-size: 0.7rem; }
+  .bolt svg { height: 2.4rem; }
+  .fitting { grid-template-rows: min(137vw, 85svh) auto; border: 0; }
+  .fitting > p { padding-inline: 1rem; }
+}
