@@ -70,6 +70,8 @@ pub fn coat_letters(tab: BrowserTab) -> Text { letters_of(tab, "#stage .diamonds
 
 pub fn easel_letters(tab: BrowserTab) -> Text { letters_of(tab, ".easel > [role=button]", " > g") }
 
+pub fn start_letters(tab: BrowserTab) -> Text { letters_of(tab, ".start .diamonds > .diamond", "") }
+
 // The colors of some diamonds as their letters, in reading order.
 fn letters_of(tab: BrowserTab, places: Str, inner: Str) -> Text {
   var letters = ""

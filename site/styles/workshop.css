@@ -21,8 +21,8 @@ dialog.workshop {
 .workshop > * { margin: 0; }
 
 .bench { display: flex; flex-direction: column; gap: 1.1rem; padding: 1.25rem; overflow-y: auto; }
-.bench > section { padding-top: 1.1rem; border-top: 1px solid var(--rule); }
-.bench header { display: flex; align-items: center; justify-content: space-between; gap: 0.5rem; }
+.bench > * + section { padding-top: 1.1rem; border-top: 1px solid var(--rule); }
+.bench header { display: flex; flex-wrap: wrap; align-items: center; justify-content: space-between; gap: 0.5rem; }
 .bench h2 { margin: 0; font-size: 1.4rem; color: var(--gilt); outline: none; }
 .bench p { margin: 0; font-size: 0.85rem; line-height: 1.35; color: var(--faint); }
 .bench h3 small { font: 400 0.8rem var(--font-sans); color: var(--faint); }
@@ -64,11 +64,31 @@ dialog.workshop {
 .cursor { visibility: hidden; pointer-events: none; }
 .easel:has(:focus-visible) .cursor { visibility: visible; }
 
-/* On its side, a phone has only just room for the coat between the benches. */
+/* The start and its report keep their room, so that Hang it doesn't move. */
+.slipping, .hanging, .hung { display: grid; gap: 0.6rem; outline: none; }
+.bench label { font: 600 1.05rem var(--font-heading); color: var(--gilt); }
+.bench label strong { font-family: var(--font-sans); color: var(--chalk); }
+.bench input { min-width: 0; font-family: var(--font-sans); font-weight: 400; }
+.hanging input { border-color: #7a5a88; background: var(--lining); }
+.start { justify-self: center; width: min(100%, 13rem); border-radius: 6%; background: var(--lining); }
+.start svg { display: block; width: 100%; }
+.start .swatch { opacity: 0.2; }
+.slipping p { min-height: 3lh; }
+.bench .trouble { color: #ffb3b8; }
+.hanging .small { justify-self: start; }
+
+.hung > div { display: grid; grid-template-columns: 2.25rem minmax(0, 1fr) auto; gap: 0.5rem; align-items: center; line-height: 1.2; }
+
+/* A tablet, or a phone on its side, has only just room for the coat between the benches. */
 @media (max-width: 60rem) {
-  dialog.workshop { grid-template-columns: 12rem minmax(0, 1fr) 13rem; }
-  .bench { padding: 0.75rem; }
+  dialog.workshop { grid-template-columns: 13rem minmax(0, 1fr) 14rem; }
+  .bench { gap: 0.6rem; padding: 0.75rem; }
+  .bench > * + section { padding-top: 0.6rem; }
+  .bench h2 { font-size: 1.2rem; }
+  .bolt svg { height: 2.4rem; }
 }
+
+@media (max-height: 28rem) { .fitting > p { display: none; } }
 
 @media (max-width: 48rem) and (orientation: portrait) {
   dialog.workshop { display: block; overflow-y: auto; }
@@ -80,7 +100,7 @@ dialog.workshop {
   .cuts h3 { grid-column: auto; margin-right: 0.5rem; }
   .bolts { gap: 0.2rem 0; }
   .bolt { font-size: 0.7rem; }
-  .bolt svg { height: 2.4rem; }
+  .start { width: 15rem; }
   .fitting { grid-template-rows: min(137vw, 85svh) auto; border: 0; }
   .fitting > p { padding-inline: 1rem; }
 }

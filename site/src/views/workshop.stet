@@ -9,6 +9,7 @@ import ../rules/rink { Rink }
 import ../rules/sewn { Cut }
 import ../rules/vector { Vector }
 import ./easel { Easel }
+import ./finishing { Hanging, HungCoats, Slipping }
 
 pub view Workshop() {
   var draft = Draft(game.course.pattern(), game.course.par())
@@ -64,6 +65,11 @@ pub view Workshop() {
         </span>
         <span class="with-touch">"Tap a diamond, or drag across several."</span>
       </p>
+    </div>
+    <div class="bench">
+      <Slipping draft={edit @draft}/>
+      <Hanging sewn={@draft.sewn}/>
+      <HungCoats/>
     </div>
   </dialog.Dialog>
 }
