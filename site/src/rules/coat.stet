@@ -38,6 +38,9 @@ pub fn Coat.shove(edit self, shift: Shift) {
   // Someone who follows the chalk marks gets nearer with every shove.
   claim if (old @way_home).first() == shift { @way_home.size < (old @way_home).size }
 
+  // And no shove takes more than one to put right.
+  claim @way_home.size <= (old @way_home).size + 1
+
   proof pattern.reversing_undoes(@worn, shift)
   @worn = @worn.shifted(shift)
   if @worn == @wanted {
@@ -57,7 +60,7 @@ pub proof fn colors_are_kept(coat: Coat, color: Color) {
 // A player may mend strips in another order than the known one, or go round a strip the other way.
 // Then a part of the old way still leads home, and this finds it.
 fn shortcut(worn: Pattern, wanted: Pattern, old_way: [Shift]) -> List<Shift>? {
-  claim if result is some(way) { followed(worn, way) == wanted }
+  claim if result is some(way) { followed(worn, way) == wanted and way.size <= old_way.size }
   claim if result is some(way) {
     every shift in way { old_way.has(shift) }
   }

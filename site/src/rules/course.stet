@@ -76,6 +76,7 @@ fn slipped_by_dice(design: Design, seed: Int) -> Coat {
   var slipped = List<Strip>()
   for count in 0..design.slips {
     invariant count == 0 or not coat.is_mended()
+    invariant coat.way_home.size <= count
 
     // The slants take turns, so that the strips cross and their order matters.
     slant = Slant.all[(seed + count) % 2]
@@ -105,6 +106,10 @@ pub fn Course.from_key(key: Str) -> Course? {
 }
 
 // So no two courses share a record, and a link leads to the coat that it was made on.
-pub proof fn key_reads_back(course: Course) { claim Course.from_key(course.key()) == course }
+pub proof fn key_reads_back(course: Course) {
+  claim Course.from_key(course.key()) == course
+
+  if course is :sewn(coat) { sewn.text_reads_back(coat) }
+}
 
 fn daily_design(day: u32) -> Design { daily_designs[Int(day) % daily_designs.size] }

@@ -110,6 +110,8 @@ fn slipped_on(
 
 // The slants take turns while they can, so that the strips cross and their order matters.
 fn in_turn(coat: Coat, made: [Shift]) -> List<Shift> {
+  claim every slip in result { coat.wanted.has_strip(slip.strip) }
+
   slips = Slant.all.flat_map(slant => next_slips(coat, slant, made))
   crossing = slips.filter(slip => slip.strip.slant != made.last()?.strip.slant)
   if crossing.is_empty() { slips } else { crossing }

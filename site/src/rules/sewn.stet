@@ -2,7 +2,8 @@
 import ./cloth { Color }
 import ./coat { Coat }
 import ./pattern { Pattern }
-import ./slipping { next_slips, slips_between }
+import ./shift { Shift }
+import ./slipping { after_slips, slipped_by, slips_between }
 import ./wardrobe { Design }
 
 pub type Par = Int where 1 <= it <= 8
@@ -24,6 +25,9 @@ pub fn patterned(colors: [Color]) -> Pattern? {
 pub type Sewn { pub readonly coat: Coat, pub readonly par: Par }
   // It starts astray, and can be mended in par.
   claim not @coat.is_mended() and @coat.way_home.size <= @par
+  claim @coat.wanted.colors.size <= 49
+  // Its start comes from slipping its pattern as many times as its par.
+  claim is_slipped(@coat, @par)
   // Even its way home follows from its pattern, its start and its par.
   claim slipped_to(@coat.wanted.colors, @coat.worn.colors, @par) == @coat
 
@@ -49,13 +53,47 @@ pub fn Sewn.from_text(text: Str) -> Sewn? {
   Sewn.of(try colors_for(text.bytes[..middle]), try colors_for(text.bytes[middle + 1..]), par)
 }
 
+// Whoever has the text has the very same coat.
+pub proof fn text_reads_back(sewn: Sewn) {
+  claim Sewn.from_text(sewn.text()) == sewn
+
+  (pattern, start, text) = (sewn.coat.wanted.colors, sewn.coat.worn.colors, sewn.text())
+  prove text.size == 2 * pattern.size + 1 and text[pattern.size] == '0' + sewn.par
+  prove text.bytes[..pattern.size] == pattern.map(color => color.letter)
+  prove text.bytes[pattern.size + 1..] == start.map(color => color.letter)
+  letters_read_back(pattern, text.bytes[..pattern.size])
+  letters_read_back(start, text.bytes[pattern.size + 1..])
+}
+
+proof fn letters_read_back(colors: List<Color>, text: [u8]) {
+  require text == colors.map(color => color.letter)
+  claim colors_for(text) == colors
+}
+
+// So nothing else can make two coats differ, such as the slips that happened to make them.
+pub proof fn one_coat(one: Sewn, other: Sewn) {
+  claim (one == other)
+    == (one.coat.wanted.colors == other.coat.wanted.colors
+      and one.coat.worn.colors == other.coat.worn.colors
+      and one.par == other.par)
+}
+
 fn letters(colors: [Color]) -> Text {
+  claim result.bytes == colors.map(color => color.letter)
+
   var text = ""
   for color in colors { text.push(color.letter) }
   text
 }
 
 fn colors_for(text: [u8]) -> List<Color>? {
+  claim if result is some(colors) { colors.map(color => color.letter) == text }
+  claim if result is none {
+    any letter in text {
+      every color: Color { color.letter != letter }
+    }
+  }
+
   var colors = List<Color>()
   for letter in text {
     colors.push(try Color.all.first_where(color => color.letter == letter))
@@ -64,15 +102,26 @@ fn colors_for(text: [u8]) -> List<Color>? {
   colors
 }
 
-// The search only proposes the slips, and each is checked here as it's made.
+// The search only proposes the slips, and each is checked as it's made.
 fn slipped_to(pattern: [Color], start: [Color], par: Par) -> Coat? {
-  if start.size != pattern.size { return none }
-  var coat = Coat(try patterned(pattern))
-  slips = try slips_between(coat.wanted, coat.wanted.recolored(start), par)
-  for at, slip in slips {
-    if not next_slips(coat, slip.strip.slant, slips[..at]).has(slip) { return none }
-    coat.shove(slip)
+  claim if result is some(coat) {
+    coat.wanted.colors == pattern
+      and pattern.size <= 49
+      and coat.worn.colors == start
+      and not coat.is_mended()
+      and coat.way_home.size <= par
+      and is_slipped(coat, par)
   }
 
+  if start.size != pattern.size { return none }
+  wanted = try patterned(pattern)
+  slips = try slips_between(wanted, wanted.recolored(start), par)
+  coat = try slipped_by(wanted, slips)
   if slips.size == par and coat.worn.colors == start { coat } else { none }
+}
+
+spec fn is_slipped(coat: Coat, par: Int) -> Bool {
+  any slips: List<Shift> {
+    slips.size == par and after_slips(coat.wanted, slips) == coat.worn
+  }
 }

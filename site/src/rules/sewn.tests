@@ -1,7 +1,8 @@
 import random
 import ./course { Course }
 import ./draft { Draft }
-import ./shift { Shift, Slant, Way }
+import ./shift { Slant, Way }
+import ./slipping { next_slips }
 import ./tailor { tailors_tape }
 
 // Understudy's pattern, with its own start and with the mirror image of that, and a run on each.

@@ -8,13 +8,52 @@ const shortest_slipped_strip = 4
 
 // The slips along this slant that could follow those that have been made.
 pub fn next_slips(coat: Coat, slant: Slant, made: [Shift]) -> List<Shift> {
+  claim every slip in result { coat.wanted.has_strip(slip.strip) }
+  claim every slip in result { is_slip(coat.wanted, coat.worn, made, slip) }
+
   worsening_shifts(coat, slant).filter(shift => made.all(slip => slip.strip != shift.strip))
+}
+
+// The coat that these slips make of a pattern, or none if any of them isn't allowed.
+pub fn slipped_by(pattern: Pattern, slips: [Shift]) -> Coat? {
+  claim if result is some(coat) {
+    coat.wanted == pattern
+      and after_slips(pattern, slips) == coat.worn
+      and coat.way_home.size <= slips.size
+      and (slips.is_empty() or not coat.is_mended())
+  }
+
+  var coat = Coat(pattern)
+  for at, slip in slips {
+    invariant coat.wanted == pattern and after_slips(pattern, slips[..at]) == coat.worn
+    invariant coat.way_home.size <= at and (at == 0 or not coat.is_mended())
+
+    if not next_slips(coat, slip.strip.slant, slips[..at]).has(slip) { return none }
+    coat.shove(slip)
+  }
+
+  coat
+}
+
+// Each slip moves a different strip of four or more diamonds, and leaves more astray.
+spec fn is_slip(pattern: Pattern, worn: Pattern, made: [Shift], slip: Shift) -> Bool {
+  made.all(earlier => earlier.strip != slip.strip)
+    and places_in(worn.spots, slip.strip).size >= 4
+    and worn.shifted(slip).count_differences(pattern) > worn.count_differences(pattern)
+}
+
+pub spec fn after_slips(pattern: Pattern, slips: [Shift]) -> Pattern? {
+  last = slips.last() else return pattern
+  made = slips[..slips.size - 1]
+  worn = try after_slips(pattern, made)
+  if is_slip(pattern, worn, made, last) { worn.shifted(last) } else { none }
 }
 
 // The shifts of long strips that would leave more diamonds astray than there are now.
 pub fn worsening_shifts(coat: Coat, slant: Slant) -> List<Shift> {
   claim every shift in result { coat.wanted.has_strip(shift.strip) }
   claim every shift in result { coat.worn.shifted(shift) != coat.wanted }
+  claim every shift in result { is_slip(coat.wanted, coat.worn, [], shift) }
 
   var shifts = List<Shift>()
   for strip in long_strips(coat.worn.spots, slant) {
@@ -28,6 +67,9 @@ pub fn worsening_shifts(coat: Coat, slant: Slant) -> List<Shift> {
 }
 
 fn long_strips(spots: [Spot], slant: Slant) -> List<Strip> {
+  claim every strip in result { spots.any(spot => strip.has(spot)) }
+  claim every strip in result { places_in(spots, strip).size >= 4 }
+
   var strips = List<Strip>()
   for strip in Set.of(spots.map(spot => Strip.through(spot, slant))) {
     if places_in(spots, strip).size >= shortest_slipped_strip { strips.push(strip) }
