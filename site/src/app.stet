@@ -3,6 +3,7 @@ import icons { Icon }
 import widgets/dialog
 import widgets/shortcuts { Command }
 import widgets/toasts
+import widgets/tooltips
 import ./controls
 import ./game
 import ./saved
@@ -55,6 +56,7 @@ view Page() {
     if game.is_sewing { <Workshop/> }
     <dialog.ConfirmDialog/>
     <toasts.ToastList/>
+    <tooltips.Tooltips/>
   </main>
 }
 

@@ -27,7 +27,7 @@ view SewnHanger(coat: Named) {
     <Hanger course={:sewn(coat.sewn)} name={coat.name} on.choose={game.choose_sewn(coat)}/>
     <button
       class="plain take-down"
-      title="Take down"
+      data-tip="Take down"
       aria-label="Take down {coat.name}"
       on.click={ask_to_take_down(coat)}
     >
