@@ -33,7 +33,6 @@ button[aria-pressed="true"] { color: #0d2f3d; background: #b9f4ff; }
 .ghost-progress p { display: grid; margin: 0; }
 .ghost-progress span { font-size: 0.85rem; color: var(--faint); }
 
-.sew { flex: none; align-self: start; margin-inline: 0.5rem; }
 .wardrobe { display: grid; grid-template-columns: repeat(auto-fill, minmax(10.5rem, 1fr)); gap: 0.2rem; }
 .hanger {
   display: grid;

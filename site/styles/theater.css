@@ -25,6 +25,7 @@ body { margin: 0; background: var(--night); }
 .wing { display: flex; flex-direction: column; gap: 1.1rem; padding: 1.25rem; overflow-y: auto; }
 .wing.left { grid-area: left; padding-inline: 0.75rem; }
 .wing.right { grid-area: right; }
+.sew { flex: none; align-self: start; margin-inline: 0.5rem; }
 
 h2, h3 { font-family: var(--font-heading); letter-spacing: 0; }
 h1 { margin: 0 0.5rem; font-size: 2.2rem; line-height: 1.1; color: var(--gilt); }

@@ -75,6 +75,7 @@ dialog.workshop {
 .start .swatch { opacity: 0.2; }
 .slipping p { min-height: 3lh; }
 .bench .trouble { color: #ffb3b8; }
+.hanging { scroll-margin-bottom: 1rem; }
 .hanging .small { justify-self: start; }
 
 .hung > div { display: grid; grid-template-columns: 2.25rem minmax(0, 1fr) auto; gap: 0.5rem; align-items: center; line-height: 1.2; }

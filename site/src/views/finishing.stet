@@ -75,6 +75,7 @@ pub view Hanging(sewn: Sewn?) {
     ready = @coat else return
     is_new = hangers.hang(ready) catch refusal {
       @refused = (ready.sewn, refusal)
+      Window.scroll_into_view("hanging")
       return
     }
 
@@ -86,7 +87,7 @@ pub view Hanging(sewn: Sewn?) {
     if not is_new { toasts.show("That coat was already in the wardrobe.") }
   }
 
-  <section class="hanging" aria-label="Hanging">
+  <section id="hanging" class="hanging" aria-label="Hanging">
     <label>
       "Name"
       <input

@@ -240,6 +240,20 @@ test "a draft that the browser won't save stays open, and can be copied or hung 
   expect sewn_hangers(tab) == ["My coat 1 slip"] and coat_letters(tab) == start
 }
 
+test "a refusal comes into view, even if Hang it was at the foot of the screen" {
+  set_time_limit(120s)
+  (width, height) = each((390, 800), (1280, 540))
+  tab = open_tab("/")
+  tab.resize(width, height)
+  tab.set_storage_full(true)
+  tab.click("Sew a coat")
+  tab.click("Slip it")
+  tab.click("Hang it")
+  wait(1s)
+  box = tab.bounding_box(css(".hanging [role=alert]"))
+  expect box.y >= 0.0 and box.y + box.height <= F64(height)
+}
+
 test "the workshop fits any screen, and hanging a coat brings the stage into view" {
   set_time_limit(120s)
   (width, height) = each((320, 568), (390, 800), (667, 375), (820, 1180), (1280, 640))
