@@ -25,8 +25,8 @@ It's a web page of HTML and SVG, written in Stet. Stet's pages are experimental,
 
 **The wardrobe** holds 12 sewn coats, which never change once they're hung.
 
-- If it's full, or the browser won't save, the page says so and the draft stays open, with a button that copies its link.
-- **Take down** is on each sewn hanger and in the workshop. It pauses any run, and asks first. If that coat is on the stage, it stays there until another is chosen, and can be kept again.
+- If it's full, or the browser won't save, the page says so. A draft stays open, with a button that copies its link, and a link's coat stays on the stage.
+- **Take down** is on each sewn hanger and in the workshop. It pauses the player's run, and asks first. If that coat is on the stage, it stays there until another is chosen, and can be kept again.
 - Each coat is saved under a key of its own, so coats from two tabs are all kept, and one that can't be read costs only itself. The page mentions that each time it opens, until a coat is next hung or taken down, which sets the damaged text aside under the same key with `.unread` added. Two tabs that take the last hanger in the same instant both keep their coats, which makes 13.
 - A hung coat's best never expires. The best on a sewn coat that isn't hung goes when a run on another coat is finished, once it hasn't been mended for more than 30 days.
 
@@ -44,7 +44,7 @@ It's a web page of HTML and SVG, written in Stet. Stet's pages are experimental,
 
 There are two limits:
 
-- **Daily records go after 30 days,** to save storage. Once a daily coat is more than 30 days old, and hasn't been mended for as long, its record is dropped when a run on another coat is next finished. So a device whose clock is far ahead drops them all.
+- **Daily records go after 30 days,** to save storage. Once a daily coat is more than 30 days old, and hasn't been mended for as long, its record is dropped when a run on another coat is next finished. So a device whose clock is far ahead drops them all, along with those of sewn coats that aren't hung.
 - **A record that can be read is believed.** It isn't played through as a link is, so a time that was edited by hand stands, which fools nobody else. One whose inputs were spoiled keeps its time and its stars.
 
 ## How to play
@@ -69,7 +69,7 @@ A coat earns a star for being mended, one for par, and one for beating the Tailo
 - The brake is on while Space, the mouse or any finger holds it. A drag steers by how it moves in the window, even if the page scrolls.
 - The coat of the day changes at midnight UTC, when the page is next loaded. Records are kept in the browser.
 - A link holds a run's inputs, and is only accepted if playing them mends the coat. A run of over half an hour can't be sent.
-- Ghosts are inputs too, so a change to the skating or to a coat would spoil the links and best runs that people already have. rules/first_version.tests pins both, and shouldn't be recorded anew to let such a change through.
+- Ghosts are inputs too, so a change to the skating or to a coat would spoil the links and best runs that people already have. rules/first_version.tests pins both, and shouldn't be recorded anew to let such a change through. The same goes for the sewn coats' links and Tailor's times in rules/link.tests and rules/sewn.tests.
 
 ## The rules, and how they're checked
 
@@ -85,22 +85,27 @@ The proofs cover the rules in site/src/rules/, for every input, and say nothing 
 | **Every pattern can be put back** | Every course starts out astray, and the reverse of a shift undoes it. Every coat, at the start and after any shoves, has a list of shifts of its own strips that mends it. The list is empty just when the coat is mended. The hint is its first shift, and making that shortens it. | That the chalk draws the hint. That a course never runs out of strips to slip, which would panic: a test tries every roll of the dice. That a player can really skate the shifts: the Tailor, who steers as a drag can, shoves every strip of the eight coats both ways, and mends them and a year of daily coats in par. The keyboard can line up each of those shoves too. |
 | **A ghost repeats its run** | A run's tape holds just the headings and brakes that it was given, and which were excused. A ghost with that tape, on the same coat, is where the player was on every tick, even if it joins late. It makes no difference to the player's run. | That the page gives each rival the right tape, and draws its ghost. Writing a tape as text and reading it back. |
 | **A link is a real run** | Once read, it's accepted just when its inputs mend its coat on their last tick, within half an hour. Every finished run within that time makes a challenge that passes this, and a longer one makes none. A saved best makes a challenge just when its inputs pass it. A course's name reads back as that course. | That the page names the course that was raced, and gives the right reason for a best that it won't copy. The rest of the link's text, and copying and opening it. |
-| **Stars and bests** | A run ends just when every diamond has the right color, and its ticks and shoves are counted exactly. Equaling par makes it, and only a lower time beats the Tailor. Saving a run keeps the faster of it and the old best, with its own tape, and every star of both. That best, or a faster one, outlasts whatever is saved in the next 30 days. Saving touches no other record, except to drop those of daily coats that are more than 30 days old and haven't been mended for as long. Taking in the records of a damaged text loses no time or star that the page already had. | That the page passes the right course, par, time and day, and that the records outlast a reload and a second tab. |
+| **A sewn coat is fair** | Wherever it came from, it starts astray, has just its pattern's diamonds, and has a list of at most par shifts that mends it. Its start comes from just par slips, each of a different strip of four or more diamonds, and each leaving more astray. | That every such start is accepted, which takes a search for its slips: tests compare that with a slow model, and find random slips again. That the shifts can be skated: the Tailor mends generated coats in par. |
+| **A sewn coat is the same for everyone** | Two with the same pattern, start and par are equal in every way, down to the shifts that the chalk and the Tailor follow. A coat's key reads back as that coat, so no two share a record. | The rest of a link, with its name, and that one which is cut short anywhere is refused. That the page shows a ghost only on its own coat. |
+| **The workshop's draft** | A start is always of the pattern as it's now painted, and has no more slips than were asked for. A change to either discards it, and nothing else does but slipping again, which gives a different one. Slipping is refused just when the pattern has one color. Painting changes one diamond, and another size is plain pearl. | That slipping only stops short when no strip is left, and that a start differs from one that was discarded. That there's always another start, without which it would panic. Finding the diamond under the pointer. |
+| **The wardrobe** | Every saved coat that can be read is there, in the order of its place, whatever has become of the others. A new coat is refused as one too many just when 12 or more are hung, and is given a place after all the others. One that's hung is given no new name or place. | Reading a saved coat, saving it, taking it down, and all that goes on between tabs. |
+| **Stars and bests** | A run ends just when every diamond has the right color, and its ticks and shoves are counted exactly. Equaling par makes it, and only a lower time beats the Tailor. Saving a run keeps the faster of it and the old best, with its own tape, and every star of both. That best, or a faster one, outlasts whatever is saved in the next 30 days. A sewn coat's lasts for as long as it's hung. Saving touches no other record, except to drop those that haven't been mended for more than 30 days, and are of daily coats that are as old or of sewn coats that aren't hung. Taking in the records of a damaged text loses no time or star that the page already had. | That the page passes the right course, par, time, day and hung coats, and that the records outlast a reload and a second tab. |
 
 These are only tested too:
 
 - That the coats are the first version's, and so is the skating of a tape with no marks. The tests pin the eight coats, two years of daily ones, thirteen links, the Tailor's times, and every bit of the button's path through five minutes of blundering on each coat. The links are also played by the page's JavaScript, but only in Chromium and Stet's simulated browser.
 - That damage to one record costs no other. The tests lose, change and add a byte at every place in a record, overwrite stretches of it, and cut the text short at every length. Page tests read back the notice, the hangers, the ghosts and what's kept aside.
+- That Restart and Pause are in view with the stage on a phone, that no message covers **Dig in**, and that the workshop fits the screen, all at several sizes.
 - The controls, the clock, pausing, the change of day, and the figures that the page shows, which page tests read back.
 
 Indexes, sums and conversions that the compiler can't prove safe are checked as the page runs, and so is the form of the saved records when they're read.
 
-No test listens to the sound, or watches the sparks and the shimmer.
+No test listens to the sound, watches the sparks and the shimmer, or judges how clearly the lit strip shows.
 
 ## The code
 
-- site/src/rules/ has the game, with no vars or views. Read shift, pattern, coat, run and race first, which hold most of the claims.
+- site/src/rules/ has the game, with no vars or views. Read shift, pattern, coat, run and race first, which hold most of the claims. Sewn coats are in slipping, sewn, draft, rail and link.
 - site/src/picture/ draws a run in SVG, and site/src/views/ is the page round it. The styles are in site/styles/.
-- game.stet has the state and the frame loop, controls.stet the input, and app.stet the layout and the keys.
+- game.stet has the state and the frame loop, controls.stet the input, and app.stet the layout and the keys. saved.stet keeps the records, and hangers.stet the sewn coats.
 
-The page uses Stet's look, icons, dialog, toasts and shortcuts. It leaves extra/gestures, which joins two fingers into a pinch, since here the second finger is the brake. The result card isn't a dialog, which would dim the coat that has just been mended and take the keys.
+The page uses Stet's look, icons, dialog, toasts, tooltips, shortcuts and list_keys. It leaves extra/gestures, which joins two fingers into a pinch, since here the second finger is the brake. The result card isn't a dialog, which would dim the coat that has just been mended and take the keys. Sewn coats aren't kept in `storage.records`, which loads after the page has opened and only learns later that a save failed, since **Hang it** has to know before it closes the workshop.
