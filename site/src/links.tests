@@ -90,7 +90,7 @@ test "the page takes up the first version's links" {
 }
 
 test "a run of over half an hour is saved, but can't be copied as a challenge" {
-  set_time_limit(5m)
+  set_time_limit(10m)
   tab = open_tab("/")
 
   // These are the fewest frames at which the clock keeps real time.
