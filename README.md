@@ -9,13 +9,24 @@ It's a web page of HTML and SVG, written in Stet. Stet's pages are experimental,
     stet prove          # proves the claims
     stet release        # writes the site to site/dist
 
+## Undo
+
+**Undo gives just the coat that was there before the shove,** with the same strip chalked. It takes back the latest shove that still stands, and more presses go back as far as the start. There's no redo. Each diamond of a long skid is a shove, and a brake that was too slow isn't one. A key that's held counts as one press.
+
+**The lost time is its only cost.** Shoves goes down by one, and the run earns its stars as any other does. The clock isn't turned back, the button keeps its place, speed and direction, steering goes on, and a paused run stays paused.
+
+- It's dimmed, and does nothing, when there's no shove to take back, while a strip is moving, during **Show me**, and once the coat is mended. A strip counts as moving while a slow brake stirs it, between the diamonds of a long skid, and when it's paused in the middle of a slide.
+- The button acts when it's let go, even if another finger is steering. A finger that scrolls the page from it, or slides off it, undoes nothing.
+- **A ghost takes back what its player did,** so a run with undos can be a best or a challenge. An undo takes no tick. Its tape has a `u` and a count before the next one, as in `u2q1`.
+- **A run in which nothing is undone** has the path, the time and the link that it always had.
+
 ## Sewn coats
 
 **Every coat that can be hung or opened starts astray, has just its pattern's diamonds, and can be mended in par.**
 
 **A sewn coat is the same for everyone who has it.** It's nothing but its pattern, its start and its par. Its chalk and its Tailor are worked out from those three, and not from the slips that happened to make it, since different slips can lead to one start. Its best is saved under all three, so a best or a ghost only ever shows on the coat where it was skated. Its name is no part of it.
 
-**The workshop.** **Sew a coat** pauses any run, and the Tailor's lesson too. It opens on the chosen coat's finished pattern and par, and leaving it drops the draft and changes nothing else.
+**The workshop.** **Sew a coat** pauses any run, and the Tailor's lesson too. It opens on the chosen coat's finished pattern and par, and leaving it drops the draft and changes nothing else. If the pattern differs from the one that it opened with, Escape and **Leave** ask first, and saying no keeps the whole draft. Another size is a different pattern. A name, a number of slips or a start isn't, and nor is a pattern that's been painted back as it was.
 
 - Paint by click, tap or drag. On the keyboard, the arrows move over the coat, Space or Enter paints, and 1 to 6 choose a color. Another size starts again in plain pearl.
 - A name has up to 24 characters, counted as Unicode code points, and shows just as it was typed. A blank one is "My coat".
@@ -53,7 +64,7 @@ There are two limits:
 |-|-|-|
 | Skate | The arrows, or W, A, S and D | Drag anywhere on the stage |
 | Dig in | Space | Click, tap, or press **Dig in** |
-| Restart, pause | R, P | The buttons |
+| Undo, restart, pause | U, R, P | The buttons |
 | Chalk the next strip, mute, get help | H, M, ? | The buttons |
 
 A diamond that's astray wears a patch of the color that belongs there. Once the button is fast enough, the strip that runs its way lights up. Brake, or turn by more than 120 degrees, and that strip slides by one diamond and wraps round. Pale silk is fast and slippery, and a held brake skids on over it for up to three diamonds. Deep velvet is slow, corners tightly and stops a skid after one.
