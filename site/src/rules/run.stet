@@ -28,8 +28,15 @@ pub type Run {
 
   // The heading that a bounce threw the button away from, if it's been held ever since.
   pub readonly deflected: Heading? = none,
+
+  // The coat as it was before each shove that still stands. Shoving a strip back wouldn't do, since
+  // that can leave another way home for the chalk to mark.
+  pub readonly earlier: List<Coat> = [],
 }
   claim if @skid is some(dug) { @coat.wanted.has_strip(dug.shift.strip) }
+  // Every shove that's counted can be taken back, and doing so never mends the coat.
+  claim @shoves == @earlier.size
+  claim every coat in @earlier { coat.wanted == @coat.wanted and not coat.is_mended() }
 
 pub fn Run.new(coat: Coat) -> Run {
   claim result.coat == coat and result.skid is none and result.ticks == 0 and result.shoves == 0
@@ -122,6 +129,26 @@ pub fn Run.excusing(self, input: Input) -> Input {
   Input { ..input, is_excused }
 }
 
+pub fn Run.can_undo(self) -> Bool { @shoves > 0 and @skid is none and not @is_finished() }
+
+// Takes back the latest shove that still stands.
+pub fn Run.undo(edit self) {
+  // Only the coat and the count change, so the button and the clock go on as they were.
+  claim if old @shoves > 0 and old @skid is none and not (old self).is_finished() {
+    left = old @shoves - 1
+    identical(self, Run { ..old self, coat: @coat, shoves: @shoves, earlier: @earlier })
+      and @shoves == left
+      and identical(@coat, old @earlier[left])
+      and @earlier == old @earlier[..left]
+  } else {
+    identical(self, old self)
+  }
+
+  if not @can_undo() { return }
+  @coat = @earlier.pop() else panic("there's a coat for each shove")
+  @shoves -= 1
+}
+
 pub fn Run.step(edit self, input: Input) {
   claim @coat.wanted == old @coat.wanted and identical(@rink, old @rink)
   claim if (old self).is_finished() { identical(self, old self) }
@@ -144,6 +171,13 @@ pub fn Run.step(edit self, input: Input) {
   spec is_settling = old @skid is some(dug) and dug.bites and dug.age + 1 == skid_ticks
   claim if not (old self).is_finished() {
     @ticks == old @ticks + 1 and @shoves == old @shoves + (if is_settling { 1 } else { 0 })
+  }
+
+  // Each shove, and nothing else, leaves the coat that it changed for Undo to go back to.
+  claim if is_settling and not (old self).is_finished() {
+    @earlier == old @earlier + [old @coat]
+  } else {
+    @earlier == old @earlier
   }
 
   // A skid pushes the strip that runs its way through the diamond underneath. The lining has none.
@@ -270,7 +304,7 @@ fn Run.digs_in(self, dug: Skid, input: Input) -> Bool {
 
 // The button rides on its diamond while the strip slides.
 fn Run.ride(edit self, dug: Skid, input: Input) {
-  proved require @coat.wanted.has_strip(dug.shift.strip)
+  proved require @coat.wanted.has_strip(dug.shift.strip) and not @is_finished()
 
   if dug.age + 1 < skid_ticks {
     @skid = Skid { ..dug, age: dug.age + 1 }
@@ -280,6 +314,7 @@ fn Run.ride(edit self, dug: Skid, input: Input) {
 
   @skid = none
   if dug.bites {
+    @earlier.push(@coat)
     @coat.shove(dug.shift)
     @shoves += 1
     position = rink.kept_inside(dug.start + @rink.stride(dug.shift.way()))

@@ -235,3 +235,65 @@ test "however it's steered, the button stays on the coat" (holds: List<(Input, u
     expect run.skater.speed() <= 400.001
   }
 }
+
+test "each diamond of a long skid takes one undo, and there's none beyond the start" {
+  var run = passing(silk, :down_right, 390.0), expected = List<Coat>(), coat = pierrot()
+  hold(edit run, brake, 200)
+  for _ in 0..3 {
+    expected.push(coat)
+    coat.shove(Shift.through(silk, :down_right))
+  }
+
+  expect run.coat == coat
+  for shoves in [2, 1, 0, 0] {
+    run.undo()
+    expect run.coat == expected[shoves] and run.shoves == shoves and run.ticks == 200
+  }
+}
+
+test "an undo leaves a button that's under way as it is" {
+  var run = passing(silk, :down_right, 300.0)
+  hold(edit run, steer_up_left, 5 + skid_ticks)
+  skater = copy run.skater
+  run.undo()
+  expect run.coat == pierrot() and run.skater == skater and skater.speed() > 200.0
+}
+
+test "a brake that was too slow isn't a shove to take back, and its stirring has to settle first" {
+  var run = passing(silk, :down_right, 200.0)
+  hold(edit run, brake, 1 + skid_ticks)
+  hold(edit run, steer_down_left, 15)
+  hold(edit run, brake, 10)
+  expect run.skid?.bites == false and run.shoves == 1 and not run.can_undo()
+  hold(edit run, Input {}, skid_ticks)
+  run.undo()
+  expect run.coat == pierrot() and run.shoves == 0
+}
+
+test "nothing is undone while a strip slides, or once the coat is mended" {
+  var run =
+    each(passing(silk, :down_right, 390.0), passing(Spot { column: 6, row: 3 }, :up_right, 200.0))
+
+  hold(edit run, brake, 10 + skid_ticks)
+  before = copy run
+  run.undo()
+  expect run == before and run.shoves == 1 and (run.is_finished() or run.skid is not none)
+}
+
+test "an undo brings back the chalk's mark, where shoving the strip back wouldn't" {
+  // These strips lie side by side, and the player mends the second on the way home first.
+  var coat = Coat(Design.finale.pattern())
+  spot = Spot { column: 3, row: 4 }
+  coat.shove(Shift.through(spot, :up_left))
+  coat.shove(Shift.through(Spot { column: 5, row: 4 }, :up_left))
+  panel = Rink.for_pattern(coat.wanted)
+  velocity = panel.stride(:down_right).with_length(200.0)
+  var run = Run.with_skater(coat, Skater { position: panel.center(spot), velocity })
+  hold(edit run, brake, 100)
+
+  var shoved_back = copy run.coat
+  shoved_back.shove(Shift.through(spot, :up_left))
+  run.undo()
+  expect shoved_back.worn == coat.worn and shoved_back.way_home[0] != coat.way_home[0]
+  expect run.coat == coat and run.hint() == coat.way_home[0]
+}
