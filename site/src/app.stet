@@ -16,9 +16,10 @@ import ./views/stage { Stage }
 import ./views/wardrobe { SewnCoat, Wardrobe }
 import ./views/workshop { Workshop }
 
-type Shortcut = restart | pause | chalk | sound | help
+type Shortcut = undo | restart | pause | chalk | sound | help
 
 const commands: List<Command<Shortcut>> = [
+  Command { id: :undo, label: "Undo the latest shove", keys: "u" },
   Command { id: :restart, label: "Restart", keys: "r" },
   Command { id: :pause, label: "Pause or resume", keys: "p" },
   Command { id: :chalk, label: "Chalk the next strip", keys: "h" },
@@ -77,6 +78,7 @@ fn press(event: KeyEvent) {
     controls.press_brake(:space)
   } else if @listener.press(event, commands) is some(shortcut) and not event.repeat {
     match shortcut {
+      :undo => game.undo()
       :restart => game.restart()
       :pause => game.toggle_pause()
       :chalk => game.toggle_chalk()

@@ -184,10 +184,11 @@ fn expect_in_view(tab: BrowserTab, targets: [Text], height: Int) {
   }
 }
 
-test "on a phone, Restart and Pause are in view with the stage, even after choosing a coat" {
+test "on a phone, Undo, Restart and Pause are in view with the stage, even after choosing a coat" {
   set_time_limit(120s)
   (width, height) = each((390, 800), (390, 664), (320, 568))
-  targets = [css(".clock"), css("#stage"), role(:button, "Restart"), role(:button, "Pause")]
+  buttons = ["Undo", "Restart", "Pause"].map(label => role(:button, label))
+  targets = buttons + [css(".clock"), css("#stage")]
   tab = open_blank_tab()
   tab.add_touch_screen()
   tab.visit("/")

@@ -23,9 +23,10 @@ var brake_holders = Set<Holder>()
 var is_brake_tapped = false
 
 pub live is_steering = keys_push().length() > 0.0 or stick_push().length() > 0.0
+pub live is_brake_held = not @brake_holders.is_empty()
 
 pub fn next_input(rink: Rink) -> Input {
-  is_braking = not @brake_holders.is_empty() or @is_brake_tapped
+  is_braking = @is_brake_held or @is_brake_tapped
   @is_brake_tapped = false
   heading = heading_toward(keys_push())
   if heading is not none { return Input { heading, is_braking } }

@@ -74,6 +74,11 @@ live tailor_tape = tailors_tape(@course.slipped_coat())
 
 live is_moving = @phase is :skating | :watching and not @race.run.is_finished() and not @is_sewing
 
+// A long skid has one tick between its diamonds, on which its strip hasn't really stopped.
+live is_skidding_on = @phase == :skating and controls.is_brake_held and @race.run.aim() is not none
+
+pub live can_undo = @phase is :skating | :paused and @race.run.can_undo() and not @is_skidding_on
+
 pub live tailor_ticks = @tailor_tape.map(tape => tape.ticks())
 
 pub live feats = Feats.earned_by(@race.run, @course.par(), @tailor_ticks)
@@ -146,6 +151,10 @@ pub fn wake() {
   if not controls.is_steering { return }
   if @phase == :watching { set_up_race() }
   resume()
+}
+
+pub fn undo() {
+  if @can_undo { @race.undo() }
 }
 
 pub fn toggle_chalk() { @shows_chalk = not @shows_chalk }

@@ -19,6 +19,7 @@ button:where(:not(.primary, .danger, .plain, .pedal):enabled:hover) { background
 
 .tools { display: grid; grid-template-columns: 1fr 1fr; gap: 0.5rem; }
 .tools button { padding-inline: 0.4rem; }
+.undo { grid-column: 1 / -1; }
 
 /* A player's name for a coat shows just as it was typed, however wide that is. */
 bdi { white-space: pre-wrap; overflow-wrap: anywhere; }
@@ -111,6 +112,11 @@ dialog.help { width: 40rem; }
   .scoreboard h2 { font-size: 1rem; }
   .scoreboard dl { grid-area: 1 / 2 / span 2; align-self: center; gap: 1rem; }
   .clock { font-size: 2rem; }
+
+  /* Undo, Restart and Pause share the one row that's in view with the stage. */
+  .tools { grid-template-columns: repeat(6, 1fr); }
+  .tools button { grid-column: span 3; }
+  .tools button:nth-child(-n + 3) { grid-column: span 2; }
   .curtain-call { inset: auto 0.5rem 0; padding: 0.75rem 0.5rem; }
   .curtain-call button { padding-inline: 0.6rem; }
 }

@@ -18,6 +18,20 @@ test "so does a link with a tick that's excused, and it wouldn't without the mar
   expect Challenge.from_text(text.replace("x", "")) is none
 }
 
+test "so does a link with an undo, in par, and it wouldn't without the undo" {
+  text = "understudy-g70Q1q40u1q1o60q100c60Q1q30"
+  sent = Challenge.from_text(text) else panic("it's accepted")
+  expect sent.tape.ticks() == 363 and sent.tape.played_on(sent.course.slipped_coat()).shoves == 1
+  expect Challenge.from_text(text.replace("u1", "")) is none
+}
+
+test "undos that no player could make do nothing, even billions on each tick for half an hour" {
+  expect Challenge.from_text("understudy-u4294967295q179899c70Q1u1q30") is not none
+
+  // This one comes while the wrong strip is still sliding.
+  expect Challenge.from_text("understudy-g70Q1q29u1q1q11o60q100c60Q1q30") is none
+}
+
 test "a run that stops short, runs on or is for another coat is refused" {
   text = each("understudy-c70Q1q29", "understudy-c70Q1q31", "pierrot-c70Q1q30", "understudy-")
   expect Challenge.from_text(text) is none

@@ -7,7 +7,13 @@ pub type Heading = Int where 0 <= it < 16
 
 // `is_excused` marks a tick whose heading is a sharp turn only because of a bounce, and so shoves
 // nothing. The first version had no such mark, which is why its tapes still play as they did.
-pub data Input { heading: Heading? = none, is_braking: Bool = false, is_excused: Bool = false }
+// `undos` counts the shoves that were taken back just before the tick, since an undo takes no time.
+pub data Input {
+  heading: Heading? = none,
+  is_braking: Bool = false,
+  is_excused: Bool = false,
+  undos: u32 = 0,
+}
 
 // These are whole numbers and not sines, since a ghost has to skate the same in every browser.
 const compass: List<(Int, Int)> = [

@@ -12,10 +12,15 @@ pub type Race {
   pub readonly run: Run,
   pub readonly tape: Tape,
   pub readonly ghost: Ghost? = none,
+
+  // The shoves that have been taken back since the last tick, which are taped with the next.
+  pub readonly undos: u32 = 0,
 }
   // The page only plays through a Race, so this holds it to the rules that are proved of Run.step.
   // It also means that playing the tape again gives the very same run, whatever the ghost did.
-  claim identical(some(@run), replayed(@start, @tape.inputs()))
+  claim replayed(@start, @tape.inputs()) is some(taped) and identical(@run, taped.undone(@undos))
+  // So a finished run's tape lacks nothing.
+  claim if @run.is_finished() { @undos == 0 }
   claim @run.ticks == @tape.inputs().size
   // A ghost has had just as many ticks of its own tape as the player has had.
   claim if @ghost is some(ghost) { ghost.has_skated(@start, @run.ticks) }
@@ -44,13 +49,27 @@ pub fn Race.set_ghost(edit self, tape: Tape?) {
   })
 }
 
+// This works between any two ticks, so it shows at once even in a run that's paused.
+pub fn Race.undo(edit self) {
+  claim identical(@run, (old @run).undone(1))
+  claim identical(@tape, old @tape) and identical(@ghost, old @ghost)
+
+  // A press that does nothing leaves no mark on the tape.
+  claim if @run.shoves == old @run.shoves { identical(self, old self) }
+
+  if not @run.can_undo() { return }
+  @run.undo()
+  @undos += 1
+}
+
+// The race puts its own marks on the input, in place of any that it comes with.
 pub fn Race.step(edit self, input: Input) {
-  spec taped = (old @run).excusing(input)
-  claim identical(some(@run), (old @run).stepped(taped))
+  spec marked = Input { ..(old @run).excusing(input), undos: 0 }
+  claim identical(some(@run), (old @run).stepped(marked)) and @undos == 0
   claim if (old @run).is_finished() {
     identical(self, old self)
   } else {
-    @tape.inputs() == old @tape.inputs() + [taped]
+    @tape.inputs() == old @tape.inputs() + [Input { ..marked, undos: old @undos }]
   }
 
   claim @ghost?.playback.tape == old @ghost?.playback.tape
@@ -66,8 +85,9 @@ pub fn Race.step(edit self, input: Input) {
     proof one_more_input(@start, ghost.playback.tape.inputs(), @run.ticks)
   }
 
-  played = @run.excusing(input)
-  @tape.record(played)
+  played = Input { ..@run.excusing(input), undos: 0 }
+  @tape.record(Input { ..played, undos: @undos })
+  @undos = 0
   @run.step(played)
   if edit @ghost is some(ghost) { ghost.step() }
 }
@@ -105,11 +125,12 @@ proof fn one_more_input(start: Coat, inputs: [Input], ticks: Int) {
   prove first_inputs(inputs, ticks + 1)[..ticks] == first_inputs(inputs, ticks)
 }
 
-// The ghost of a run is just where the player was, on every tick of it.
+// The ghost of a run is just where the player was, on every tick of it. Only what was undone since
+// the last tick is still to come.
 pub proof fn ghost_repeats_its_run(first: Race, again: Race) {
   require identical(first.start, again.start) and again.run.ticks <= first.run.ticks
   claim if again.ghost is some(ghost) and ghost.playback.tape == first.tape {
     identical(some(ghost.run), replayed(first.start, first.tape.inputs()[..again.run.ticks]))
-      and (again.run.ticks < first.run.ticks or identical(ghost.run, first.run))
+      and (again.run.ticks < first.run.ticks or identical(ghost.run.undone(first.undos), first.run))
   }
 }

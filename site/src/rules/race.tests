@@ -3,6 +3,7 @@ import ./course { Course }
 import ./input { Heading }
 import ./skater { is_sharp_turn }
 import ./tailor { tailors_tape }
+import ./vector { Vector }
 import ./wardrobe { Design }
 
 const columbine = Course.wardrobe(:columbine).slipped_coat()
@@ -134,4 +135,65 @@ test "the Tailor's lesson is played just as he taped it" {
   var race = Race(coat), playback = Playback(his)
   for _ in 0..his.ticks() { race.step(playback.next()) }
   expect race.run.is_finished() and race.tape == his
+}
+
+// A player picks up speed, brakes or doesn't, and then presses Undo a few times.
+data Stroke { heading: Heading, run_up: u8, braking: u8, presses: Presses }
+type Presses = Int where 0 <= it <= 3
+
+fn inputs_of(stroke: Stroke) -> List<Input> {
+  List.filled(40 + stroke.run_up % 64, Input { heading: stroke.heading })
+    + List.filled(stroke.braking % 128, Input { is_braking: true })
+}
+
+// The model is a pile of the coats that the player has seen.
+test "Undo goes back through the coats that were there, and a ghost does the same" (
+  design: Design,
+  strokes: List<Stroke>,
+) {
+  start = Course.wardrobe(design).slipped_coat()
+  var race = Race(start), pile: List<Coat> = [start], seen = List<(Coat, Vector, Int)>()
+  for stroke in strokes {
+    for input in inputs_of(stroke) {
+      if race.run.is_finished() { break }
+      race.step(input)
+      if race.run.shoves == pile.size { pile.push(race.run.coat) }
+      seen.push((race.run.coat, race.run.skater.position, race.run.shoves))
+    }
+
+    before = copy race.run
+    for _ in 0..stroke.presses {
+      race.undo()
+      if pile.size > 1 and before.skid is none and not before.is_finished() { _ = pile.pop() }
+      expect race.run.coat == pile.last() and race.run.shoves == pile.size - 1
+    }
+
+    expect race.run.skater == before.skater and race.run.skid == before.skid
+    expect race.run.ticks == before.ticks and race.run.deflected == before.deflected
+  }
+
+  var ghost = Run(start)
+  var playback = Playback(Tape.from_text(race.tape.text()) else panic("it reads back"))
+  for player in seen {
+    ghost.step(playback.next())
+    expect (ghost.coat, ghost.skater.position, ghost.shoves) == player
+  }
+}
+
+test "several undos go on the tape with the next tick, and a press that does nothing doesn't" {
+  arlecchino = Course.wardrobe(:arlecchino).slipped_coat()
+  var race = Race(arlecchino), again = Race(arlecchino)
+  race.undo()
+  skate(edit race, [(Input { heading: 6 }, 100), (Input { is_braking: true }, 50)])
+  race.undo()
+  skate(edit race, [(Input { is_braking: true }, 50)])
+  expect race.run.shoves == 3 and race.tape.text() == "g100Q100"
+  for _ in 0..5 { race.undo() }
+  skate(edit race, [(Input {}, 10)])
+  expect race.run.coat == arlecchino and race.tape.text() == "g100Q100u3q1q9"
+
+  // The ghost's undos are of its own coat, even if it joins after them.
+  skate(edit again, [(Input { heading: 6 }, 70), (Input { is_braking: true }, 140)])
+  again.set_ghost(race.tape)
+  expect again.ghost?.run == race.run and again.run.shoves > 0
 }

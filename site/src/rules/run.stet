@@ -150,6 +150,18 @@ pub fn Run.undo(edit self) {
 }
 
 pub fn Run.step(edit self, input: Input) {
+  claim identical(some(self), (old self).undone(input.undos).ticked(Input { ..input, undos: 0 }))
+
+  // A link can ask for billions, so this stops at the first that would do nothing.
+  for _ in 0..input.undos {
+    if not @can_undo() { break }
+    @undo()
+  }
+
+  @tick(Input { ..input, undos: 0 })
+}
+
+fn Run.tick(edit self, input: Input) {
   claim @coat.wanted == old @coat.wanted and identical(@rink, old @rink)
   claim if (old self).is_finished() { identical(self, old self) }
 
@@ -234,6 +246,20 @@ pub fn Run.step(edit self, input: Input) {
 pub fn Run.stepped(self, input: Input) -> Run? {
   var next = self
   next.step(input)
+  next
+}
+
+fn Run.ticked(self, input: Input) -> Run? {
+  var next = self
+  next.tick(input)
+  next
+}
+
+// The run after this many presses of Undo.
+pub spec fn Run.undone(self, presses: Int) -> Run {
+  if presses <= 0 { return self }
+  var next = @undone(presses - 1)
+  next.undo()
   next
 }
 

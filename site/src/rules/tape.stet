@@ -60,26 +60,31 @@ pub fn Tape.played_on(self, coat: Coat) -> Run {
 
 // Each hold is written as a letter and a count of ticks, as in "c40Q1". The letters from a to p
 // are the headings and q is none, and a capital means that the brake is on. An x comes before
-// the letter of an input that's excused.
+// the letter of an input that's excused, and before that a u and a count, if it has any undos.
 pub fn Tape.text(self) -> Text {
-  @holds.map(hold => "{mark_for(hold.input)}{letter_for(hold.input)}{hold.ticks}").join("")
+  @holds.map(hold => "{marks_for(hold.input)}{letter_for(hold.input)}{hold.ticks}").join("")
 }
 
 pub fn Tape.from_text(text: Str) -> Tape? {
   var holds = List<Hold>(), at = 0
   while at < text.size {
-    is_excused = text[at] == 'x'
+    undos = if text[at] == 'u' { try read_count(text, edit at) } else { 0 }
+    is_excused = text.bytes.get(at) == 'x'
     if is_excused { at += 1 }
-    input = Input { ..try input_for(try text.bytes.get(at)), is_excused }
-    end = text.bytes.skip(at + 1, digits)
-
-    // A count is read as a u32 so that the total can't overflow.
-    count = try u32.of(try text.bytes[at + 1..end].parse_digits(10))
-    holds.push(Hold { input, ticks: try Ticks.of(count) })
-    at = end
+    input = Input { ..try input_for(try text.bytes.get(at)), is_excused, undos }
+    holds.push(Hold { input, ticks: try read_count(text, edit at) })
   }
 
   Tape { holds }
+}
+
+// Reads the count that follows the letter at `at`, and moves past both. It's never 0, and is a u32
+// so that the total can't overflow.
+fn read_count(text: Str, edit at: Int) -> u32? {
+  start = at + 1
+  at = text.bytes.skip(start, digits)
+  count = try u32.of(try text.bytes[start..at].parse_digits(10))
+  if count == 0 { none } else { count }
 }
 
 // Gives a tape's inputs back one tick at a time.
@@ -121,8 +126,9 @@ const digits = ascii_set("0123456789")
 const gliding_letters = "abcdefghijklmnopq"
 const braking_letters = "ABCDEFGHIJKLMNOPQ"
 
-fn mark_for(input: Input) -> Str {
-  if input.is_excused { "x" } else { "" }
+fn marks_for(input: Input) -> Text {
+  undos = if input.undos > 0 { "u{input.undos}" } else { "" }
+  if input.is_excused { "{undos}x" } else { undos }
 }
 
 fn letter_for(input: Input) -> Char {

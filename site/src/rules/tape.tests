@@ -17,6 +17,17 @@ test "a tape is written as letters and counts" {
   expect tape_of([Input { heading: 8 }, Input { heading: 8, is_excused: true }]).text() == "i1xi1"
 }
 
+test "undos are written before the tick that follows them" {
+  inputs = [Input { undos: 12 }, Input {}, Input { heading: 8, is_excused: true, undos: 1 }]
+  expect tape_of(inputs).text() == "u12q1q1u1xi1" and tape_of(inputs).ticks() == 3
+  expect Tape.from_text("u12q1q1u1xi1") == tape_of(inputs)
+}
+
+test "an undo needs a count, and a tick to follow it" {
+  text = each("u", "u1", "c3u1", "u1x", "uc3", "u0c3", "u1u1c3", "xu1c3", "u4294967296c3")
+  expect Tape.from_text(text) is none
+}
+
 test "a tape reads back from its text" (holds: List<(Input, u8)>) {
   tape = tape_of(stretched(holds))
   expect Tape.from_text(tape.text()) == tape

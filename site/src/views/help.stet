@@ -25,6 +25,10 @@ pub view Help(on.close, children: view()) {
         <strong>"Dig in. "</strong>
         "Press Space, click or tap to brake, or turn back sharply. The strip slides by one diamond, and the one at its end wraps round the coat."
       </li>
+      <li>
+        <strong>"Undo. "</strong>
+        "A wrong shove needn't lose par. Press U or Undo to take it back, and again for the one before. The clock isn't turned back."
+      </li>
     </ol>
     <div class="fabrics">
       <Sample fabric={:silk}>

@@ -33,6 +33,9 @@ pub view Goal() {
 
 pub view Tools(on.help) {
   <section class="tools" aria-label="Tools">
+    <button class="undo" disabled={not game.can_undo} on.click={game.undo()}>
+      <Icon name={icons.undo_2}/>"Undo"
+    </button>
     <button on.click={game.restart()}><Icon name={icons.rotate_ccw}/>"Restart"</button>
     <button disabled={game.phase is not :skating | :paused} on.click={game.toggle_pause()}>
       if game.phase == :paused {
