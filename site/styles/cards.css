@@ -19,7 +19,9 @@ button:where(:not(.primary, .danger, .plain, .pedal):enabled:hover) { background
 
 .tools { display: grid; grid-template-columns: 1fr 1fr; gap: 0.5rem; }
 .tools button { padding-inline: 0.4rem; }
-.undo { grid-column: 1 / -1; }
+
+/* Quick taps on Undo, or a second finger, mustn't zoom the page. */
+.undo { grid-column: 1 / -1; touch-action: pan-y; }
 
 /* A player's name for a coat shows just as it was typed, however wide that is. */
 bdi { white-space: pre-wrap; overflow-wrap: anywhere; }
@@ -116,7 +118,7 @@ dialog.help { width: 40rem; }
   /* Undo, Restart and Pause share the one row that's in view with the stage. */
   .tools { grid-template-columns: repeat(6, 1fr); }
   .tools button { grid-column: span 3; }
-  .tools button:nth-child(-n + 3) { grid-column: span 2; }
+  .tools button:nth-child(-n + 3) { grid-column: span 2; gap: 0.3rem; font-size: min(1rem, 4.4vw); }
   .curtain-call { inset: auto 0.5rem 0; padding: 0.75rem 0.5rem; }
   .curtain-call button { padding-inline: 0.6rem; }
 }

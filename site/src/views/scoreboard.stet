@@ -33,9 +33,7 @@ pub view Goal() {
 
 pub view Tools(on.help) {
   <section class="tools" aria-label="Tools">
-    <button class="undo" disabled={not game.can_undo} on.click={game.undo()}>
-      <Icon name={icons.undo_2}/>"Undo"
-    </button>
+    <UndoButton/>
     <button on.click={game.restart()}><Icon name={icons.rotate_ccw}/>"Restart"</button>
     <button disabled={game.phase is not :skating | :paused} on.click={game.toggle_pause()}>
       if game.phase == :paused {
@@ -59,4 +57,29 @@ pub view Tools(on.help) {
     </button>
     <button on.click={on.help()}><Icon name={icons.book_open}/>"How to play"</button>
   </section>
+}
+
+// A browser sends no click for a finger while another is steering, so this follows the pointer.
+view UndoButton() {
+  var pressed_by: Int? = none
+
+  fn lift(event: PointerEvent) {
+    if @pressed_by != event.id { return }
+    @pressed_by = none
+    if 0.0 <= event.x <= event.width and 0.0 <= event.y <= event.height { game.undo() }
+  }
+
+  <button
+    class="undo"
+    disabled={not game.can_undo}
+    on.pointerdown={if event.button == 0 and game.can_undo { @pressed_by = event.id }}
+    on.pointerup={lift(event)}
+    on.pointerleave={if @pressed_by == event.id { @pressed_by = none }}
+    // A click from the keyboard or a screen reader comes with no pointer.
+    on.click={if event.click_count == 0 { game.undo() }}
+    // The focus stays where it is, since a button that's dimmed may not pass on the steering keys.
+    on.mousedown.prevent={}
+  >
+    <Icon name={icons.undo_2}/>"Undo"
+  </button>
 }

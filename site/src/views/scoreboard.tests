@@ -1,5 +1,5 @@
 import sim { always }
-import test_tabs { BrowserTab, becomes_true, css, open_tab, wait }
+import test_tabs { BrowserTab, becomes_true, css, open_blank_tab, open_tab, wait }
 import ../helpers {
   address_of, button_place, clock, coat_letters, copied_address, dig_in, figures, hold, mended,
   play, points, run_up, slipped,
@@ -146,7 +146,12 @@ test "keys go on steering through an undo, and are heard when they're let go" {
   tab.key_down("right")
   wait(200ms)
   place = points(tab, "#player", "transform")[0]
-  if each(true, false) { tab.press("u") } else { tab.click("Undo") }
+  match each("u", "mouse", "enter") {
+    "mouse" => tab.click("Undo")
+    "enter" => tab.press_in("Undo", "enter")
+    else => tab.press("u")
+  }
+
   expect figures(tab)[1] == "0" and points(tab, "#player", "transform")[0] == place
   wait(400ms)
   expect tab.attribute(css(".aim"), "data-way") == "down_right"
@@ -187,4 +192,78 @@ test "How to play lists Undo and its key" {
   tab.press("?")
   expect tab.has_text(css(".help ol"), "Press U or Undo")
   expect tab.has_text(css(".help dl"), "Undo the latest shove")
+}
+
+const stage = css("#stage")
+
+// A phone on which Arlecchino has had three shoves, so that a press which counts twice would show.
+fn phone_after_long_skid() -> BrowserTab {
+  tab = open_blank_tab()
+  tab.add_touch_screen()
+  tab.visit("/")
+  tab.resize(390, 800)
+  tab.click(css("#coat-arlecchino"))
+  wait(1s)
+  hold(tab, ["left", "down"], 1s)
+  hold(tab, ["space"], 1s)
+  expect figures(tab) == ["9", "3", "2"]
+  tab
+}
+
+test "a second finger taps Undo without digging in, and the first goes on steering" {
+  set_time_limit(120s)
+  tab = phone_after_long_skid()
+  tab.finger_down(stage, 100.0, 100.0)
+  tab.finger_move(stage, 130.0, 100.0)
+  wait(800ms)
+  expect tab.count(css(".aim")) == 1
+  tab.finger_down("Undo", 30.0, 20.0, finger: 2)
+  tab.finger_move(stage, 190.0, 100.0)
+  tab.finger_up(finger: 2)
+  expect figures(tab) == ["7", "2", "2"]
+  wait(100ms)
+  expect tab.count(css(".sliding")) == 0 and tab.count(css(".stick-base")) == 1
+
+  top = points(tab, "#player", "transform")[0].y
+  tab.finger_move(stage, 130.0, 40.0)
+  wait(500ms)
+  expect points(tab, "#player", "transform")[0].y < top - 20.0 and figures(tab)[1] == "2"
+}
+
+test "a tap, a click or a key on the button takes back one shove, however long it's held" {
+  set_time_limit(120s)
+  tab = phone_after_long_skid()
+  tab.tap("Undo")
+  wait(500ms)
+  expect figures(tab)[1] == "2"
+  tab.focus("Undo")
+  tab.key_down("enter")
+  tab.key_repeat("enter")
+  tab.key_up("enter")
+  expect figures(tab)[1] == "1"
+  tab.press("r")
+  hold(tab, ["left", "down"], 1s)
+  hold(tab, ["space"], 1s)
+  tab.click("Undo")
+  expect figures(tab)[1] == "2"
+}
+
+test "a finger that scrolls from Undo or slides off it undoes nothing, nor a mouse that ends on it" {
+  set_time_limit(120s)
+  tab = phone_after_long_skid()
+  for (x, y) in [(200.0, 20.0), (30.0, -40.0)] {
+    tab.finger_down("Undo", 30.0, 20.0)
+    tab.finger_move("Undo", x, y)
+    tab.finger_up()
+    wait(500ms)
+  }
+
+  for (from, to) in [("Undo", "Restart"), ("Restart", "Undo")] {
+    tab.hover(from)
+    tab.pointer_down()
+    tab.hover(to)
+    tab.pointer_up()
+  }
+
+  expect figures(tab) == ["9", "3", "2"]
 }
