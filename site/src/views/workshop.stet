@@ -15,6 +15,26 @@ pub view Workshop() {
   var draft = Draft(game.course.pattern(), game.course.par())
   var brush = Color.crimson
 
+  // A link can change the chosen coat while the workshop is open.
+  var opened_with = game.course.pattern()
+
+  action leave() {
+    restart if running
+
+    is_sure = @draft.pattern == @opened_with
+      or await dialog.confirm(
+        "Leave the workshop?",
+        detail: "The pattern that you've painted will be lost.",
+        accept: "Leave it",
+        decline: "Keep sewing",
+        is_destructive: true,
+      )
+
+    // Chromium may give the Escape that said no to the workshop too. So this runs on for a frame,
+    // in which that can't ask again.
+    if is_sure { game.leave_workshop() } else { _ = await Window.next_frame() }
+  }
+
   fn choose_by_number(event: KeyEvent) {
     if event.ctrl or event.meta or event.alt or event.in_text_field { return }
     @brush = Color.all.get((event.key.parse_digits(10) else return) - 1) else return
@@ -23,13 +43,13 @@ pub view Workshop() {
   <dialog.Dialog
     class="workshop"
     aria-label="Workshop"
-    on.close={game.leave_workshop()}
+    on.close={if not leave.running { leave() }}
     on.keydown={choose_by_number(event)}
   >
     <div class="bench paints">
       <header>
         <h2 tabindex="-1" autofocus>"Workshop"</h2>
-        <button class="small" on.click={game.leave_workshop()}>
+        <button class="small" on.click={leave()}>
           <Icon name={icons.x}/>"Leave"
         </button>
       </header>

@@ -1,5 +1,9 @@
 import test_tabs { BrowserTab, css, open_tab, wait }
-import ../helpers { button_place, clock, coat_letters, easel_letters, hold, mended, slipped }
+import ../helpers {
+  address_of, button_place, clock, coat_letters, dig_in, easel_letters, figures, hold, mended,
+  slipped, start_letters,
+}
+import ../rules/sewn { random_sewn }
 
 with test_tabs
 
@@ -11,6 +15,7 @@ test "leaving the workshop changes nothing, and the draft doesn't come back" {
   tab.click("31 diamonds")
   hold(tab, ["right"], 1s)
   if each(true, false) { tab.click("Leave") } else { tab.press("escape") }
+  tab.click("Leave it")
   wait(1s)
   expect tab.is_visible("Paused") and (clock(tab), button_place(tab)) == (time, place)
   expect coat_letters(tab) == slipped and tab.stored_keys(:local).is_empty()
@@ -29,4 +34,74 @@ test "the Tailor's lesson waits for the workshop, and then goes on" {
   tab.click("Leave")
   wait(2s)
   expect coat_letters(tab) == mended and clock(tab) == 2.62
+}
+
+fn is_asking(tab: BrowserTab) -> Bool { tab.is_visible("Leave the workshop?") }
+
+test "a name undoes no shove and is left without a question, but a painted diamond is asked about" {
+  set_time_limit(120s)
+  tab = open_tab("/")
+  hold(tab, ["left", "down"], 700ms)
+  dig_in(tab)
+  tab.click("Sew a coat")
+  tab.press("u")
+  tab.type("Name", "Undo us")
+  expect tab.value("Name") == "Undo us"
+  tab.press("escape")
+  expect tab.count(css("dialog")) == 0 and figures(tab) == ["6", "1", "1"]
+
+  tab.click("Sew a coat")
+  tab.press_in("Row 1, diamond 1: gold", "space")
+  tab.type("Slips", "2")
+  tab.type("Name", "Kept")
+  tab.click("Slip it")
+  start = start_letters(tab)
+  tab.press("escape")
+  expect is_asking(tab)
+  tab.press("u")
+  tab.click("Keep sewing")
+  expect easel_letters(tab) == "C" + mended[1..] and start_letters(tab) == start and start != ""
+  expect tab.value("Name") == "Kept" and tab.value("Slips") == "2" and not is_asking(tab)
+  tab.click("Leave")
+  tab.click("Leave it")
+  expect tab.count(css("dialog")) == 0 and figures(tab) == ["6", "1", "1"]
+}
+
+// Resizing moves this to Chromium, where an Escape that follows others can reach both dialogs.
+test "no number of stray Escapes loses a painted pattern, and nor does an Enter after one" {
+  set_time_limit(120s)
+  tab = open_tab("/")
+  tab.resize(390, 800)
+  tab.click("Sew a coat")
+  tab.press_in("Row 1, diamond 1: gold", "space")
+  for key in ["escape", "escape", "escape", "enter"] {
+    tab.press("escape")
+    expect is_asking(tab) and tab.bounding_box(css(".confirm")).width <= 390.0
+    tab.press(key)
+    wait(50ms)
+    expect not is_asking(tab) and tab.is_visible("Slip it")
+  }
+
+  expect easel_letters(tab) == "C" + mended[1..]
+}
+
+test "a start, or a pattern that's painted back as it was, is left without a question" {
+  tab = open_tab("/")
+  tab.click("Sew a coat")
+  tab.press_in("Row 1, diamond 1: gold", "space")
+  tab.click("gold")
+  tab.press_in("Row 1, diamond 1: crimson", "space")
+  tab.type("Slips", "2")
+  tab.click("Slip it")
+  if each(true, false) { tab.click("Leave") } else { tab.press("escape") }
+  expect tab.count(css("dialog")) == 0
+}
+
+test "a link that's opened under the workshop doesn't make its pattern a changed one" {
+  tab = open_tab("/")
+  tab.click("Sew a coat")
+  tab.visit(address_of(random_sewn(:medium, 2, 1), "Gift"))
+  expect easel_letters(tab) == mended
+  tab.click("Leave")
+  expect tab.count(css("dialog")) == 0 and coat_letters(tab).size == 31
 }
