@@ -16,7 +16,7 @@ It's a web page of HTML and SVG, written in Stet. Stet's pages are experimental,
 **The lost time is its only cost.** Shoves goes down by one, and the run earns its stars as any other does. The clock isn't turned back, the button keeps its place, speed and direction, steering goes on, and a paused run stays paused.
 
 - It's dimmed, and does nothing, when there's no shove to take back, while a strip is moving, during **Show me**, and once the coat is mended. A strip counts as moving while a slow brake stirs it, between the diamonds of a long skid, and when it's paused in the middle of a slide.
-- The button acts when it's let go, even if another finger is steering. A finger that scrolls the page from it, or slides off it, undoes nothing.
+- A click or a tap on **Undo** acts when it's let go, even if another finger is steering. A finger that scrolls the page from it, or slides off it, undoes nothing.
 - **A ghost takes back what its player did,** so a run with undos can be a best or a challenge. An undo takes no tick. Its tape has a `u` and a count before the next one, as in `u2q1`.
 - **A run in which nothing is undone** has the path, the time and the link that it always had.
 
@@ -84,29 +84,31 @@ A coat earns a star for being mended, one for par, and one for beating the Tailo
 
 ## The rules, and how they're checked
 
-The proofs cover the rules in site/src/rules/, for every input, and say nothing about a call that panics. No claim reaches the controls, the frame loop, the browser's storage or anything that's drawn. But the page can only play through a `Race`, and it's proved that a race's run is always just what `Run.step` makes of its tape so far. So the rules of a run hold on the page, whatever inputs it gives.
+The proofs cover the rules in site/src/rules/, for every input, and say nothing about a call that panics. No claim reaches the controls, the frame loop, the browser's storage or anything that's drawn. But the page can only play through a `Race`, and it's proved that a race's run is always just what `Run.step` makes of its tape so far, less any shoves that were undone since the last tick. So the rules of a run hold on the page, whatever inputs it gives.
 
 | Rule | Proved | Where the proof stops, and tests take over |
 |-|-|-|
-| **Strips settle by whole diamonds** | A skid runs for a fixed number of ticks. The pattern changes only on its last, and then either not at all or by one strip moving one place along its length, with the end diamond wrapping round. The slide starts from the strip's place and ends on a whole diamond. | That the coats have no gaps, so that the next place is the diamond beside it. How a sliding strip is drawn. |
+| **Strips settle by whole diamonds** | A skid runs for a fixed number of ticks. Apart from Undo, the pattern changes only on its last, and then either not at all or by one strip moving one place along its length, with the end diamond wrapping round. The slide starts from the strip's place and ends on a whole diamond. | That the coats have no gaps, so that the next place is the diamond beside it. How a sliding strip is drawn. |
 | **The number of each color never changes** | A coat always has the same diamonds as its finished pattern. | That the page draws those diamonds. |
 | **The skid's direction picks the strip** | It's the diagonal through the button's diamond that runs with the skid, both across the coat and down it, or the clockwise one for a level or upright skid, and its diamonds slide with the skid. A brake, or a sharp turn that isn't excused by a bounce, shoves it if the button is fast enough and on a diamond, and nothing else does. That's also the shift that the game aims at. | Finding the diamond under the button, how fast is fast enough, that a sharp turn is one beyond 120 degrees, and drawing the aim. |
 | **A bounce shoves nothing** | Once a bounce has deflected a heading, a player who holds it without braking stirs nothing and glides on, tick after tick. It stops counting as deflected when it's let go or the button digs in. Nothing else is excused, even by a tape that's written by hand, and a tick is only marked where it would have shoved. | Which bounces deflect a heading: those that throw the button further from one that wasn't sharp. A test tries every heading from 16,000 approaches to the piping. |
 | **Every repair changes the course** | The button glides by the fabric of the diamond that's under it now, and a skid is told that fabric. That's silk for the three pale colors, and velvet for the rest and for the lining. | How the two fabrics differ, where a skid leaves the button and how fast, and that the button stays on the coat. |
 | **Every pattern can be put back** | Every course starts out astray, and the reverse of a shift undoes it. Every coat, at the start and after any shoves, has a list of shifts of its own strips that mends it. The list is empty just when the coat is mended. The hint is its first shift, and making that shortens it. | That the chalk draws the hint. That a course never runs out of strips to slip, which would panic: a test tries every roll of the dice. That a player can really skate the shifts: the Tailor, who steers as a drag can, shoves every strip of the eight coats both ways, and mends them and a year of daily coats in par. The keyboard can line up each of those shoves too. |
-| **A ghost repeats its run** | A run's tape holds just the headings and brakes that it was given, and which were excused. A ghost with that tape, on the same coat, is where the player was on every tick, even if it joins late. It makes no difference to the player's run. | That the page gives each rival the right tape, and draws its ghost. Writing a tape as text and reading it back. |
+| **Undo gives the coat that was there** | Each shove, and nothing else, keeps the coat that it changed, with its way home for the chalk. An undo brings back the latest that's kept, takes one off the shoves, and changes nothing else, so the button and the clock stay as they were. It does nothing just when there's no shove, a skid is under way or the coat is mended, even on a tape that's written by hand, and it never mends a coat. A press that does nothing isn't taped. | The button, its key and its dimming. That it's off during Show me and between the diamonds of a long skid, and leaves steering and a pause alone. That a run with no undo plays as it did, which the first version's pinned runs show. |
+| **A ghost repeats its run** | A run's tape holds just the headings and brakes that it was given, which were excused, and the undos before each tick. A ghost with that tape, on the same coat, is where the player was on every tick, with the same coat and shoves, even if it joins late. It makes no difference to the player's run. | That the page gives each rival the right tape, and draws its ghost. Writing a tape as text and reading it back. |
 | **A link is a real run** | Once read, it's accepted just when its inputs mend its coat on their last tick, within half an hour. Every finished run within that time makes a challenge that passes this, and a longer one makes none. A saved best makes a challenge just when its inputs pass it. A course's name reads back as that course. | That the page names the course that was raced, and gives the right reason for a best that it won't copy. The rest of the link's text, and copying and opening it. |
 | **A sewn coat is fair** | Wherever it came from, it starts astray, has just its pattern's diamonds, and has a list of at most par shifts that mends it. Its start comes from just par slips, each of a different strip of four or more diamonds, and each leaving more astray. | That every such start is accepted, which takes a search for its slips: tests compare that with a slow model, and find random slips again. That the shifts can be skated: the Tailor mends generated coats in par. |
 | **A sewn coat is the same for everyone** | Two with the same pattern, start and par are equal in every way, down to the shifts that the chalk and the Tailor follow. A coat's key reads back as that coat, so no two share a record. | The rest of a link, with its name, and that one which is cut short anywhere is refused. That the page shows a ghost only on its own coat. |
 | **The workshop's draft** | A start is always of the pattern as it's now painted, and has no more slips than were asked for. A change to either discards it, and nothing else does but slipping again, which gives a different one. Slipping is refused just when the pattern has one color. Painting changes one diamond, and another size is plain pearl. | That slipping only stops short when no strip is left, and that a start differs from one that was discarded. That there's always another start, without which it would panic. Finding the diamond under the pointer. |
 | **The wardrobe** | Every saved coat that can be read is there, in the order of its place, whatever has become of the others. A new coat is refused as one too many just when 12 or more are hung, and is given a place after all the others. One that's hung is given no new name or place. | Reading a saved coat, saving it, taking it down, and all that goes on between tabs. |
-| **Stars and bests** | A run ends just when every diamond has the right color, and its ticks and shoves are counted exactly. Equaling par makes it, and only a lower time beats the Tailor. Saving a run keeps the faster of it and the old best, with its own tape, and every star of both. That best, or a faster one, outlasts whatever is saved in the next 30 days. A sewn coat's lasts for as long as it's hung. Saving touches no other record, except to drop those that haven't been mended for more than 30 days, and are of daily coats that are as old or of sewn coats that aren't hung. Taking in the records of a damaged text loses no time or star that the page already had. | That the page passes the right course, par, time, day and hung coats, and that the records outlast a reload and a second tab. |
+| **Stars and bests** | A run ends just when every diamond has the right color, and its ticks and the shoves that still stand are counted exactly. Equaling par makes it, and only a lower time beats the Tailor. Saving a run keeps the faster of it and the old best, with its own tape, and every star of both. That best, or a faster one, outlasts whatever is saved in the next 30 days. A sewn coat's lasts for as long as it's hung. Saving touches no other record, except to drop those that haven't been mended for more than 30 days, and are of daily coats that are as old or of sewn coats that aren't hung. Taking in the records of a damaged text loses no time or star that the page already had. | That the page passes the right course, par, time, day and hung coats, and that the records outlast a reload and a second tab. |
 
 These are only tested too:
 
 - That the coats are the first version's, and so is the skating of a tape with no marks. The tests pin the eight coats, two years of daily ones, thirteen links, the Tailor's times, and every bit of the button's path through five minutes of blundering on each coat. The links are also played by the page's JavaScript, but only in Chromium and Stet's simulated browser.
 - That damage to one record costs no other. The tests lose, change and add a byte at every place in a record, overwrite stretches of it, and cut the text short at every length. Page tests read back the notice, the hangers, the ghosts and what's kept aside.
-- That Restart and Pause are in view with the stage on a phone, that no message covers **Dig in**, and that the workshop fits the screen, all at several sizes.
+- That the workshop asks before it drops a changed pattern, and that saying no keeps the draft.
+- That Undo, Restart and Pause are in view with the stage on a phone, that no message covers **Dig in**, and that the workshop fits the screen, all at several sizes.
 - The controls, the clock, pausing, the change of day, and the figures that the page shows, which page tests read back.
 
 Indexes, sums and conversions that the compiler can't prove safe are checked as the page runs, and so is the form of the saved records when they're read.

@@ -26,14 +26,14 @@ pub type Race {
   claim if @ghost is some(ghost) { ghost.has_skated(@start, @run.ticks) }
 
 pub fn Race.new(start: Coat) -> Race {
-  claim identical(result.run, Run(start)) and result.ghost is none
+  claim identical(result.run, Run(start)) and result.ghost is none and result.undos == 0
 
   Race { start, run: Run(start), tape: Tape() }
 }
 
 // A ghost that joins late is put where it would have been by now.
 pub fn Race.set_ghost(edit self, tape: Tape?) {
-  claim identical(@run, old @run) and identical(@tape, old @tape)
+  claim identical(@run, old @run) and identical(@tape, old @tape) and @undos == old @undos
   claim @ghost?.playback.tape == tape
 
   @ghost = tape.map(played => {

@@ -133,16 +133,13 @@ pub fn Run.can_undo(self) -> Bool { @shoves > 0 and @skid is none and not @is_fi
 
 // Takes back the latest shove that still stands.
 pub fn Run.undo(edit self) {
-  // Only the coat and the count change, so the button and the clock go on as they were.
-  claim if old @shoves > 0 and old @skid is none and not (old self).is_finished() {
-    left = old @shoves - 1
-    identical(self, Run { ..old self, coat: @coat, shoves: @shoves, earlier: @earlier })
-      and @shoves == left
-      and identical(@coat, old @earlier[left])
-      and @earlier == old @earlier[..left]
-  } else {
-    identical(self, old self)
-  }
+  claim identical(self, (old self).undone(1))
+
+  // The button and the clock go on as they were.
+  claim identical(@skater, old @skater) and @ticks == old @ticks and @deflected == old @deflected
+
+  // A press never ends a run, or reopens one.
+  claim @is_finished() == (old self).is_finished()
 
   if not @can_undo() { return }
   @coat = @earlier.pop() else panic("there's a coat for each shove")
@@ -150,10 +147,12 @@ pub fn Run.undo(edit self) {
 }
 
 pub fn Run.step(edit self, input: Input) {
-  claim identical(some(self), (old self).undone(input.undos).ticked(Input { ..input, undos: 0 }))
+  claim identical(some(self), (old self).stepped(input))
 
   // A link can ask for billions, so this stops at the first that would do nothing.
-  for _ in 0..input.undos {
+  for done in 0..input.undos {
+    invariant identical(self, (old self).undone(done))
+
     if not @can_undo() { break }
     @undo()
   }
@@ -242,13 +241,12 @@ fn Run.tick(edit self, input: Input) {
   }
 }
 
-// Only claims call this. To them it's none if the step panics.
-pub fn Run.stepped(self, input: Input) -> Run? {
-  var next = self
-  next.step(input)
-  next
+// A step is its undos, and then a tick.
+pub spec fn Run.stepped(self, input: Input) -> Run? {
+  @undone(input.undos).ticked(Input { ..input, undos: 0 })
 }
 
+// Only claims call this. To them it's none if the tick panics.
 fn Run.ticked(self, input: Input) -> Run? {
   var next = self
   next.tick(input)
@@ -257,10 +255,19 @@ fn Run.ticked(self, input: Input) -> Run? {
 
 // The run after this many presses of Undo.
 pub spec fn Run.undone(self, presses: Int) -> Run {
-  if presses <= 0 { return self }
-  var next = @undone(presses - 1)
-  next.undo()
-  next
+  if presses <= 0 or @shoves == 0 or @skid is not none or @is_finished() { return self }
+  left = max(@shoves - presses, 0)
+  Run { ..self, coat: @earlier[left], shoves: left, earlier: @earlier[..left].list() }
+}
+
+// Undo gives just the coat that was there before a shove, chalk and all, and leaves the shoves
+// before that one to be taken back in their turn.
+pub proof fn undo_gives_the_coat_before(before: Run, input: Input) {
+  require input.undos == 0
+  claim if before.stepped(input) is some(after) and not after.is_finished() {
+    back = after.undone(after.shoves - before.shoves)
+    identical(back.coat, before.coat) and back.earlier == before.earlier
+  }
 }
 
 // What comes of giving a new run these inputs, one a tick.
