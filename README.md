@@ -84,32 +84,41 @@ A coat earns a star for being mended, one for par, and one for beating the Tailo
 
 ## The rules, and how they're checked
 
-The proofs cover the rules in site/src/rules/, for every input, and say nothing about a call that panics. No claim reaches the controls, the frame loop, the browser's storage or anything that's drawn. But the page can only play through a `Race`, and it's proved that a race's run is always just what `Run.step` makes of its tape so far, less any shoves that were undone since the last tick. So the rules of a run hold on the page, whatever inputs it gives.
+The proofs are about the rules in site/src/rules/, and hold for every input. The page can only move a run on by those rules, so they hold whatever the player presses. A proof says nothing about a call that panics.
 
-| Rule | Proved | Where the proof stops, and tests take over |
+**These are only tested, for every rule below:**
+
+- The controls, the clock, pausing, the change of day, and all that's drawn or shown.
+- Finding the diamond that's under the button or the pointer.
+- That the page hands a rule the right coat, ghost, par, time, day and list of hung coats.
+- Saving in the browser and reading back, after a reload or in a second tab.
+- Writing a run's inputs (its *tape*) or a link as text, and reading that back. Every best and challenge goes through this.
+
+A *shift* is one strip moving by one diamond. A *shove* is a shift that the player makes, and a *slip* is one that scrambled the coat.
+
+| Rule | Proved | Only tested |
 |-|-|-|
-| **Strips settle by whole diamonds** | A skid runs for a fixed number of ticks. Apart from Undo, the pattern changes only on its last, and then either not at all or by one strip moving one place along its length, with the end diamond wrapping round. The slide starts from the strip's place and ends on a whole diamond. | That the coats have no gaps, so that the next place is the diamond beside it. How a sliding strip is drawn. |
-| **The number of each color never changes** | A coat always has the same diamonds as its finished pattern. | That the page draws those diamonds. |
-| **The skid's direction picks the strip** | It's the diagonal through the button's diamond that runs with the skid, both across the coat and down it, or the clockwise one for a level or upright skid, and its diamonds slide with the skid. A brake, or a sharp turn that isn't excused by a bounce, shoves it if the button is fast enough and on a diamond, and nothing else does. That's also the shift that the game aims at. | Finding the diamond under the button, how fast is fast enough, that a sharp turn is one beyond 120 degrees, and drawing the aim. |
-| **A bounce shoves nothing** | Once a bounce has deflected a heading, a player who holds it without braking stirs nothing and glides on, tick after tick. It stops counting as deflected when it's let go or the button digs in. Nothing else is excused, even by a tape that's written by hand, and a tick is only marked where it would have shoved. | Which bounces deflect a heading: those that throw the button further from one that wasn't sharp. A test tries every heading from 16,000 approaches to the piping. |
-| **Every repair changes the course** | The button glides by the fabric of the diamond that's under it now, and a skid is told that fabric. That's silk for the three pale colors, and velvet for the rest and for the lining. | How the two fabrics differ, where a skid leaves the button and how fast, and that the button stays on the coat. |
-| **Every pattern can be put back** | Every course starts out astray, and the reverse of a shift undoes it. Every coat, at the start and after any shoves, has a list of shifts of its own strips that mends it. The list is empty just when the coat is mended. The hint is its first shift, and making that shortens it. | That the chalk draws the hint. That a course never runs out of strips to slip, which would panic: a test tries every roll of the dice. That a player can really skate the shifts: the Tailor, who steers as a drag can, shoves every strip of the eight coats both ways, and mends them and a year of daily coats in par. The keyboard can line up each of those shoves too. |
-| **Undo gives the coat that was there** | Each shove, and nothing else, keeps the coat that it changed, with its way home for the chalk. An undo brings back the latest that's kept, takes one off the shoves, and changes nothing else, so the button and the clock stay as they were. It does nothing just when there's no shove, a skid is under way or the coat is mended, even on a tape that's written by hand, and it never mends a coat. A press that does nothing isn't taped. | The button, its key and its dimming. That it's off during Show me and between the diamonds of a long skid, and leaves steering and a pause alone. That a run with no undo plays as it did, which the first version's pinned runs show. |
-| **A ghost repeats its run** | A run's tape holds just the headings and brakes that it was given, which were excused, and the undos before each tick. A ghost with that tape, on the same coat, is where the player was on every tick, with the same coat and shoves, even if it joins late. It makes no difference to the player's run. | That the page gives each rival the right tape, and draws its ghost. Writing a tape as text and reading it back. |
-| **A link is a real run** | Once read, it's accepted just when its inputs mend its coat on their last tick, within half an hour. Every finished run within that time makes a challenge that passes this, and a longer one makes none. A saved best makes a challenge just when its inputs pass it. A course's name reads back as that course. | That the page names the course that was raced, and gives the right reason for a best that it won't copy. The rest of the link's text, and copying and opening it. |
-| **A sewn coat is fair** | Wherever it came from, it starts astray, has just its pattern's diamonds, and has a list of at most par shifts that mends it. Its start comes from just par slips, each of a different strip of four or more diamonds, and each leaving more astray. | That every such start is accepted, which takes a search for its slips: tests compare that with a slow model, and find random slips again. That the shifts can be skated: the Tailor mends generated coats in par. |
-| **A sewn coat is the same for everyone** | Two with the same pattern, start and par are equal in every way, down to the shifts that the chalk and the Tailor follow. A coat's key reads back as that coat, so no two share a record. | The rest of a link, with its name, and that one which is cut short anywhere is refused. That the page shows a ghost only on its own coat. |
-| **The workshop's draft** | A start is always of the pattern as it's now painted, and has no more slips than were asked for. A change to either discards it, and nothing else does but slipping again, which gives a different one. Slipping is refused just when the pattern has one color. Painting changes one diamond, and another size is plain pearl. | That slipping only stops short when no strip is left, and that a start differs from one that was discarded. That there's always another start, without which it would panic. Finding the diamond under the pointer. |
-| **The wardrobe** | Every saved coat that can be read is there, in the order of its place, whatever has become of the others. A new coat is refused as one too many just when 12 or more are hung, and is given a place after all the others. One that's hung is given no new name or place. | Reading a saved coat, saving it, taking it down, and all that goes on between tabs. |
-| **Stars and bests** | A run ends just when every diamond has the right color, and its ticks and the shoves that still stand are counted exactly. Equaling par makes it, and only a lower time beats the Tailor. Saving a run keeps the faster of it and the old best, with its own tape, and every star of both. That best, or a faster one, outlasts whatever is saved in the next 30 days. A sewn coat's lasts for as long as it's hung. Saving touches no other record, except to drop those that haven't been mended for more than 30 days, and are of daily coats that are as old or of sewn coats that aren't hung. Taking in the records of a damaged text loses no time or star that the page already had. | That the page passes the right course, par, time, day and hung coats, and that the records outlast a reload and a second tab. |
+| **Strips settle by whole diamonds** | Every skid takes the same time, and the coat changes only as one ends, or by Undo. Either nothing moves, or one strip moves one place and its end diamond wraps round. The slide ends on a whole diamond. | That the coats have no gaps, so that the next place is the diamond beside it. |
+| **The number of each color never changes** | A coat always has the same diamonds as its finished pattern. | |
+| **The skid's direction picks the strip** | A brake or a sharp turn shoves a strip if the button is fast enough and on a diamond, unless a bounce excuses the turn. Nothing else shoves. The strip is the diagonal that runs the skid's way, or the clockwise one for a level or upright skid, and it slides with the skid. It's the one that the game was aiming at. | How fast is fast enough, and that a sharp turn is one beyond 120 degrees. |
+| **A bounce shoves nothing** | Once a bounce excuses a heading, the button glides on and moves nothing, until the player lets that heading go or brakes. No other turn is excused, even in a link that's written by hand. A tape is only marked where a shove was stopped. | Which bounces excuse a heading: those that throw the button further from one that wasn't sharp. A test tries every heading from 16,000 approaches to the piping. |
+| **Every repair changes the course** | The button handles by the diamond that's under it now: as silk on the three pale colors, and as velvet on the rest and on the lining. | How the two fabrics differ, where a skid leaves the button and how fast, and that the button stays on the coat. |
+| **Every pattern can be put back** | Every coat starts astray, and any shift can be reversed. After any shoves, the game knows a list of shifts that mends the coat. The hint is the first of them, and making it shortens the list. | That a player can really skate those shifts. The Tailor, who steers as a drag can, mends the eight coats and a year of daily ones in par. He shoves every strip of the eight both ways, and the keyboard can line up each of those shoves. Also that scrambling never runs out of strips, which would panic: a test tries every roll of the dice. |
+| **Undo gives the coat that was there** | Undo brings back the coat and the hint from before the latest shove that still stands, and takes one off Shoves. The button and the clock stay as they were, and it never mends a coat. The rule refuses just when there's no shove, a skid is under way or the coat is mended, and a refused press isn't taped. | That the page also refuses during Show me and between the diamonds of a long skid, and leaves steering and a pause alone. That a run with no undo plays as it always did. |
+| **A ghost repeats its run** | A tape holds just what the player did, undos included. On the same coat, a ghost with that tape is where the player was at every moment, with the same diamonds and shoves, even if it joins late. It makes no difference to the player's run. | That a ghost from an older version plays the same, as below. |
+| **A challenge mends its coat** | A challenge is accepted just when its inputs mend its coat at their very end, within half an hour. Every run that's finished in that time makes one that's accepted, and a longer run makes none. A saved best can be sent just when it would be accepted. Nothing checks that a person skated it. | That the page gives the right reason for a best that it won't copy. |
+| **A sewn coat is fair** | It starts astray, has just its pattern's diamonds, and can be mended in at most par shifts. Its start comes from exactly par slips, each of a different strip of four or more diamonds, and each leaving more astray. This is checked every time that a coat is slipped, loaded or opened from a link, and the proof is that no unfair coat gets past the check. | That every fair start passes the check. If one didn't, its link would be refused, or **Slip it** would panic. Also that the shifts can be skated: the Tailor mends generated coats in par. |
+| **A sewn coat is the same for everyone** | Two with the same pattern, start and par are the same in every way, down to the hints. No two different coats, sewn or not, are saved under one key. | That a link which is cut short anywhere is refused. |
+| **The workshop's start fits its pattern** | A start is always of the pattern as it's now painted, with no more slips than were asked for. It's discarded just when either changes. Painting changes one diamond, and another size is plain pearl. **Slip it** is refused just when the pattern has one color, and each new start is checked to differ from the one that it replaces. | That there's always a different start, without which it would panic. That a start differs from one that was discarded, and that slipping only stops short when no strip is left. |
+| **The wardrobe keeps its coats** | Every saved coat that can be read is listed, in order, whatever has become of the others. A new coat goes last, and the wardrobe is full just when 12 or more are hung. Hanging a coat again doesn't rename it or move it. | Which saved coats can be read, and taking one down. |
+| **Stars are earned** | A run ends just when every diamond has the right color. Its time and its shoves, less those undone, are counted exactly. Equaling par earns that star, but only a lower time beats the Tailor. | The Tailor's time itself. |
+| **Bests are kept** | Saving a run keeps the faster of it and the old best, with its own ghost, and every star of both. No other record is touched, except that two kinds go once they haven't been mended for more than 30 days by the device's clock: a daily coat's, if the coat is as old, and a sewn coat's, if it isn't hung. If the records are damaged while the page is open, no best that it had already read gets slower or has fewer stars. | That the good records are found when the page opens on damaged ones, so that damage to one costs no other. The tests lose, change and add a byte at every place in a record, overwrite stretches of it, and cut the text short at every length. |
 
 These are only tested too:
 
-- That the coats are the first version's, and so is the skating of a tape with no marks. The tests pin the eight coats, two years of daily ones, thirteen links, the Tailor's times, and every bit of the button's path through five minutes of blundering on each coat. The links are also played by the page's JavaScript, but only in Chromium and Stet's simulated browser.
-- That damage to one record costs no other. The tests lose, change and add a byte at every place in a record, overwrite stretches of it, and cut the text short at every length. Page tests read back the notice, the hangers, the ghosts and what's kept aside.
-- That the workshop asks before it drops a changed pattern, and that saying no keeps the draft.
-- That Undo, Restart and Pause are in view with the stage on a phone, that no message covers **Dig in**, and that the workshop fits the screen, all at several sizes.
-- The controls, the clock, pausing, the change of day, and the figures that the page shows, which page tests read back.
+- That old links and bests play as they did in the first version. The tests pin the eight coats, two years of daily ones, thirteen links, the Tailor's times, and the button's exact path through five minutes of blundering on each coat. Chromium is the only real browser that has played the links.
+- That the workshop asks before Escape or **Leave** drops a changed pattern, and that saying no keeps the draft.
+- That Undo, Restart and Pause are in view with the stage on a phone, that no message covers **Dig in**, and that the workshop fits the screen, all at several sizes. The tests leave out the notice of a failed save, which does cover those buttons (see REVIEWS.md).
 
 Indexes, sums and conversions that the compiler can't prove safe are checked as the page runs, and so is the form of the saved records when they're read.
 
