@@ -16,6 +16,14 @@ pub fn open_with_records(stored: Str) -> BrowserTab {
   tab
 }
 
+pub fn open_on_touch_screen(address: Str, width: Int, height: Int) -> BrowserTab {
+  tab = open_blank_tab()
+  tab.add_touch_screen()
+  tab.resize(width, height)
+  tab.visit(address)
+  tab
+}
+
 pub fn address_of(sewn: Sewn, name: Name) -> Text { "/#{Link.coat(Named { sewn, name }).text()}" }
 
 // The link that's been copied, as an address on this site.

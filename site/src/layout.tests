@@ -1,0 +1,71 @@
+// What a player needs during a run stays in view.
+import test_tabs { BoundingBox, BrowserTab, css, role, wait }
+import ./helpers { clock, figures, hold, open_on_touch_screen, title }
+import ./rules/challenge { Challenge }
+import ./rules/link { Link }
+import ./rules/named { Name }
+import ./rules/sewn { twin, twin_tape }
+
+with test_tabs
+
+// These are Dig in, Undo, Restart and Pause.
+fn run_buttons(tab: BrowserTab) -> List<BoundingBox> {
+  pause = if tab.is_visible("Resume") { "Resume" } else { "Pause" }
+  ["Dig in", "Undo", "Restart", pause].map(label => tab.bounding_box(role(:button, label)))
+}
+
+fn is_inside(box: BoundingBox, frame: BoundingBox) -> Bool {
+  box.x >= frame.x
+    and box.y >= frame.y
+    and box.x + box.width <= frame.x + frame.width
+    and box.y + box.height <= frame.y + frame.height
+}
+
+fn expect_run_in_view(tab: BrowserTab, width: Int, height: Int) {
+  window = BoundingBox { x: 0.0, y: 0.0, width: F64(width), height: F64(height) }
+  parts = run_buttons(tab)
+    + [".clock", ".lining", ".scoreboard bdi"].map(selector => tab.bounding_box(css(selector)))
+  for at, part in parts {
+    expect is_inside(part, window)
+    expect not parts[..at].any(other => other.overlaps(part))
+  }
+
+  expect not tab.overflows_horizontally(css("html, .wing, .scoreboard h2"))
+}
+
+fn challenge_named(name: Name) -> Text {
+  challenge = Challenge.from_text("sewn{twin.text()}-{twin_tape}") else panic("it mends the coat")
+  "/#{Link.ghost(challenge, name).text()}"
+}
+
+test "on a phone that's held sideways, Undo, Pause and Restart are tapped without scrolling" {
+  set_time_limit(120s)
+  (width, height) = each((667, 375), (800, 390), (844, 390))
+  tab = open_on_touch_screen("/", width, height)
+  expect_run_in_view(tab, width, height)
+  hold(tab, ["left", "down"], 700ms)
+  tab.tap("Dig in")
+  wait(500ms)
+  expect figures(tab) == ["6", "1", "1"]
+  tab.tap("Undo")
+  expect figures(tab) == ["4", "0", "1"]
+  tab.tap("Pause")
+  time = clock(tab)
+  wait(1s)
+  expect clock(tab) == time and time > 1.0
+  expect_run_in_view(tab, width, height)
+  tab.tap("Restart")
+  expect clock(tab) == 0.0
+}
+
+test "a long name shows in full, and pushes nothing off a phone's screen" {
+  set_time_limit(120s)
+  (width, height) = each((390, 664), (667, 375), (800, 390), (844, 390))
+  birthday = "/#coat=SEFQUFkgQklSVEhEQVkgTUFSR09UIE1X.gggCCCCgggCCCCggg1gCgCCgCggCCCCgggg"
+  tab = open_on_touch_screen(birthday, width, height)
+  expect title(tab) == "HAPPY BIRTHDAY MARGOT MW"
+  expect_run_in_view(tab, width, height)
+  tab.visit(challenge_named("WWWWWWWWWWWWWWWWWWWWWWWW"))
+  expect title(tab) == "W".repeat(24) and tab.is_visible("1.01 to beat")
+  expect_run_in_view(tab, width, height)
+}
