@@ -1,9 +1,10 @@
 // What a player needs during a run stays in view.
+import random
 import test_tabs { BoundingBox, BrowserTab, css, role, wait }
 import ./helpers { clock, figures, hold, open_on_touch_screen, title }
 import ./rules/challenge { Challenge }
 import ./rules/link { Link }
-import ./rules/named { Name }
+import ./rules/named { Name, name_for }
 import ./rules/sewn { twin, twin_tape }
 
 with test_tabs
@@ -30,7 +31,7 @@ fn expect_run_in_view(tab: BrowserTab, width: Int, height: Int) {
     expect not parts[..at].any(other => other.overlaps(part))
   }
 
-  expect not tab.overflows_horizontally(css("html, .wing, .scoreboard h2"))
+  expect not tab.overflows_horizontally(css("html, .scoreboard, .scoreboard h2"))
 }
 
 fn challenge_named(name: Name) -> Text {
@@ -68,4 +69,44 @@ test "a long name shows in full, and pushes nothing off a phone's screen" {
   tab.visit(challenge_named("WWWWWWWWWWWWWWWWWWWWWWWW"))
   expect title(tab) == "W".repeat(24) and tab.is_visible("1.01 to beat")
   expect_run_in_view(tab, width, height)
+}
+
+// A name can come from a link, so it may have any characters, and these take the most room.
+table Piece   | text: Str {
+  wide_letter | "W"
+  word        | "MW "
+  emoji       | "🎭"
+  ligature    | "\u{fdfd}"
+  widest_sign | "\u{2031}"
+  tab_stop    | "W\t"
+  new_line    | "W\n"
+  other_lines | "W\r\u{c}\u{85}\u{2028}"
+}
+
+// A phone's short side and its long one. Each try takes seconds in Chromium, so the tests draw a
+// few for themselves, where parameters would be given hundreds of values.
+fn random_phone(seed: Int) -> (Int, Int) {
+  var rng = random.new(u32(seed))
+  (320 + rng.below(161), 568 + rng.below(533))
+}
+
+test "a run has all that it needs in view, on any phone held either way, whatever its coat's name" {
+  set_time_limit(120s)
+  piece = each(Piece.all)
+  (short, long) = each((320, 568), random_phone(Int(piece)))
+  name = name_for(piece.text.repeat(24))
+  tab = open_on_touch_screen(challenge_named(name), short, long)
+  tab.set_frame_rate(10)
+  for (width, height) in [(short, long), (long, short)] {
+    tab.resize(width, height)
+    expect_run_in_view(tab, width, height)
+
+    // Steering brings the page back from wherever a button that's further down had scrolled it.
+    tab.tap("Copy this coat")
+    hold(tab, ["left"], 200ms)
+    expect_run_in_view(tab, width, height)
+    tab.tap("The Tailor")
+    tab.press("r")
+    expect_run_in_view(tab, width, height)
+  }
 }
