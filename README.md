@@ -71,6 +71,8 @@ A diamond that's astray wears a patch of the color that belongs there. Once the 
 
 A coat earns a star for being mended, one for par, and one for beating the Tailor's time. **Show me** lets you watch him. You can race his ghost, your best run, your last run, or a friend's that came in a link.
 
+**On a phone, held either way, a run needs no scrolling.** The clock, the whole coat, **Dig in**, Undo, Restart and Pause are all in view, with the coat's name in full, whatever it is. Starting, resuming or restarting a run scrolls back to them. Beside the clock, a line break in a name shows as a space.
+
 ## What the brief left open
 
 - A skid goes the way that the button was traveling. One that's dead level or upright takes the strip that's clockwise from it.

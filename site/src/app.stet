@@ -11,7 +11,7 @@ import ./views/curtain_call { CurtainCall }
 import ./views/help { Help }
 import ./views/prompter { Prompter }
 import ./views/rivals { Rivals }
-import ./views/scoreboard { Goal, Scoreboard, Tools }
+import ./views/scoreboard { Goal, RunTools, Scoreboard, Tools }
 import ./views/stage { Stage }
 import ./views/wardrobe { SewnCoat, Wardrobe }
 import ./views/workshop { Workshop }
@@ -37,6 +37,7 @@ view Page() {
       <Goal/>
       if game.sewn_coat is some(coat) { <SewnCoat coat={coat}/> }
       <Rivals/>
+      <RunTools/>
       <Tools on.help={open_help()}/>
     </div>
     <div class="boards">

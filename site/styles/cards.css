@@ -17,14 +17,15 @@ h3 { margin: 0; font-size: 1.05rem; color: var(--gilt); }
 button:where(:not(.primary, .danger, .plain, .pedal)) { border-color: transparent; color: var(--chalk); background: #3a1c47; }
 button:where(:not(.primary, .danger, .plain, .pedal):enabled:hover) { background: #502762; }
 
-.tools { display: grid; grid-template-columns: 1fr 1fr; gap: 0.5rem; }
+.tools { display: grid; grid-template-columns: repeat(2, minmax(0, 1fr)); gap: 0.5rem; }
 .tools button { padding-inline: 0.4rem; }
+.wing.right > .run-tools + .tools { padding: 0; border: 0; }
 
 /* Quick taps on Undo, or a second finger, mustn't zoom the page. */
 .undo { grid-column: 1 / -1; touch-action: pan-y; }
 
 /* A player's name for a coat shows just as it was typed, however wide that is. */
-bdi { white-space: pre-wrap; overflow-wrap: anywhere; }
+bdi { white-space: break-spaces; overflow-wrap: anywhere; }
 
 .sewn-coat { display: flex; flex-wrap: wrap; gap: 0.35rem; }
 
@@ -109,16 +110,26 @@ dialog.help { width: 40rem; }
 .fabrics svg { height: 3.5rem; }
 .fabrics p { margin: 0.3rem 0 0; font-size: 0.9rem; }
 
-@media (max-width: 48rem) and (orientation: portrait) {
-  .scoreboard { grid-template: auto auto / 1fr auto; gap: 0; }
-  .scoreboard h2 { font-size: 1rem; }
-  .scoreboard dl { grid-area: 1 / 2 / span 2; align-self: center; gap: 1rem; }
+/* A phone, held either way. */
+@media (max-width: 48rem) and (orientation: portrait), (max-height: 32rem) and (orientation: landscape) {
+  .scoreboard { grid-template-columns: 1fr auto; gap: 0; align-items: center; }
+  .scoreboard h2 { grid-column: 1 / -1; font-size: 1rem; }
+  .scoreboard dl { gap: 0.75rem; }
   .clock { font-size: 2rem; }
+  .wing.right > .run-tools { grid-template-columns: repeat(3, 1fr); padding: 0; border: 0; }
+  .run-tools button { grid-column: auto; gap: 0.3rem; font-size: min(1rem, 4.4vw); }
+}
 
-  /* Undo, Restart and Pause share the one row that's in view with the stage. */
-  .tools { grid-template-columns: repeat(6, 1fr); }
-  .tools button { grid-column: span 3; }
-  .tools button:nth-child(-n + 3) { grid-column: span 2; gap: 0.3rem; font-size: min(1rem, 4.4vw); }
+@media (max-width: 48rem) and (orientation: portrait) {
   .curtain-call { inset: auto 0.5rem 0; padding: 0.75rem 0.5rem; }
   .curtain-call button { padding-inline: 0.6rem; }
+}
+
+@media (max-height: 32rem) and (orientation: landscape) {
+  .wing.right > .run-tools { gap: 0.3rem; }
+  .run-tools button { gap: 0.2rem; padding-inline: 0.2rem; font-size: 0.85rem; }
+  .clock { font-size: 1.75rem; }
+
+  /* The name is under the clock, so that however many lines it takes, it pushes nothing that's needed. */
+  .scoreboard h2 { order: 1; }
 }

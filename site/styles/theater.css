@@ -25,6 +25,7 @@ body { margin: 0; background: var(--night); }
 .wing { display: flex; flex-direction: column; gap: 1.1rem; padding: 1.25rem; overflow-y: auto; }
 .wing.left { grid-area: left; padding-inline: 0.75rem; }
 .wing.right { grid-area: right; }
+.run-tools + .tools { margin-top: -0.6rem; }
 .sew { flex: none; align-self: start; margin-inline: 0.5rem; }
 
 h2, h3 { font-family: var(--font-heading); letter-spacing: 0; }
@@ -109,18 +110,37 @@ h1 small { display: block; font-size: 1.1rem; font-style: italic; font-weight: 4
   }
 }
 
+/* On a phone that's held sideways, the wing starts with what a run needs. It scrolls with the page,
+   so that whatever brings the stage back into view brings that too. */
+@media (max-height: 32rem) and (orientation: landscape) {
+  .theater {
+    grid-template: "boards right" 100dvh "left right" auto / minmax(0, 1fr) 17.5rem;
+    height: auto;
+  }
+  .wing.right { gap: 0.6rem; padding: 0.5rem 0.75rem; overflow: visible; }
+  .wing.right > .run-tools { order: -3; }
+  .wing.right > .scoreboard { order: -2; }
+  .wing.right > .run-tools + .tools { order: -1; margin: 0; }
+  .prompter { gap: 0.5rem; height: 4.5rem; padding-inline: 0.75rem; font-size: 0.8rem; }
+  .prompter p { line-height: 1.2; }
+  .prompter span { font-size: 0.75rem; }
+}
+
+/* On an upright phone, the first four rows share one screen, and the stage has what the others leave. */
 @media (max-width: 48rem) and (orientation: portrait) {
-  .theater { display: flex; flex-direction: column; }
+  .theater { grid-template: "title" auto "score" auto "boards" 1fr "run" auto / minmax(0, 1fr); }
+  .theater::before { content: ""; grid-area: title / 1 / run; height: min(100svh, 137vw + 15.5rem); }
   .wing { display: contents; }
-  h1 { order: -1; margin: 0.5rem 1rem 0; font-size: 1.1rem; }
+  h1 { grid-area: title; margin: 0.5rem 1rem 0; font-size: 1.1rem; }
   h1 small { display: inline; }
   .wing.right > * { order: 2; margin: 1rem 1rem 0; }
-  .wing.right > .scoreboard { order: 0; margin: 0.5rem 1rem; }
-  .wing.right > .tools { order: 1; margin-top: 0; padding-top: 0.6rem; border: 0; }
+  .wing.right > .scoreboard { grid-area: score; margin: 0.25rem 1rem 0.4rem; }
+  .wing.right > .run-tools { grid-area: run; margin-block: 0.5rem; }
+  .wing.right > .run-tools + .tools { order: 1; margin-top: 0; }
   .sew { order: 3; margin: 1.5rem 1rem 0; }
   .wardrobe { order: 3; margin: 1rem 0.5rem; }
-  .boards { height: min(100svh - 9.75rem, 137vw + 5.5rem); border: 0; }
-  .stage { scroll-margin-top: 7rem; }
+  .boards { contain: size; border: 0; }
+  .stage { scroll-margin-top: 100svh; }
   .prompter { height: 5.5rem; padding-inline: 1rem; font-size: 0.95rem; }
   .toasts { --toasts-inset: 6.75rem auto auto 0.5rem; width: min(100vw - 9rem, 22rem); }
 }

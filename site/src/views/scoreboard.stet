@@ -9,7 +9,8 @@ pub view Scoreboard() {
   live coat = game.race.run.coat
 
   <section class="scoreboard" aria-label="Score">
-    <h2><bdi>{game.title}</bdi></h2>
+    // A name in a link that's written by hand could otherwise take 24 lines.
+    <h2><bdi>{game.title.replace("\n", " ")}</bdi></h2>
     <p class="clock" role="timer">{stopwatch(game.race.run.ticks)}</p>
     <dl>
       <div><dt>"Astray"</dt><dd id="astray">"{@coat.astray_count()}"</dd></div>
@@ -31,8 +32,9 @@ pub view Goal() {
   </section>
 }
 
-pub view Tools(on.help) {
-  <section class="tools" aria-label="Tools">
+// These are apart from the other tools, since a phone keeps them in view with the stage.
+pub view RunTools() {
+  <section class="tools run-tools" aria-label="This run">
     <UndoButton/>
     <button on.click={game.restart()}><Icon name={icons.rotate_ccw}/>"Restart"</button>
     <button disabled={game.phase is not :skating | :paused} on.click={game.toggle_pause()}>
@@ -42,6 +44,11 @@ pub view Tools(on.help) {
         <Icon name={icons.pause}/>"Pause"
       }
     </button>
+  </section>
+}
+
+pub view Tools(on.help) {
+  <section class="tools" aria-label="Tools">
     <button aria-pressed={game.shows_chalk} on.click={game.toggle_chalk()}>
       <Icon name={icons.pencil}/>"Chalk hint"
     </button>
