@@ -105,3 +105,50 @@ test "a link that's opened under the workshop doesn't make its pattern a changed
   tab.click("Leave")
   expect tab.count(css("dialog")) == 0 and coat_letters(tab).size == 31
 }
+
+fn is_asking_about_size(tab: BrowserTab) -> Bool {
+  tab.count(css(".confirm", showing: "Start again with")) == 1
+}
+
+fn open_on_finale() -> BrowserTab {
+  tab = open_tab("/")
+  tab.click(css("#coat-finale"))
+  tab.click("Sew a coat")
+  tab
+}
+
+// Resizing the window moves this to Chromium, as above.
+test "another size asks before it wipes a painted pattern, and saying no keeps the whole draft" {
+  set_time_limit(120s)
+  tab = open_on_finale()
+  tab.resize(1280, 800)
+  tab.click(css("[aria-label^='Row 9, diamond 2:']"))
+  tab.type("Name", "Mine")
+  tab.click("Slip it")
+  (pattern, start) = (easel_letters(tab), start_letters(tab))
+  expect pattern[45] == 'C' and start.size == 49
+  tab.click("49 diamonds")
+  expect tab.count(css(".confirm")) == 0
+  for answer in ["button", "escape", "escape", "enter"] {
+    tab.click("31 diamonds")
+    expect is_asking_about_size(tab)
+    if answer == "button" { tab.click("Keep sewing") } else { tab.press(answer) }
+    wait(50ms)
+    expect tab.count(css(".confirm")) == 0 and tab.value("Name") == "Mine"
+  }
+
+  expect (easel_letters(tab), start_letters(tab)) == (pattern, start)
+  tab.click("31 diamonds")
+  tab.click("Start again")
+  expect easel_letters(tab) == "p".repeat(31) and start_letters(tab) == ""
+}
+
+test "another size asks nothing until a diamond has been painted" {
+  tab = open_on_finale()
+  tab.click("31 diamonds")
+  tab.click("17 diamonds")
+  expect easel_letters(tab) == "p".repeat(17) and tab.count(css(".confirm")) == 0
+  tab.press_in("Row 1, diamond 1: pearl", "space")
+  tab.click("49 diamonds")
+  expect is_asking_about_size(tab) and easel_letters(tab) == "C" + "p".repeat(16)
+}
