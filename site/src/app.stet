@@ -6,6 +6,7 @@ import widgets/toasts
 import widgets/tooltips
 import ./controls
 import ./game
+import ./rules/draft { Draft }
 import ./saved
 import ./views/curtain_call { CurtainCall }
 import ./views/help { Help }
@@ -15,6 +16,11 @@ import ./views/scoreboard { Goal, RunTools, Scoreboard, Tools }
 import ./views/stage { Stage }
 import ./views/wardrobe { SewnCoat, Wardrobe }
 import ./views/workshop { Workshop }
+
+// Nothing on the page wipes a pattern that the player has painted, unless they've said yes.
+claim before Draft.resize(draft, cut) {
+  not draft.would_lose_paint(cut) or dialog.confirm returned true
+}
 
 type Shortcut = undo | restart | pause | chalk | sound | help
 

@@ -13,6 +13,7 @@ pub data OneColor {}
 // `sewn` is the coat that's ready to hang. `last_start` outlasts it, so that a change which makes
 // no difference to the slips can't bring the same start straight back.
 pub type Draft {
+  pub readonly opened_with: Pattern,
   pub readonly pattern: Pattern,
   pub readonly slips: Par,
   pub readonly sewn: Sewn? = none,
@@ -28,7 +29,7 @@ pub type Draft {
 pub fn Draft.new(pattern: Pattern, slips: Par) -> Draft {
   claim result.pattern == pattern and result.slips == slips and result.sewn is none
 
-  Draft { pattern, slips }
+  Draft { opened_with: pattern, pattern, slips }
 }
 
 pub fn Draft.paint(edit self, index: Size, color: Color) {
@@ -41,6 +42,13 @@ pub fn Draft.paint(edit self, index: Size, color: Color) {
   colors[index] = color
   @sewn = none
   @pattern = @pattern.recolored(colors)
+}
+
+// The pattern that it opened with is still on its coat, and plain pearl is only a click away.
+pub fn Draft.would_lose_paint(self, cut: Cut) -> Bool {
+  @pattern.colors.size != cut.diamonds
+    and @pattern != @opened_with
+    and @pattern.colors.any(color => color != :pearl)
 }
 
 pub fn Draft.resize(edit self, cut: Cut) {

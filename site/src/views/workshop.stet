@@ -15,13 +15,10 @@ pub view Workshop() {
   var draft = Draft(game.course.pattern(), game.course.par())
   var brush = Color.crimson
 
-  // A link can change the chosen coat while the workshop is open.
-  var opened_with = game.course.pattern()
-
   action leave() {
     restart if running
 
-    is_sure = @draft.pattern == @opened_with
+    is_sure = @draft.pattern == @draft.opened_with
       or await dialog.confirm(
         "Leave the workshop?",
         detail: "The pattern that you've painted will be lost.",

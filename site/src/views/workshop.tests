@@ -3,7 +3,8 @@ import ../helpers {
   address_of, button_place, clock, coat_letters, dig_in, easel_letters, figures, hold, mended,
   slipped, start_letters,
 }
-import ../rules/sewn { random_sewn }
+import ../rules/cloth { Color }
+import ../rules/sewn { Cut, random_sewn }
 
 with test_tabs
 
@@ -151,4 +152,44 @@ test "another size asks nothing until a diamond has been painted" {
   tab.press_in("Row 1, diamond 1: pearl", "space")
   tab.click("49 diamonds")
   expect is_asking_about_size(tab) and easel_letters(tab) == "C" + "p".repeat(16)
+}
+
+// Every button that the workshop has, so that one which is added later is tried too.
+fn buttons(tab: BrowserTab) -> List<Text> {
+  tab.texts(css(".workshop button:enabled")).map(text => css(".workshop button", text: text))
+}
+
+test "whatever has been painted, no button or key drops it unless the player says yes" {
+  set_time_limit(120s)
+  (cut, color) = (each(Cut.all), each(Color.pearl, Color.forest))
+  tab = open_tab("/")
+  tab.click("Sew a coat")
+  tab.click("{cut.diamonds} diamonds")
+  tab.click(color.name)
+  tab.press_in(css("#diamond-0"), "space")
+  pattern = easel_letters(tab)
+  if pattern == "p".repeat(pattern.size) { return }
+
+  for key in ["escape", "backspace", "delete", "r", "u", "1"] {
+    tab.press_in(css(".workshop h2"), key)
+    expect_kept(tab, pattern)
+  }
+
+  hang_it = css(".workshop button", text: "Hang it")
+  for button in buttons(tab).filter(button => button != hang_it) {
+    tab.click(button)
+    expect_kept(tab, pattern)
+  }
+
+  // This one closes the workshop, but the pattern lives on in the wardrobe.
+  tab.click(hang_it)
+  tab.click("Sew a coat")
+  expect_kept(tab, pattern)
+}
+
+// It says no to any question.
+fn expect_kept(tab: BrowserTab, pattern: Str) {
+  if tab.count(css(".confirm")) > 0 { tab.click("Keep sewing") }
+  wait(50ms)
+  expect easel_letters(tab) == pattern
 }
