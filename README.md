@@ -28,7 +28,8 @@ It's a web page of HTML and SVG, written in Stet. Stet's pages are experimental,
 
 **The workshop.** **Sew a coat** pauses any run, and the Tailor's lesson too. It opens on the chosen coat's finished pattern and par, and leaving it drops the draft and changes nothing else. If the pattern differs from the one that it opened with, Escape and **Leave** ask first, and saying no keeps the whole draft. Another size is a different pattern. A name, a number of slips or a start isn't, and nor is a pattern that's been painted back as it was.
 
-- Paint by click, tap or drag. On the keyboard, the arrows move over the coat, Space or Enter paints, and 1 to 6 choose a color. Another size starts again in plain pearl.
+- Paint by click, tap or drag. On the keyboard, the arrows move over the coat, Space or Enter paints, and 1 to 6 choose a color.
+- Another size starts again in plain pearl. It asks first, unless the pattern is the one that the workshop opened with, or is plain pearl, and saying no keeps the whole draft. The size that's already chosen does nothing.
 - A name has up to 24 characters, counted as Unicode code points, and shows just as it was typed. A blank one is "My coat".
 - **Slip it** makes up to the 1 to 8 slips that were asked for. Each moves a different strip of four or more diamonds, and leaves more astray. The slants take turns while they can, and when neither has such a strip left, it stops and says how many it made. That's the par. The start differs from the last one that was shown, and a pattern of one color is refused.
 - Changing the pattern or the number of slips discards the start. Painting a diamond the color that it already has changes nothing.

@@ -79,5 +79,6 @@ test "another size starts again in plain pearl, and the same size changes nothin
   tab.press_in("Row 9, diamond 5: pearl", "space")
   expect easel_letters(tab) == "p".repeat(48) + "C"
   tab.click("17 diamonds")
+  tab.click("Start again")
   expect easel_letters(tab) == "p".repeat(17)
 }

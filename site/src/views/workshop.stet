@@ -19,17 +19,18 @@ pub view Workshop() {
     restart if running
 
     is_sure = @draft.pattern == @draft.opened_with
-      or await dialog.confirm(
-        "Leave the workshop?",
-        detail: "The pattern that you've painted will be lost.",
-        accept: "Leave it",
-        decline: "Keep sewing",
-        is_destructive: true,
-      )
+      or await agrees_to_lose_pattern("Leave the workshop?", "Leave it")
 
-    // Chromium may give the Escape that said no to the workshop too. So this runs on for a frame,
-    // in which that can't ask again.
-    if is_sure { game.leave_workshop() } else { _ = await Window.next_frame() }
+    if is_sure { game.leave_workshop() }
+  }
+
+  action resize(cut: Cut) {
+    restart if running
+
+    is_sure = not @draft.would_lose_paint(cut)
+      or await agrees_to_lose_pattern("Start again with {cut.diamonds} diamonds?", "Start again")
+
+    if is_sure { @draft.resize(cut) }
   }
 
   fn choose_by_number(event: KeyEvent) {
@@ -40,7 +41,7 @@ pub view Workshop() {
   <dialog.Dialog
     class="workshop"
     aria-label="Workshop"
-    on.close={if not leave.running { leave() }}
+    on.close={if not leave.running and not resize.running { leave() }}
     on.keydown={choose_by_number(event)}
   >
     <div class="bench paints">
@@ -56,7 +57,7 @@ pub view Workshop() {
           <button
             aria-label="{cut.diamonds} diamonds"
             aria-pressed={cut.diamonds == @draft.pattern.spots.size}
-            on.click={@draft.resize(cut)}
+            on.click={resize(cut)}
           >
             "{cut.diamonds}"
           </button>
@@ -89,6 +90,21 @@ pub view Workshop() {
       <HungCoats/>
     </div>
   </dialog.Dialog>
+}
+
+fn agrees_to_lose_pattern(question: Str, yes: Str) -> Bool {
+  is_sure = await dialog.confirm(
+    question,
+    detail: "The pattern that you've painted will be lost.",
+    accept: yes,
+    decline: "Keep sewing",
+    is_destructive: true,
+  )
+
+  // Chromium may give the Escape that said no to the workshop too. So the action that asked runs on
+  // for a frame, in which that can't ask again.
+  if not is_sure { _ = await Window.next_frame() }
+  is_sure
 }
 
 // The colors that one fabric comes in.
