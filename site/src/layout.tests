@@ -1,7 +1,7 @@
-// What a player needs during a run stays in view.
+// What a player needs during a run stays in view, and no message covers it.
 import random
 import test_tabs { BoundingBox, BrowserTab, css, role, wait }
-import ./helpers { clock, figures, hold, open_on_touch_screen, title }
+import ./helpers { clock, figures, hold, mend_after, messages, open_on_touch_screen, title }
 import ./rules/challenge { Challenge }
 import ./rules/link { Link }
 import ./rules/named { Name, name_for }
@@ -109,4 +109,29 @@ test "a run has all that it needs in view, on any phone held either way, whateve
     tab.press("r")
     expect_run_in_view(tab, width, height)
   }
+}
+
+fn expect_buttons_clear(tab: BrowserTab) {
+  buttons = run_buttons(tab)
+  for message in tab.bounding_boxes(messages) {
+    expect not buttons.any(button => button.overlaps(message))
+  }
+}
+
+test "the warning of a failed save leaves the next run's buttons clear" {
+  set_time_limit(120s)
+  (width, height) = each((390, 800), (800, 390), (1024, 768), (820, 1180))
+  tab = open_on_touch_screen("/", width, height)
+  tab.set_storage_full(true)
+  mend_after(tab, 0s)
+  tab.press("r")
+  hold(tab, ["left", "down"], 700ms)
+  expect_buttons_clear(tab)
+  tab.tap("Dig in")
+  wait(500ms)
+  expect figures(tab) == ["6", "1", "1"]
+  tab.tap("Undo")
+  expect figures(tab) == ["4", "0", "1"]
+  tab.tap("Sound on")
+  expect_buttons_clear(tab)
 }

@@ -1,7 +1,8 @@
 import json
 import test_tabs { BrowserTab, css, open_blank_tab, open_tab, wait }
 import ./helpers {
-  clock, coat_letters, dig_in, hold, mend_after, notices, open_with_records, play, run_up, slipped,
+  clock, coat_letters, dig_in, hold, mend_after, messages, notices, open_with_records, play, run_up,
+  slipped,
 }
 import ./rules/records { Feats }
 import ./rules/wardrobe { Design }
@@ -359,4 +360,26 @@ test "a tab that never heard of a best, or of the damage beside it, still keeps 
 
   // The tab had read this one before it was damaged.
   expect tab.texts(css("#coat-finale small")) == ["★★☆ 9.00"]
+}
+
+fn warnings(tab: BrowserTab) -> Int { tab.count(messages, showing: "couldn't be saved") }
+
+test "each run that can't be saved is mentioned, and the best of them is saved once there's room" {
+  set_time_limit(120s)
+  tab = open_tab("/")
+  tab.set_storage_full(true)
+  for ticks in [401, 110] {
+    mend_in(tab, ticks)
+    expect warnings(tab) == 1
+    tab.click("Dismiss")
+    tab.press("r")
+    expect warnings(tab) == 0
+  }
+
+  expect first_hanger(tab) == "★★★ 1.10" and tab.is_visible("Your best")
+  tab.set_storage_full(false)
+  mend_in(tab, 301)
+  expect warnings(tab) == 0 and not tab.is_visible("New best")
+  tab.reload()
+  expect first_hanger(tab) == "★★★ 1.10"
 }
