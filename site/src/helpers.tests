@@ -128,9 +128,6 @@ pub fn clock(tab: BrowserTab) -> F64 {
 // The diamonds astray, the shoves and the par.
 pub fn figures(tab: BrowserTab) -> List<Text> { tab.texts(css(".scoreboard dd")) }
 
-// The page's toasts, and the notices that Stet shows by itself.
-pub const messages = css(".toast, #notices > *")
-
 // What each toast says, without the × that dismisses it.
 pub fn notices(tab: BrowserTab) -> List<Text> {
   tab.texts(css(".toast")).map(text => text.replace(" ×", ""))

@@ -1,7 +1,7 @@
 // What a player needs during a run stays in view, and no message covers it.
 import random
 import test_tabs { BoundingBox, BrowserTab, css, role, wait }
-import ./helpers { clock, figures, hold, mend_after, messages, open_on_touch_screen, title }
+import ./helpers { clock, figures, hold, mend_after, notices, open_on_touch_screen, title }
 import ./rules/challenge { Challenge }
 import ./rules/link { Link }
 import ./rules/named { Name, name_for }
@@ -111,9 +111,10 @@ test "a run has all that it needs in view, on any phone held either way, whateve
   }
 }
 
+// Stet shows notices of its own in #notices.
 fn expect_buttons_clear(tab: BrowserTab) {
   buttons = run_buttons(tab)
-  for message in tab.bounding_boxes(messages) {
+  for message in tab.bounding_boxes(css(".toasts, #notices > *")) {
     expect not buttons.any(button => button.overlaps(message))
   }
 }
@@ -134,4 +135,43 @@ test "the warning of a failed save leaves the next run's buttons clear" {
   expect figures(tab) == ["4", "0", "1"]
   tab.tap("Sound on")
   expect_buttons_clear(tab)
+}
+
+// A message stays put while the page or its wing scrolls, and more of them can pile up.
+test "no pile of messages covers a run's buttons, on any screen and however it's scrolled" {
+  set_time_limit(120s)
+  (short, long) = each(
+    (320, 568),
+    random_phone(0),
+    random_phone(1),
+    random_phone(2),
+    (540, 720),
+    (768, 1024),
+    (820, 1180),
+    (640, 1280),
+  )
+
+  tab = open_on_touch_screen(challenge_named("WWWWWWWWWWWWWWWWWWWWWWWW"), short, long)
+  tab.set_frame_rate(10)
+  tab.set_storage_full(true)
+  mend_after(tab, 0s)
+  for key in ["r", "m", "left"] { tab.press(key) }
+  for label in ["Keep this coat", "Keep this coat", "Copy this coat", "Copy my best"] {
+    tab.press_in(label, "enter")
+  }
+
+  for (width, height) in [(short, long), (long, short)] {
+    tab.resize(width, height)
+    tab.press("r")
+    wait(100ms)
+    window = BoundingBox { x: 0.0, y: 0.0, width: F64(width), height: F64(height) }
+    for _ in 0..12 {
+      expect_buttons_clear(tab)
+      expect is_inside(tab.bounding_box(css(".toasts")), window)
+      tab.scroll_by(css(if width > 1088 { ".wing.right" } else { "html" }), 0.0, 64.0)
+      wait(100ms)
+    }
+  }
+
+  expect notices(tab).size >= 4
 }

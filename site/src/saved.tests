@@ -1,8 +1,8 @@
 import json
+import random
 import test_tabs { BrowserTab, css, open_blank_tab, open_tab, wait }
 import ./helpers {
-  clock, coat_letters, dig_in, hold, mend_after, messages, notices, open_with_records, play, run_up,
-  slipped,
+  clock, coat_letters, dig_in, hold, mend_after, notices, open_with_records, play, run_up, slipped,
 }
 import ./rules/records { Feats }
 import ./rules/wardrobe { Design }
@@ -362,7 +362,10 @@ test "a tab that never heard of a best, or of the damage beside it, still keeps 
   expect tab.texts(css("#coat-finale small")) == ["★★☆ 9.00"]
 }
 
-fn warnings(tab: BrowserTab) -> Int { tab.count(messages, showing: "couldn't be saved") }
+// Stet shows notices of its own in #notices.
+fn warnings(tab: BrowserTab) -> Int {
+  tab.count(css(".toast, #notices > *"), showing: "couldn't be saved")
+}
 
 test "each run that can't be saved is mentioned, and the best of them is saved once there's room" {
   set_time_limit(120s)
@@ -382,4 +385,39 @@ test "each run that can't be saved is mentioned, and the best of them is saved o
   expect warnings(tab) == 0 and not tab.is_visible("New best")
   tab.reload()
   expect first_hanger(tab) == "★★★ 1.10"
+}
+
+fn stored_records(tab: BrowserTab) -> Records {
+  Records.from_text(tab.stored(:local, "harlequin.records") else "") else Records()
+}
+
+test "however the storage fills and empties, a best is saved or warned of, and no other is lost" {
+  set_time_limit(120s)
+  var rng = random.new(each(u32(0), 1, 2, 3, 4, 5))
+  var best = u32.max_value(), others = List<Course>()
+  feats = Feats { made_par: true, beat_tailor: false }
+  tab = open_tab("/")
+  tab.set_frame_rate(10)
+  for design in Design.all[1..] {
+    // Another tab saves a run on some other coat.
+    if rng.below(3) == 0 {
+      var theirs = stored_records(tab)
+      theirs.enter(:wardrobe(design), Record { ticks: 900, tape: "q900", feats }, first_day, [])
+      tab.set_storage_full(false)
+      tab.store(:local, "harlequin.records", json.encode(theirs), is_heard: rng.below(2) == 0)
+      others.push(:wardrobe(design))
+    }
+
+    is_full = rng.below(2) == 0
+    tab.set_storage_full(is_full)
+    mend_after(tab, 200ms * rng.below(10))
+    best = min(best, u32((clock(tab) * 100.0).round().to_int() else panic("it's a time")))
+    stored = stored_records(tab)
+    if stored.get(:wardrobe(:understudy))?.ticks != best { expect is_full and warnings(tab) == 1 }
+    if not is_full { expect warnings(tab) == 0 }
+    expect first_hanger(tab).ends_with((F64(best) / 100.0).to_fixed(2))
+    expect others.all(course => stored.get(course) is not none)
+    if warnings(tab) > 0 { tab.click("Dismiss") }
+    tab.press("r")
+  }
 }
