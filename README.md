@@ -48,6 +48,8 @@ It's a web page of HTML and SVG, written in Stet. Stet's pages are experimental,
 
 **Damage to one record never costs another.** A record that can't be read leaves its coat unmended. Every other best, star and ghost shows, and outlasts the next save, even if the text round it is cut short or is no longer JSON. While anything can't be read, the page says so each time that it opens. The next save keeps the whole damaged text under `harlequin.records.unread`, and the notice stops. If nothing can be read, the game starts afresh, with that notice.
 
+**A new best is never lost in silence.** Every time that a finished run can't be saved, the page says so for ten seconds, as it does for the sound setting. An unsaved best still counts during that visit. It's saved with the next run once there's room, along with whatever another tab has saved meanwhile.
+
 **A bounce shoves nothing.** A heading that wasn't a sharp turn before a bounce off the piping doesn't become one because of it, for as long as it's held, by keys or by a drag. The button glides on, and is still steered that way. A brake or a sharp change of heading shoves even straight after a bounce, and its skid ends as any other does. A heading that's let go and taken again, or a drag that moves to the next of the sixteen, is a change of heading.
 
 **Every ghost repeats just what its player did,** whenever it was saved. A tape has an `x` on each tick where that rule stopped a shove, and an unmarked tick plays as in the first version. So an old link or best in which a bounce shoved a strip still shoves it, and a run with no such bounce has the path, the time and the link that it always had.
@@ -73,6 +75,8 @@ A diamond that's astray wears a patch of the color that belongs there. Once the 
 A coat earns a star for being mended, one for par, and one for beating the Tailor's time. **Show me** lets you watch him. You can race his ghost, your best run, your last run, or a friend's that came in a link.
 
 **On a phone, held either way, a run needs no scrolling.** The clock, the whole coat, **Dig in**, Undo, Restart and Pause are all in view, with the coat's name in full, whatever it is. Starting, resuming or restarting a run scrolls back to them. Beside the clock, a line break in a name shows as a space.
+
+**No message covers those four buttons,** on any screen, however it's scrolled and however many messages there are.
 
 ## What the brief left open
 

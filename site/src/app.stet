@@ -1,4 +1,5 @@
 // Running on Harlequin. This file lays the page out and listens to the keyboard.
+import browser
 import icons { Icon }
 import widgets/dialog
 import widgets/shortcuts { Command }
@@ -36,8 +37,23 @@ const commands: List<Command<Shortcut>> = [
 var listener = shortcuts.Listener()
 var shows_help = false
 
+// Whether there's room for a phone's tallest pile of messages under its buttons (theater.css).
+var is_scrolled = false
+
+task follow_scrolling {
+  loop {
+    await Window.wait_for(["scroll"])
+    @is_scrolled = window.scroll_y > 190.0
+  }
+}
+
 view Page() {
-  <main class="theater dark" on.keydown={press(event)} on.keyup={release(event)}>
+  <main
+    class="theater dark"
+    class.scrolled={@is_scrolled}
+    on.keydown={press(event)}
+    on.keyup={release(event)}
+  >
     <div class="wing right">
       <Scoreboard/>
       <Goal/>

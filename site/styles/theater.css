@@ -91,8 +91,13 @@ h1 small { display: block; font-size: 1.1rem; font-style: italic; font-weight: 4
 }
 .pedal:active { translate: 0 3px; box-shadow: 0 1px 0 #a83a16; }
 
-/* Messages keep to the right wing, and on a phone to the left of the pedal, so they never cover it. */
-.toasts { --toasts-inset: auto 0.75rem 0.75rem auto; width: 16rem; }
+/* Each layout gives messages a corner that Dig in, Undo, Restart and Pause never scroll into. A pile
+   that outgrows it scrolls. Only !important overrides the widget's own limit on its height. */
+.toasts {
+  --toasts-inset: 0.25rem auto auto 15.75rem;
+  width: min(16rem, 100vw - 26rem);
+  overflow-y: auto;
+}
 
 .with-touch { display: none; }
 
@@ -108,6 +113,7 @@ h1 small { display: block; font-size: 1.1rem; font-style: italic; font-weight: 4
     grid-template: "boards right" 100dvh "left left" auto / minmax(0, 1fr) 17.5rem;
     height: auto;
   }
+  .toasts { --toasts-inset: 0.25rem auto auto 0.75rem; }
 }
 
 /* On a phone that's held sideways, the wing starts with what a run needs. It scrolls with the page,
@@ -124,6 +130,7 @@ h1 small { display: block; font-size: 1.1rem; font-style: italic; font-weight: 4
   .prompter { gap: 0.5rem; height: 4.5rem; padding-inline: 0.75rem; font-size: 0.8rem; }
   .prompter p { line-height: 1.2; }
   .prompter span { font-size: 0.75rem; }
+  .toasts { --toasts-inset: auto 0.75rem 0.75rem auto; width: 16rem; max-height: calc(100dvh - 7.5rem) !important; }
 }
 
 /* On an upright phone, the first four rows share one screen, and the stage has what the others leave. */
@@ -142,5 +149,8 @@ h1 small { display: block; font-size: 1.1rem; font-style: italic; font-weight: 4
   .boards { contain: size; border: 0; }
   .stage { scroll-margin-top: 100svh; }
   .prompter { height: 5.5rem; padding-inline: 1rem; font-size: 0.95rem; }
-  .toasts { --toasts-inset: 6.75rem auto auto 0.5rem; width: min(100vw - 9rem, 22rem); }
+  .toasts { --toasts-inset: 6.75rem auto auto 0.5rem; width: min(100vw - 9rem, 22rem); max-height: 180px !important; }
+
+  /* The row of buttons is as wide as the screen, so messages drop below it once there's room. */
+  .scrolled .toasts { --toasts-inset: auto auto 0.5rem 0.5rem; }
 }

@@ -89,6 +89,9 @@ dialog.workshop {
   .bolt svg { height: 2.4rem; }
 }
 
+/* On a tablet, the corner that messages have on the stage would be over Leave. */
+@media (min-width: 48rem) { :root:has(.workshop) .toasts { --toasts-inset: auto 0.75rem 0.75rem auto; } }
+
 @media (max-height: 28rem) { .fitting > p { display: none; } }
 
 @media (max-width: 48rem) and (orientation: portrait) {
