@@ -1,6 +1,6 @@
 #!/usr/bin/env node
-// Leaves a run in a real Chromium, and comes back to it. A page test can't, since its Back and
-// Forward always load the page anew.
+// However a run is left, and whatever is held, it comes back paused with nothing held. This needs a
+// real Chromium, since a page test's Back and Forward always load the page anew.
 import assert from "node:assert/strict"
 import { spawn } from "node:child_process"
 import { once } from "node:events"
@@ -31,6 +31,8 @@ const chromium = spawn(
     .concat(process.getuid() === 0 ? ["--no-sandbox"] : []),
   { stdio: ["ignore", "ignore", "ignore", "pipe", "pipe"], timeout: 300_000 },
 )
+
+chromium.on("close", () => server.close())
 
 const replies = new Map()
 let unread = "", sessionId
@@ -65,6 +67,14 @@ const across = `document.querySelector("#player").getBoundingClientRect().x`
 const prompt = `document.querySelector(".prompter strong").textContent`
 
 const key = (type, code) => send("Input.dispatchKeyEvent", { type, code, key: code })
+const mouse = (type, at) => send("Input.dispatchMouseEvent", { type, ...at, button: "left" })
+const touch = (type, touchPoints) => send("Input.dispatchTouchEvent", { type, touchPoints })
+
+const middle_of = selector => read(`{
+  const box = document.querySelector("${selector}").getBoundingClientRect();
+  ({ x: box.x + box.width / 2, y: box.y + box.height / 2 })
+}`)
+
 const run_on = async seconds => until(`${clock} >= ${(await read(clock)) + seconds}`)
 
 async function visit(address) {
@@ -81,17 +91,60 @@ async function start_run() {
   await run_on(0.2)
 }
 
-async function go_back_and_forward(meanwhile) {
-  await read("history.back()")
-  await until(`location.pathname === "/elsewhere"`)
-  await meanwhile()
-  await read("history.forward()")
+// Each starts with right held, and gives the way to let go of what it ends up holding.
+const holds = {
+  async "a key"() {
+    return () => key("keyUp", "ArrowRight")
+  },
+
+  async "nothing"() {
+    await key("keyUp", "ArrowRight")
+    return async () => {}
+  },
+
+  async "a drag, Space and the pedal"() {
+    await key("keyUp", "ArrowRight")
+    const from = await middle_of("#stage"), to = { x: from.x + 40, y: from.y }
+    await mouse("mousePressed", from)
+    await mouse("mouseMoved", to)
+    await until(`document.querySelector(".stick-base") !== null`)
+    await key("keyDown", "Space")
+    await touch("touchStart", [await middle_of(".pedal")])
+    return async () => {
+      await mouse("mouseReleased", to)
+      await key("keyUp", "Space")
+      await touch("touchEnd", [])
+    }
+  },
+}
+
+const trips = {
+  async "Back and Forward"(let_go) {
+    await read("history.back()")
+    await until(`location.pathname === "/elsewhere"`)
+    await let_go()
+    await read("history.forward()")
+  },
+
+  async "another address and Back"(let_go) {
+    await visit("/elsewhere")
+    await let_go()
+    await read("history.back()")
+  },
+
+  async "another tab"() {
+    const other = await send("Target.createTarget", { url: "about:blank" })
+    await until(`document.visibilityState === "hidden"`)
+    await send("Target.closeTarget", other)
+    await send("Page.bringToFront")
+  },
 }
 
 async function expect_paused_with_nothing_held() {
   await until(`window.is_same_page && document.visibilityState === "visible"`)
   await sleep(200)
   assert.equal(await read(prompt), "Paused")
+  assert(await read(`document.querySelector(".stick-base") === null`), "the drag should have ended")
   const [time, place] = [await read(clock), await read(across)]
   await sleep(2000)
   assert.deepEqual([await read(clock), await read(across)], [time, place])
@@ -106,11 +159,19 @@ try {
   const { targetId } = await send("Target.createTarget", { url: "about:blank" })
   sessionId = (await send("Target.attachToTarget", { targetId, flatten: true })).sessionId
 
-  await start_run()
-  await go_back_and_forward(() => key("keyUp", "ArrowRight"))
-  await expect_paused_with_nothing_held()
+  for (const [trip, take_trip] of Object.entries(trips)) {
+    for (const [held, hold] of Object.entries(holds)) {
+      console.log(`Leaving by ${trip}, with ${held} held`)
+      await start_run()
+      const let_go = await hold()
+      await take_trip(let_go)
+      await expect_paused_with_nothing_held()
+
+      // Nothing can be let go in a hidden tab, so after that trip it's still to do.
+      await let_go()
+    }
+  }
 } finally {
-  server.close()
   sessionId = undefined
   send("Browser.close")
   await once(chromium, "exit")
