@@ -83,7 +83,7 @@ A coat earns a star for being mended, one for par, and one for beating the Tailo
 - A skid goes the way that the button was traveling. One that's dead level or upright takes the strip that's clockwise from it.
 - A brake that's too slow stirs its strip, which settles back. The lining round the edge handles as velvet does, and has no strip to shove.
 - Par is the number of strips that slipped. There may be a shorter way. Hints and pauses cost nothing. A dead heat doesn't beat the Tailor, or replace a best.
-- The clock starts with the first move, and leaving the window pauses it.
+- The clock starts with the first move. Leaving the window, the tab or the page pauses it, and lets go of every key, drag and brake. So a run comes back paused from the browser's Back and Forward, unless the browser loads the page anew, which starts afresh.
 - The brake is on while Space, the mouse or any finger holds it. A drag steers by how it moves in the window, even if the page scrolls.
 - The coat of the day changes at midnight UTC, when the page is next loaded. Records are kept in the browser.
 - A link holds a run's inputs, and is only accepted if playing them mends the coat. A run of over half an hour can't be sent.

@@ -218,10 +218,11 @@ task end_lesson {
   set_up_race()
 }
 
-// A key that's let go in another window is never reported.
+// A key that's let go in another window or page is never reported. Back and Forward hide the page
+// without a blur, and may bring it back just as it was.
 task pause_when_away {
   loop {
-    await Window.wait_for(["blur"])
+    await Window.wait_for(["blur", "pagehide", "visibilitychange"])
     pause()
   }
 }
