@@ -51,6 +51,7 @@ view Page() {
   <main
     class="theater dark"
     class.scrolled={@is_scrolled}
+    class.sewing={game.is_sewing}
     on.keydown={press(event)}
     on.keyup={release(event)}
   >

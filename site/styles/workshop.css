@@ -90,7 +90,7 @@ dialog.workshop {
 }
 
 /* On a tablet, the corner that messages have on the stage would be over Leave. */
-@media (min-width: 48rem) { :root:has(.workshop) .toasts { --toasts-inset: auto 0.75rem 0.75rem auto; } }
+@media (min-width: 48rem) { .sewing .toasts { --toasts-inset: auto 0.75rem 0.75rem auto; } }
 
 @media (max-height: 28rem) { .fitting > p { display: none; } }
 
