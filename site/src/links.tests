@@ -262,3 +262,21 @@ test "a link whose start couldn't come from its pattern gets a message, and chan
   expect title(tab) == "Twin" and (coat_letters(tab), button_place(tab)) == before
   expect tab.is_visible("Paused") and tab.stored_keys(:local).is_empty()
 }
+
+// A test's address has to start with one slash, but the browser drops a "/." before more of them.
+fn open_at(address: Str, browser: Str = "tab") -> BrowserTab {
+  open_tab("/.{address}", browser: browser)
+}
+
+test "a link at an address with a doubled slash is left as any other is" {
+  set_time_limit(120s)
+  place = each("//", "///", "//?a=1")
+  link = each("ghost=understudy-c70Q1q30", "coat=VHdpbg.gggCCCCgggCCCCggg1gCgCCgCggCCCCgggg")
+  tab = open_at("{place}#{link}")
+  expect tab.address() == "{place}#{link}"
+  expect tab.is_visible("Your friend") or title(tab) == "Twin"
+  tab.click(css("#coat-pierrot"))
+  expect title(tab) == "Pierrot" and not tab.address().has('#')
+  tab.reload()
+  expect title(tab) == "Understudy" and rivals(tab) == ["Nobody", "The Tailor"]
+}
