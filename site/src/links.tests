@@ -280,3 +280,35 @@ test "a link at an address with a doubled slash is left as any other is" {
   tab.reload()
   expect title(tab) == "Understudy" and rivals(tab) == ["Nobody", "The Tailor"]
 }
+
+// Every character that can be typed, but for the # that would end the query.
+fn oddest_query() -> Text {
+  var query = "?a="
+  for code in u8(' ')..='~' {
+    if code != '#' { query.push(code) }
+  }
+
+  query
+}
+
+fn query_of(tab: BrowserTab) -> Text {
+  (tab.address().cut('#').0.cut('?').1 else "").percent_decode_lenient().utf8_lossy()
+}
+
+test "at any address that serves the page, a link can be passed on and left" {
+  set_time_limit(120s)
+  path = each("/", "//", "////", "//index.html")
+  query = each(Text(""), "?", "?next=//elsewhere//", oddest_query())
+  tab = open_at("{path}{query}#ghost=VHdpbg.sewn{twin.text()}-{twin_tape}")
+  first_query = query_of(tab)
+  tab.click("Copy this coat")
+  (_, after_scheme) = (tab.copied() else "").cut_text("://")
+  friend = open_at("/{(after_scheme else "").cut('/').1 else ""}", browser: "friend")
+  expect title(friend) == "Twin"
+
+  tab.click(css("#coat-pierrot"))
+  expect title(tab) == "Pierrot" and not tab.address().has('#')
+  expect query_of(tab) == first_query
+  tab.reload()
+  expect title(tab) == "Understudy" and rivals(tab) == ["Nobody", "The Tailor"]
+}
