@@ -42,7 +42,7 @@ It's a web page of HTML and SVG, written in Stet. Stet's pages are experimental,
 - Each coat is saved under a key of its own, so coats from two tabs are all kept, and one that can't be read costs only itself. The page mentions that each time it opens, until a coat is next hung or taken down, which sets the damaged text aside under the same key with `.unread` added. Two tabs that take the last hanger in the same instant both keep their coats, which makes 13.
 - A hung coat's best never expires. The best on a sewn coat that isn't hung goes when a run on another coat is finished, once it hasn't been mended for more than 30 days.
 
-**Links.** **Copy this coat** gives a link to a sewn coat and its name, with no ghost, and its challenges carry the coat and its name too. Either kind opens ready to play, and the coat is only hung by **Keep this coat**. If it's already hung, its hanger is chosen, under the name that it has there. A link that's cut short, or whose start couldn't come from slipping its pattern as many times as its par, gets a message and changes nothing. Once another coat is chosen, a link of any kind is taken out of the address, so a reload doesn't go back to it.
+**Links.** **Copy this coat** gives a link to a sewn coat and its name, with no ghost, and its challenges carry the coat and its name too. Either kind opens ready to play, and the coat is only hung by **Keep this coat**. If it's already hung, its hanger is chosen, under the name that it has there. A link that's cut short, or whose start couldn't come from slipping its pattern as many times as its par, gets a message and changes nothing. Once another coat is chosen, a link of any kind is taken out of the address, so a reload doesn't go back to it. Extra slashes at the start of the address go with it, and are left out of a link that's copied.
 
 ## Records, bounces and links
 

@@ -9,6 +9,8 @@ import ./rules/link { Broken, Link }
 import ./rules/named { Named }
 import ./saved
 
+const slash = ascii_set("/")
+
 // A link's coat and run go after the #, so they're never sent to a server.
 live sent_text = router.fragment()
 
@@ -85,4 +87,10 @@ task drop_link {
   router.replace(Href.on_this_site(bare_address()) else panic("the page is on its own site"))
 }
 
-fn bare_address() -> Text { Text(Window.address().cut('#').0) }
+// The page's address without its link. A browser keeps extra slashes at its start, and backslashes
+// in its query, but an Href refuses both, since they could name another site.
+fn bare_address() -> Text {
+  address = Window.address()
+  (path_and_query, _) = address.cut('#')
+  "/{path_and_query[address.bytes.skip(0, slash)..].replace("\\", "%5C")}"
+}
