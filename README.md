@@ -6,6 +6,7 @@ It's a web page of HTML and SVG, written in Stet. Stet's pages are experimental,
 
     stet run --watch    # serves it at http://127.0.0.1:8080, and needs Node 22.15 or later
     stet test           # runs the tests, many of them in Chromium
+    stet test --scripts # also runs test/leaving.mjs, which leaves a run and comes back to it
     stet prove          # proves the claims
     stet release        # writes the site to site/dist
 
@@ -74,9 +75,15 @@ A diamond that's astray wears a patch of the color that belongs there. Once the 
 
 A coat earns a star for being mended, one for par, and one for beating the Tailor's time. **Show me** lets you watch him. You can race his ghost, your best run, your last run, or a friend's that came in a link.
 
-**On a phone, held either way, a run needs no scrolling.** The clock, the whole coat, **Dig in**, Undo, Restart and Pause are all in view, with the coat's name in full, whatever it is. Starting, resuming or restarting a run scrolls back to them. Beside the clock, a line break in a name shows as a space.
+**On a phone, held either way, a run needs no scrolling.** The clock, the whole coat, **Dig in**, Undo, Restart and Pause are all in view, with the coat's name in full, whatever it is. Starting, resuming or restarting a run scrolls back to them. On the scoreboard, a line break in a name shows as a space.
 
 **No message covers those four buttons,** on any screen, however it's scrolled and however many messages there are.
+
+The controls have these limits:
+
+- Only Space and **Dig in** hold the brake. A finger on the stage digs in once.
+- Pause and Restart don't take a second finger while the first steers.
+- Steering goes by a key's place, and wins over a letter that's in that place, such as Colemak's R. The letter keys need a Latin layout. The buttons work on any.
 
 ## What the brief left open
 
@@ -84,14 +91,14 @@ A coat earns a star for being mended, one for par, and one for beating the Tailo
 - A brake that's too slow stirs its strip, which settles back. The lining round the edge handles as velvet does, and has no strip to shove.
 - Par is the number of strips that slipped. There may be a shorter way. Hints and pauses cost nothing. A dead heat doesn't beat the Tailor, or replace a best.
 - The clock starts with the first move. Leaving the window, the tab or the page pauses it, and lets go of every key, drag and brake. So a run comes back paused from the browser's Back and Forward, unless the browser loads the page anew, which starts afresh.
-- The brake is on while Space, the mouse or any finger holds it. A drag steers by how it moves in the window, even if the page scrolls.
+- The brake is on while Space is held, or the mouse or any finger holds **Dig in**. A drag steers by how it moves in the window, even if the page scrolls.
 - The coat of the day changes at midnight UTC, when the page is next loaded. Records are kept in the browser.
 - A link holds a run's inputs, and is only accepted if playing them mends the coat. A run of over half an hour can't be sent.
 - Ghosts are inputs too, so a change to the skating or to a coat would spoil the links and best runs that people already have. rules/first_version.tests pins both, and shouldn't be recorded anew to let such a change through. The same goes for the sewn coats' links and Tailor's times in rules/link.tests and rules/sewn.tests.
 
 ## The rules, and how they're checked
 
-The proofs are about the rules in site/src/rules/, and hold for every input. The page can only move a run on by those rules, so they hold whatever the player presses. A proof says nothing about a call that panics.
+The proofs are about the rules in site/src/rules/, apart from one in app.stet, and hold for every input. The page can only move a run on by those rules, so they hold whatever the player presses. A proof says nothing about a call that panics.
 
 **These are only tested, for every rule below:**
 
@@ -117,6 +124,7 @@ A *shift* is one strip moving by one diamond. A *shove* is a shift that the play
 | **A sewn coat is fair** | It starts astray, has just its pattern's diamonds, and can be mended in at most par shifts. Its start comes from exactly par slips, each of a different strip of four or more diamonds, and each leaving more astray. This is checked every time that a coat is slipped, loaded or opened from a link, and the proof is that no unfair coat gets past the check. | That every fair start passes the check. If one didn't, its link would be refused, or **Slip it** would panic. Also that the shifts can be skated: the Tailor mends generated coats in par. |
 | **A sewn coat is the same for everyone** | Two with the same pattern, start and par are the same in every way, down to the hints. No two different coats, sewn or not, are saved under one key. | That a link which is cut short anywhere is refused. |
 | **The workshop's start fits its pattern** | A start is always of the pattern as it's now painted, with no more slips than were asked for. It's discarded just when either changes. Painting changes one diamond, and another size is plain pearl. **Slip it** is refused just when the pattern has one color, and each new start is checked to differ from the one that it replaces. | That there's always a different start, without which it would panic. That a start differs from one that was discarded, and that slipping only stops short when no strip is left. |
+| **Another size asks first** | Wherever the page changes a draft's size, the player has just said yes, or the draft has reported that no paint would be lost. This proof is about the page's own handlers, and Stet's proofs of those are experimental. | When the draft reports that: for the same size, the pattern that it opened with, or plain pearl. That saying no keeps the draft. |
 | **The wardrobe keeps its coats** | Every saved coat that can be read is listed, in order, whatever has become of the others. A new coat goes last, and the wardrobe is full just when 12 or more are hung. Hanging a coat again doesn't rename it or move it. | Which saved coats can be read, and taking one down. |
 | **Stars are earned** | A run ends just when every diamond has the right color. Its time and its shoves, less those undone, are counted exactly. Equaling par earns that star, but only a lower time beats the Tailor. | The Tailor's time itself. |
 | **Bests are kept** | Saving a run keeps the faster of it and the old best, with its own ghost, and every star of both. No other record is touched, except that two kinds go once they haven't been mended for more than 30 days by the device's clock: a daily coat's, if the coat is as old, and a sewn coat's, if it isn't hung. If the records are damaged while the page is open, no best that it had already read gets slower or has fewer stars. | That the good records are found when the page opens on damaged ones, so that damage to one costs no other. The tests lose, change and add a byte at every place in a record, overwrite stretches of it, and cut the text short at every length. |
@@ -124,8 +132,11 @@ A *shift* is one strip moving by one diamond. A *shove* is a shift that the play
 These are only tested too:
 
 - That old links and bests play as they did in the first version. The tests pin the eight coats, two years of daily ones, thirteen links, the Tailor's times, and the button's exact path through five minutes of blundering on each coat. Chromium is the only real browser that has played the links.
-- That the workshop asks before Escape or **Leave** drops a changed pattern, and that saying no keeps the draft.
-- That Undo, Restart and Pause are in view with the stage on a phone, that no message covers **Dig in**, and that the workshop fits the screen, all at several sizes. The tests leave out the notice of a failed save, which does cover those buttons (see REVIEWS.md).
+- That the workshop asks before Escape or **Leave** drops a changed pattern, and that saying no keeps the draft. A test presses each of its buttons over a painted pattern.
+- That a run is in view on phones from 320 by 568 up, held either way, with very wide names and ones that have line breaks. That no pile of messages covers **Dig in**, Undo, Restart or Pause, and that the workshop fits the screen, at several sizes. No real phone has been tried.
+- That a best is either saved or warned of, as the storage fills and empties and another tab saves.
+- That a run comes back paused, with nothing held, from Back, Forward or another tab.
+- That a link can be copied and left at an address with extra slashes or an odd query.
 
 Indexes, sums and conversions that the compiler can't prove safe are checked as the page runs, and so is the form of the saved records when they're read.
 

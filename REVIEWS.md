@@ -1,5 +1,7 @@
 # Reviews
 
+The owner has settled all that these two reviews raised. What was to change has changed, and README.md gives the limits that stay.
+
 ## 9 January 2027, of 554432e
 
 Two small bugs, both in reaching the controls. I found none in the skating, Undo's rules, the ghosts, the links or the saved records.
