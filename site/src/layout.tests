@@ -105,6 +105,13 @@ test "a run has all that it needs in view, on any phone held either way, whateve
     tab.tap("Copy this coat")
     hold(tab, ["left"], 200ms)
     expect_run_in_view(tab, width, height)
+
+    // So does resuming after a scroll, which leaves the focus on the stage.
+    tab.press("p")
+    tab.scroll_by(css(".prompter"), 0.0, 80.0)
+    wait(200ms)
+    hold(tab, ["right"], 200ms)
+    expect_run_in_view(tab, width, height)
     tab.tap("The Tailor")
     tab.press("r")
     expect_run_in_view(tab, width, height)
