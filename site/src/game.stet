@@ -178,6 +178,7 @@ fn resume() {
   controls.forget_tap()
   @phase = :skating
   Window.focus("stage")
+  Window.scroll_into_view("stage")
 }
 
 pub fn pause() {
