@@ -77,7 +77,7 @@ A coat earns a star for being mended, one for par, and one for beating the Tailo
 
 **On a phone, held either way, a run needs no scrolling.** The clock, the whole coat, **Dig in**, Undo, Restart and Pause are all in view, with the coat's name in full, whatever it is. Starting, resuming or restarting a run scrolls back to them. On the scoreboard, a line break in a name shows as a space.
 
-**No message covers those four buttons,** on any screen, however it's scrolled and however many messages there are.
+**None of the game's messages covers those four buttons,** on a phone or a larger screen, however it's scrolled and however many there are.
 
 The controls have these limits:
 

@@ -11,7 +11,8 @@ import ./slipping { next_slips }
 pub data OneColor {}
 
 // `sewn` is the coat that's ready to hang. `last_start` outlasts it, so that a change which makes
-// no difference to the slips can't bring the same start straight back.
+// no difference to the slips can't bring the same start straight back. `opened_with` is kept since
+// a link can change the chosen coat while the workshop is open.
 pub type Draft {
   pub readonly opened_with: Pattern,
   pub readonly pattern: Pattern,
