@@ -178,3 +178,20 @@ test "a tab that never heard of a coat being hung doesn't drop its best" {
   tab.reload()
   expect sewn_hangers(tab) == numbered_hangers([1])
 }
+
+test "a line break in a name shows as a space, but is kept on the hanger and in the link" {
+  set_time_limit(120s)
+  link = "/#coat=VHdvCmxpbmVz.gggCCCCgggCCCCggg1gCgCCgCggCCCCgggg"
+  tab = open_tab(link)
+  expect title(tab) == "Two lines"
+
+  // Reading the page turns any line break into a space, so this goes by the name's height.
+  height = tab.bounding_box(css(".scoreboard h2")).height
+  tab.click("Keep this coat")
+  tab.click(css("#coat-pierrot"))
+  expect tab.bounding_box(css(".scoreboard h2")).height == height
+  tab.reload()
+  tab.click(hanger_of(twin))
+  tab.click("Copy this coat")
+  expect copied_address(tab) == link
+}

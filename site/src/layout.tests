@@ -182,3 +182,17 @@ test "no pile of messages covers a run's buttons, on any screen and however it's
 
   expect notices(tab).size >= 4
 }
+
+test "on a larger screen, a message in the workshop is at the bottom right, clear of Leave" {
+  set_time_limit(120s)
+  (width, height) = each((820, 1180), (1280, 800))
+  tab = open_on_touch_screen("/", width, height)
+  tab.set_storage_full(true)
+  for label in ["Sew a coat", "Slip it", "Hang it", "Copy its link"] { tab.tap(label) }
+  wait(500ms)
+  expect notices(tab) == ["Link copied. Whoever opens it can play this coat."]
+  (across, down) = (F64(width) / 2.0, F64(height) / 2.0)
+  message = tab.bounding_box(css(".toast"))
+  expect is_inside(message, BoundingBox { x: across, y: down, width: across, height: down })
+  expect not message.overlaps(tab.bounding_box(role(:button, "Leave")))
+}

@@ -2,7 +2,8 @@ import json
 import random
 import test_tabs { BrowserTab, css, open_blank_tab, open_tab, wait }
 import ./helpers {
-  clock, coat_letters, dig_in, hold, mend_after, notices, open_with_records, play, run_up, slipped,
+  clock, coat_letters, copied_address, dig_in, hold, mend_after, notices, open_with_records, play,
+  run_up, slipped,
 }
 import ./rules/records { Feats }
 import ./rules/wardrobe { Design }
@@ -420,4 +421,51 @@ test "however the storage fills and empties, a best is saved or warned of, and n
     if warnings(tab) > 0 { tab.click("Dismiss") }
     tab.press("r")
   }
+}
+
+const unsaved_run = "Your run of 1.01 couldn't be saved on this device."
+
+test "a run that can't be saved is mentioned for ten seconds, and can be sent until a reload" {
+  set_time_limit(120s)
+  tab = open_tab("/")
+  tab.set_storage_full(true)
+  play(tab, "c70Q1q30")
+  expect notices(tab) == [unsaved_run]
+  wait(9s)
+  expect notices(tab) == [unsaved_run]
+  wait(2s)
+  expect notices(tab).is_empty()
+  tab.click("Copy my best")
+  expect copied_address(tab) == "/#ghost=understudy-c70Q1q30"
+  tab.reload()
+  expect first_hanger(tab) == "1 slip"
+}
+
+test "a sound setting that can't be saved is mentioned, and lasts until a reload" {
+  tab = open_tab("/")
+  tab.set_storage_full(true)
+  tab.press("m")
+  expect notices(tab) == ["The sound setting couldn't be saved on this device."]
+  expect tab.is_visible("Sound off")
+  tab.reload()
+  expect tab.is_visible("Sound on") and notices(tab).is_empty()
+}
+
+test "an unsaved best and the good records in a damaged text are both saved once there's room" {
+  set_time_limit(120s)
+  record = `{"ticks":496,"tape":"` + bests[2].1 + `","feats":{"made_par":true,"beat_tailor":true}}`
+  stored = `{"by_course":{"pierrot":` + record
+  tab = open_with_records(stored)
+  tab.set_storage_full(true)
+  play(tab, "c70Q1q30")
+  expect notices(tab) == [unsaved_run, notice]
+  wait(11s)
+  tab.set_storage_full(false)
+  tab.press("r")
+  mend_in(tab, 301)
+  expect notices(tab).is_empty()
+  tab.reload()
+  expect notices(tab).is_empty() and first_hanger(tab) == "★★★ 1.01"
+  expect tab.texts(css("#coat-pierrot small")) == ["★★★ 4.96"]
+  expect tab.stored(:local, "harlequin.records.unread") == stored
 }

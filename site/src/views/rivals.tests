@@ -47,6 +47,20 @@ test "the Tailor can be called in halfway, and sent away again" {
   expect tab.count(css("#ghost")) == 0
 }
 
+test "P does nothing before the first move, and a run stays paused when its rival is changed" {
+  tab = open_tab("/")
+  tab.set_frame_rate(100)
+  tab.press("p")
+  wait(1s)
+  expect not tab.is_visible("Paused") and clock(tab) == 0.0
+  hold(tab, ["left"], 1s)
+  tab.press("p")
+  tab.click("The Tailor")
+  wait(2s)
+  expect tab.is_visible("Paused") and clock(tab) == 1.0
+  expect progress(tab) == ["2.62 to beat", "4 astray on its coat"]
+}
+
 test "a run on one coat doesn't haunt another" {
   tab = open_tab("/")
   mend_after(tab, 0s)

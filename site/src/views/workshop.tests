@@ -154,6 +154,25 @@ test "another size asks nothing until a diamond has been painted" {
   expect is_asking_about_size(tab) and easel_letters(tab) == "C" + "p".repeat(16)
 }
 
+test "another size asks nothing of a pattern that's painted back, and changes only the pattern" {
+  set_time_limit(120s)
+  tab = open_tab("/")
+  tab.click("Sew a coat")
+  tab.type("Name", "Mine")
+  tab.type("Slips", "3")
+  tab.press_in("Row 1, diamond 1: gold", "space")
+  tab.click("gold")
+  tab.press_in("Row 1, diamond 1: crimson", "space")
+  tab.click("31 diamonds")
+  expect easel_letters(tab) == "p".repeat(31) and tab.count(css(".confirm")) == 0
+  tab.press_in("Row 1, diamond 1: pearl", "space")
+  tab.click("49 diamonds")
+  tab.click("Start again")
+  expect easel_letters(tab) == "p".repeat(49)
+  expect tab.value("Name") == "Mine" and tab.value("Slips") == "3"
+  expect tab.attribute("gold", "aria-pressed") == "true"
+}
+
 // Every button that the workshop has, so that one which is added later is tried too.
 fn buttons(tab: BrowserTab) -> List<Text> {
   tab.texts(css(".workshop button:enabled")).map(text => css(".workshop button", text: text))
