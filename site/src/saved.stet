@@ -5,22 +5,25 @@ import ./hangers
 import ./rules/clock { stopwatch }
 import ./rules/course { Course }
 import ./rules/records { Record, Records }
+import ./rules/records_text { read_whole, readable_records }
 
 const records_key = "harlequin.records"
 
-// This refuses a text with any damage, and keeps that text aside at the next save. A slot's own
-// notice of a failed save would cover the buttons, and only comes once.
-live records_slot =
-  storage.slot(records_key, Records(), from_text: Records.from_text, shows_notice: false)
+// The slot holds the records that it last read whole, or was last asked to save. It sets a damaged
+// text aside at the next save. Its own notice of a failed save would cover the buttons, and only
+// comes once.
+live records_slot = storage.slot(records_key, Records(), from_text: read_whole, shows_notice: false)
 
-// This is only read, for the good records in a text that the other slot hasn't taken.
-live text_slot = storage.slot(records_key, "", from_text: as_written)
+// The slot reads nothing from a damaged text, and no other tab's save while it has an unsaved best.
+// So the text is also followed as it stands.
+var stored_text = read_stored_text()
+live other_tabs = storage.watch(records_key, on.outside_change: @stored_text = read_stored_text())
 
-live damaged_text = if @records_slot.is_unreadable { @text_slot.value } else { "" }
+// The true records, which are all that the rest of the page sees.
+pub live records = if @records_slot.is_unreadable { held_and_stored() } else { @records_slot.value }
 
 live mute_slot = storage.slot("harlequin.is_muted", false, shows_notice: false)
 
-pub live records = @records_slot.value.with_salvage(@damaged_text)
 pub live is_muted = @mute_slot.value
 
 pub fn toggle_sound() {
@@ -31,18 +34,19 @@ pub fn toggle_sound() {
 pub fn add_run(course: Course, run: Record, today: u32) {
   // A tab that was frozen may not have heard of the latest text.
   @records_slot.read_again()
-  @text_slot.read_again()
+  @stored_text = read_stored_text()
 
-  // While the slot has an unsaved best, it takes no other tab's save, and won't `change` over one.
-  if @records_slot.has_failed { @records_slot.set(@records.with_salvage(@text_slot.value)) }
-  (damaged, hung) = (@damaged_text, hangers.hung_keys())
-  @records_slot.change(it => {
-    it = it.with_salvage(damaged)
-    it.enter(course, run, today, hung)
-  })
-
+  var all = held_and_stored()
+  all.enter(course, run, today, hangers.hung_keys())
+  @records_slot.set(all)
   if @records_slot.has_failed { warn_of_unsaved("Your run of {stopwatch(run.ticks)}") }
 }
+
+fn held_and_stored() -> Records {
+  @records_slot.value.joined_with(readable_records(@stored_text))
+}
+
+fn read_stored_text() -> Text { Storage.get(:local, records_key) else "" }
 
 fn warn_of_unsaved(what: Str) {
   toasts.show("{what} couldn't be saved on this device.", kind: :warning, duration: 10s)
@@ -56,5 +60,3 @@ task mention_damage {
     duration: 10s,
   )
 }
-
-fn as_written(text: Str) -> Text? { Text(text) }

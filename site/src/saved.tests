@@ -389,7 +389,7 @@ test "each run that can't be saved is mentioned, and the best of them is saved o
 }
 
 fn stored_records(tab: BrowserTab) -> Records {
-  Records.from_text(tab.stored(:local, "harlequin.records") else "") else Records()
+  read_whole(tab.stored(:local, "harlequin.records") else "") else Records()
 }
 
 test "however the storage fills and empties, a best is saved or warned of, and no other is lost" {

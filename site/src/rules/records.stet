@@ -1,6 +1,5 @@
-// The player's best on each course.
+// The player's best on each course, and how long it's kept.
 import json { Json }
-import ./challenge { Challenge }
 import ./course { Course, key_reads_back }
 import ./run { Run }
 
@@ -13,28 +12,23 @@ Feats is Json
 // `tape` is the fastest run, as a tape's text. `last_mended` is the day of the latest run, which
 // Records.enter fills in, and is 0 in a record from before it was kept.
 pub data Record { ticks: u32, tape: Text, feats: Feats, last_mended: u32 = 0 }
-Record is Json
+pub Record is Json
 
 pub type Records { by_course: Map<Text, Record> = Map() }
 pub Records is Json
 
 pub fn Records.new() -> Records { Records {} }
 
-// The saved records, or none if any part of them can't be read.
-pub fn Records.from_text(text: Str) -> Records? {
-  // Damage can leave good JSON that has its records in a field that nothing reads.
-  whole = try json.try_decode<Records>(text)
-  if salvage(text).size > whole.by_course.size { none } else { whole }
-}
+pub fn Records.count(self) -> Size { @by_course.size }
 
-// A page that was open when its text was damaged still has the records that it read before.
-pub fn Records.with_salvage(take self, damaged: Str) -> Records {
-  // Whatever the text holds, no best that was read before is lost, made slower or loses a star.
+// These records and some others, by their courses' keys. A course in both keeps the best of each.
+pub fn Records.joined_with(take self, others: Map<Text, Record>) -> Records {
+  // Whatever the others are, no best that was here before is lost, made slower or loses a star.
   claim every key, best in old @by_course { result.has_as_good(key, best) }
 
   spec before = @by_course
   var all = self
-  for key, record in salvage(damaged) {
+  for key, record in others {
     invariant every name, best in before { all.has_as_good(name, best) }
 
     all.by_course[key] = if all.by_course.get(key) is some(best) {
@@ -51,34 +45,6 @@ spec fn Records.has_as_good(self, key: Str, best: Record) -> Bool {
   @by_course.get(key) is some(kept)
     and kept.ticks <= best.ticks
     and kept.feats.stars() >= best.feats.stars()
-}
-
-// Every record that can be read, whatever has become of the text round it. One is found by its own
-// braces and name alone, so that a quote or a brace that's astray elsewhere can't hide it.
-fn salvage(text: Str) -> Map<Text, Record> {
-  var by_course = Map<Text, Record>(), openings = List<Int>()
-  for at, byte in text.bytes {
-    if byte == '{' { openings.push(at) }
-    if byte != '}' { continue }
-    start = openings.pop() else continue
-    key = name_at_end(text[..start]) else continue
-    record = json.try_decode<Record>(text[start..=at]) else continue
-
-    // A damaged name may be that of another coat, whose own record is the one that mends it.
-    if by_course.get(key) is some(first) and Challenge.from_text("{key}-{first.tape}") is not none {
-      continue
-    }
-
-    by_course[key] = record
-  }
-
-  by_course
-}
-
-// The name in a text that ends as `"name":` does.
-fn name_at_end(text: Str) -> Str? {
-  quoted = (try text.trim_end().strip_suffix(":")).trim_end()
-  (try quoted.strip_suffix("\"")).cut_last('"').1
 }
 
 pub fn Feats.earned_by(run: Run, par: Int, tailor_ticks: Int?) -> Feats {
