@@ -1,11 +1,9 @@
 // A course is a coat together with the way in which it has slipped. It's the same for everyone, so
 // that times and ghosts can be compared.
-import random
 import ./coat { Coat }
 import ./pattern { Pattern }
 import ./sewn { Par, Sewn }
-import ./shift { Slant, Strip }
-import ./slipping { worsening_shifts }
+import ./slipping { roll_design_slips }
 import ./wardrobe { Design }
 
 const daily_designs: List<Design> = [:scaramouche, :innamorata, :pantalone, :finale, :pierrot]
@@ -60,33 +58,10 @@ pub fn Course.slipped_coat(self) -> Coat {
   claim result.way_home.size <= @par()
 
   match self {
-    :wardrobe(design) => slipped_by_dice(design, Int(design))
-    :daily(day) => slipped_by_dice(daily_design(day), Design.all.size + day)
+    :wardrobe(design) => roll_design_slips(design, Int(design))
+    :daily(day) => roll_design_slips(daily_design(day), Design.all.size + day)
     :sewn(sewn) => sewn.coat
   }
-}
-
-fn slipped_by_dice(design: Design, seed: Int) -> Coat {
-  claim result.wanted == design.pattern()
-  claim not result.is_mended()
-  claim result.way_home.size <= design.slips
-
-  var coat = Coat(design.pattern())
-  var rng = random.new(seed)
-  var slipped = List<Strip>()
-  for count in 0..design.slips {
-    invariant count == 0 or not coat.is_mended()
-    invariant coat.way_home.size <= count
-
-    // The slants take turns, so that the strips cross and their order matters.
-    slant = Slant.all[(seed + count) % 2]
-    choices = worsening_shifts(coat, slant).filter(shift => not slipped.has(shift.strip))
-    shift = rng.choice(choices) else panic("every design has a strip left to slip")
-    coat.shove(shift)
-    slipped.push(shift.strip)
-  }
-
-  coat
 }
 
 // The course's name in a link, and in the saved records.

@@ -20,25 +20,6 @@ test "so can the coat of any day that a link could name" (day: u32) {
   expect_fairly_slipped(:daily(day))
 }
 
-// Tries every way in which the rest of the strips could slip, starting with this slant.
-fn can_always_slip(coat: Coat, slipped: [Strip], slant: Slant, slips_left: Int) -> Bool {
-  choices = worsening_shifts(coat, slant).filter(shift => not slipped.has(shift.strip))
-  if choices.is_empty() { return false }
-  if slips_left == 1 { return true }
-  crossing: Slant = if slant == :falling { :rising } else { :falling }
-  choices.all(shift => {
-    var next = coat
-    next.shove(shift)
-    can_always_slip(next, slipped.list() + [shift.strip], crossing, slips_left - 1)
-  })
-}
-
-test "no design runs out of strips to slip, whatever the dice say" {
-  set_time_limit(5m)
-  design = each(Design.all)
-  expect can_always_slip(Coat(design.pattern()), [], each(Slant.all), design.slips)
-}
-
 test "a design that comes round again has slipped in another way" {
   (first, again) = (Course.daily(20_827), Course.daily(20_832))
   expect first.pattern() == again.pattern()

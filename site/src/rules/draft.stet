@@ -1,11 +1,10 @@
 // A coat that's being sewn in the workshop.
-import random { Rng }
+import random
 import ./cloth { Color }
 import ./coat { Coat }
 import ./pattern { Pattern }
 import ./sewn { Cut, Par, Sewn }
-import ./shift { Shift, Slant }
-import ./slipping { next_slips }
+import ./slipping { roll_draft_slips }
 
 // No slip could leave anything astray.
 pub data OneColor {}
@@ -83,45 +82,8 @@ pub fn Draft.slip(edit self, seed: u32) fails OneColor {
 
   if @pattern.colors.all(color => color == @pattern.colors[0]) { fail OneColor {} }
   var rng = random.new(seed)
-  (start, made) = slipped_on(Coat(@pattern), [], @slips, @last_start, edit rng)
+  (start, made) = roll_draft_slips(Coat(@pattern), [], @slips, @last_start, edit rng)
     else panic("a pattern of two colors can slip in two ways")
   @sewn = Sewn.of(@pattern.colors, start, made) else panic("its slips can be found again")
   @last_start = start
-}
-
-// Slips a coat at random until it has `most` slips, or none is left to make, and gives its colors
-// and the number of slips. If that comes to `shunned`, it goes back and chooses again.
-fn slipped_on(
-  coat: Coat,
-  made: [Shift],
-  most: Par,
-  shunned: [Color],
-  edit rng: Rng,
-) -> (List<Color>, Int)? {
-  claim if result is some((start, count)) { start != shunned and count <= max(most, made.size) }
-
-  var choices = if made.size < most { in_turn(coat, made) } else { [] }
-  if choices.is_empty() {
-    return if coat.worn.colors == shunned { none } else { (copy coat.worn.colors, made.size) }
-  }
-
-  rng.shuffle(edit choices)
-  for slip in choices {
-    var next = coat
-    next.shove(slip)
-    if slipped_on(next, made.list() + [slip], most, shunned, edit rng) is some(found) {
-      return found
-    }
-  }
-
-  none
-}
-
-// The slants take turns while they can, so that the strips cross and their order matters.
-fn in_turn(coat: Coat, made: [Shift]) -> List<Shift> {
-  claim every slip in result { coat.wanted.has_strip(slip.strip) }
-
-  slips = Slant.all.flat_map(slant => next_slips(coat, slant, made))
-  crossing = slips.filter(slip => slip.strip.slant != made.last()?.strip.slant)
-  if crossing.is_empty() { slips } else { crossing }
 }

@@ -57,17 +57,6 @@ test "only a real change discards the start" {
   expect draft.sewn is none
 }
 
-test "slipping only stops short when neither slant has a strip left" (seed: u32, cut: Cut) {
-  var rng = random.new(seed), made = List<Shift>()
-  var coat = Coat(random_pattern(cut, 2, edit rng))
-  while rng.choice(in_turn(coat, made)) is some(slip) {
-    coat.shove(slip)
-    made.push(slip)
-  }
-
-  expect Slant.all.all(slant => next_slips(coat, slant, made).is_empty())
-}
-
 test "whatever is sewn slips anew each time, and the Tailor mends it in par" (
   seed: u32,
   cut: Cut,

@@ -3,7 +3,7 @@ import ./cloth { Color }
 import ./coat { Coat }
 import ./pattern { Pattern }
 import ./shift { Shift }
-import ./slipping { after_slips, slipped_by, slips_between }
+import ./slipping { after_slips, check_slips, search_for_slips }
 import ./wardrobe { Design }
 
 pub type Par = Int where 1 <= it <= 8
@@ -29,7 +29,7 @@ pub type Sewn { pub readonly coat: Coat, pub readonly par: Par }
   // Its start comes from slipping its pattern as many times as its par.
   claim is_slipped(@coat, @par)
   // Even its way home follows from its pattern, its start and its par.
-  claim slipped_to(@coat.wanted.colors, @coat.worn.colors, @par) == @coat
+  claim search_for_coat(@coat.wanted.colors, @coat.worn.colors, @par) == @coat
 
 // It's none unless the start could come from slipping the pattern `par` times.
 pub fn Sewn.of(pattern: [Color], start: [Color], par: Par) -> Sewn? {
@@ -37,7 +37,7 @@ pub fn Sewn.of(pattern: [Color], start: [Color], par: Par) -> Sewn? {
     sewn.coat.wanted.colors == pattern and sewn.coat.worn.colors == start and sewn.par == par
   }
 
-  Sewn { coat: try slipped_to(pattern, start, par), par }
+  Sewn { coat: try search_for_coat(pattern, start, par), par }
 }
 
 // The pattern's letters, the par and the start's letters, as in "ggg…1gCg…". The par comes between
@@ -102,8 +102,9 @@ fn colors_for(text: [u8]) -> List<Color>? {
   colors
 }
 
-// The search only proposes the slips, and each is checked as it's made.
-fn slipped_to(pattern: [Color], start: [Color], par: Par) -> Coat? {
+// The coat that has this start, with its way home. The search only proposes the slips, and each is
+// checked as it's made.
+fn search_for_coat(pattern: [Color], start: [Color], par: Par) -> Coat? {
   claim if result is some(coat) {
     coat.wanted.colors == pattern
       and pattern.size <= 49
@@ -115,8 +116,8 @@ fn slipped_to(pattern: [Color], start: [Color], par: Par) -> Coat? {
 
   if start.size != pattern.size { return none }
   wanted = try patterned(pattern)
-  slips = try slips_between(wanted, wanted.recolored(start), par)
-  coat = try slipped_by(wanted, slips)
+  slips = try search_for_slips(wanted, wanted.recolored(start), par)
+  coat = try check_slips(wanted, slips)
   if slips.size == par and coat.worn.colors == start { coat } else { none }
 }
 
