@@ -18,7 +18,7 @@ import ./views/stage { Stage }
 import ./views/wardrobe { SewnCoat, Wardrobe }
 import ./views/workshop { Workshop }
 
-// Nothing on the page wipes a pattern that the player has painted, unless they've said yes.
+// Another size never wipes a pattern that the player has painted, unless they've said yes.
 claim before Draft.resize(draft, cut) {
   not draft.would_lose_paint(cut) or dialog.confirm returned true
 }

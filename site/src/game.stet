@@ -1,8 +1,9 @@
 // The game that's on the stage, and the loop that moves it on.
 import ./controls
-import ./hangers
+import ./hung_coats
 import ./rules/challenge { Challenge }
 import ./rules/course { Course }
+import ./rules/designs { Design }
 import ./rules/link { Link }
 import ./rules/named { Named, default_name }
 import ./rules/race { Race }
@@ -11,7 +12,6 @@ import ./rules/skater { tick_seconds }
 import ./rules/tailor { tailors_tape }
 import ./rules/tape { Playback, Tape }
 import ./rules/thread { Thread }
-import ./rules/wardrobe { Design }
 import ./saved
 import ./sound
 
@@ -64,7 +64,7 @@ var sewn_name = default_name
 
 // The coat on the stage, if it's a sewn one. One that's hung goes by the name on its hanger.
 pub live sewn_coat: Named? = match @course {
-  :sewn(sewn) => hangers.rail.find(sewn) else Named { sewn, name: @sewn_name }
+  :sewn(sewn) => hung_coats.rail.find(sewn) else Named { sewn, name: @sewn_name }
   else => none
 }
 

@@ -1,7 +1,7 @@
 // What's kept in the browser between visits.
 import storage
 import widgets/toasts
-import ./hangers
+import ./hung_coats
 import ./rules/clock { stopwatch }
 import ./rules/course { Course }
 import ./rules/records { Record, Records }
@@ -37,7 +37,7 @@ pub fn add_run(course: Course, run: Record, today: u32) {
   @stored_text = read_stored_text()
 
   var all = held_and_stored()
-  all.enter(course, run, today, hangers.hung_keys())
+  all.enter(course, run, today, hung_coats.hung_keys())
   @records_slot.set(all)
   if @records_slot.has_failed { warn_of_unsaved("Your run of {stopwatch(run.ticks)}") }
 }

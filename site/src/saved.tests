@@ -5,8 +5,8 @@ import ./helpers {
   clock, coat_letters, copied_address, dig_in, hold, mend_after, notices, open_with_records, play,
   run_up, slipped,
 }
+import ./rules/designs { Design }
 import ./rules/records { Feats }
-import ./rules/wardrobe { Design }
 
 with test_tabs
 

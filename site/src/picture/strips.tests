@@ -1,8 +1,8 @@
 import test_tabs { BrowserTab, becomes_true, css, open_tab, wait }
 import ../helpers { coat_letters, dig_in, hold, play, points }
 import ../rules/course { Course }
+import ../rules/designs { Design }
 import ../rules/shift { Spot, Way }
-import ../rules/wardrobe { Design }
 
 with test_tabs
 

@@ -1,12 +1,14 @@
 // A course is a coat together with the way in which it has slipped. It's the same for everyone, so
 // that times and ghosts can be compared.
 import ./coat { Coat }
+import ./designs { Design }
 import ./pattern { Pattern }
 import ./sewn { Par, Sewn }
 import ./slipping { roll_design_slips }
-import ./wardrobe { Design }
 
 const daily_designs: List<Design> = [:scaramouche, :innamorata, :pantalone, :finale, :pierrot]
+
+const sewn_prefix = "sewn"
 
 // A day is counted from the start of 1970.
 pub type Course = wardrobe(Design) | daily(day: u32) | sewn(Sewn)
@@ -69,16 +71,19 @@ pub fn Course.key(self) -> Text {
   match self {
     :wardrobe(design) => design.name
     :daily(day) => "day{day}"
-    :sewn(sewn) => "sewn{sewn.text()}"
+    :sewn(sewn) => "{sewn_prefix}{sewn.text()}"
   }
 }
 
 pub fn Course.from_key(key: Str) -> Course? {
   if Design.from_name(key) is some(design) { return :wardrobe(design) }
-  if key.strip_prefix("sewn") is some(text) { return :sewn(try Sewn.from_text(text)) }
+  if key.strip_prefix(sewn_prefix) is some(text) { return :sewn(try Sewn.from_text(text)) }
   digits = try key.strip_prefix("day")
   :daily(try u32.of(try digits.parse_digits(10)))
 }
+
+// Whether a key is written as a sewn coat's is. Unlike reading the key, this takes no search.
+pub fn looks_sewn(key: Str) -> Bool { key.starts_with(sewn_prefix) }
 
 // So no two courses share a record, and a link leads to the coat that it was made on.
 pub proof fn key_reads_back(course: Course) {

@@ -1,6 +1,6 @@
+import ./designs { Design }
 import ./sewn { random_pattern }
 import ./tailor { tailors_tape }
-import ./wardrobe { Design }
 
 fn slipped(edit draft: Draft, seed: u32) -> Sewn {
   draft.slip(seed) catch _ { panic("it has two colors") }

@@ -5,11 +5,11 @@ import codec
 import sha256 { Sha256 }
 import ./challenge { Challenge }
 import ./course { Course }
+import ./designs { Design }
 import ./input { Heading, Input }
 import ./pattern { Pattern }
 import ./run { Run }
 import ./tailor { tailors_tape }
-import ./wardrobe { Design }
 
 // A run on each coat and on each design of daily coat, with its ticks. They shove by turning
 // sharply as well as by braking.

@@ -1,6 +1,6 @@
 import ./course { Course }
+import ./designs { Design }
 import ./shift { Way }
-import ./wardrobe { Design }
 
 const sample = Pattern.drawn(" g p\nC M F\n s g\nM C p")
 

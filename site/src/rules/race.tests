@@ -1,10 +1,10 @@
 import random
 import ./course { Course }
+import ./designs { Design }
 import ./input { Heading }
 import ./skater { is_sharp_turn }
 import ./tailor { tailors_tape }
 import ./vector { Vector }
-import ./wardrobe { Design }
 
 const columbine = Course.wardrobe(:columbine).slipped_coat()
 

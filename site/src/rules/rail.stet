@@ -1,4 +1,5 @@
-// The sewn coats that hang in the wardrobe.
+// The rail is the part of the wardrobe where sewn coats hang. These are its rules, and
+// ../hung_coats.stet keeps it in the browser.
 import json { Json }
 import ./course { Course }
 import ./named { Name, Named }

@@ -1,6 +1,6 @@
 // The player's best on each course, and how long it's kept.
 import json { Json }
-import ./course { Course, key_reads_back }
+import ./course { Course, key_reads_back, looks_sewn }
 import ./run { Run }
 
 const days_kept = 30
@@ -146,7 +146,7 @@ fn Records.forget_before(edit self, first_kept: Int, hung: [Text]) {
 
 fn has_passed(key: Str, first_kept: Int, hung: [Text]) -> Bool {
   // Reading a sewn coat's key takes a search, which a hung one is spared after every run.
-  if key.starts_with("sewn") and hung.has(key) { return false }
+  if looks_sewn(key) and hung.has(key) { return false }
   match Course.from_key(key) {
     some(:daily(day)) => day < first_kept
     some(:sewn(_)) => true

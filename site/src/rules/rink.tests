@@ -1,4 +1,4 @@
-import ./wardrobe { Design }
+import ./designs { Design }
 
 const small = Rink.for_pattern(Design.understudy.pattern())
 

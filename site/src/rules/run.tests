@@ -1,7 +1,7 @@
 import ./course { Course }
+import ./designs { Design }
 import ./input { Heading }
 import ./shift { Way }
-import ./wardrobe { Design }
 
 const brake = Input { is_braking: true }
 const steer_down_left = Input { heading: 6 }

@@ -1,10 +1,10 @@
 // A coat that a player has sewn. It's nothing but its pattern, its start and its par.
 import ./cloth { Color }
 import ./coat { Coat }
+import ./designs { Design }
 import ./pattern { Pattern }
 import ./shift { Shift }
 import ./slipping { after_slips, check_slips, search_for_slips }
-import ./wardrobe { Design }
 
 pub type Par = Int where 1 <= it <= 8
 

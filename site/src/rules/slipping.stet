@@ -3,9 +3,9 @@
 import random { Rng }
 import ./cloth { Color }
 import ./coat { Coat }
+import ./designs { Design }
 import ./pattern { Pattern, places_in }
 import ./shift { Shift, Slant, Spot, Strip }
-import ./wardrobe { Design }
 
 // A shorter strip is too easy to overlook.
 const shortest_slipped_strip = 4

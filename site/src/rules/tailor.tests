@@ -1,7 +1,7 @@
 import random
 import ./course { Course }
+import ./designs { Design }
 import ./shift { Way }
-import ./wardrobe { Design }
 
 fn expect_mended_in_par(course: Course) {
   coat = course.slipped_coat()

@@ -1,15 +1,15 @@
-// The list of coats to choose from.
+// The list of coats to choose from: the eight designs, the coat of the day and the hung coats.
 import icons { Icon }
 import widgets/dialog
 import widgets/toasts
 import ../game
-import ../hangers
+import ../hung_coats
 import ../links
 import ../picture/diamonds { Swatch }
 import ../rules/clock { stopwatch }
 import ../rules/course { Course }
+import ../rules/designs { Design }
 import ../rules/named { Named }
-import ../rules/wardrobe { Design }
 import ../saved
 
 pub view Wardrobe() {
@@ -18,7 +18,7 @@ pub view Wardrobe() {
         key course.key() {
       <Hanger course={course} name={course.title(game.today)} on.choose={game.choose(course)}/>
     }
-    for hung in hangers.rail.coats key hung.sewn.text() { <SewnHanger coat={hung.named()}/> }
+    for hung in hung_coats.rail.coats key hung.sewn.text() { <SewnHanger coat={hung.named()}/> }
   </nav>
 }
 
@@ -62,7 +62,7 @@ view Hanger(course: Course, name: Str, on.choose) {
 // What can be done with the sewn coat that's on the stage.
 pub view SewnCoat(coat: Named) {
   <section class="sewn-coat" aria-label="This coat" tabindex="-1">
-    if hangers.rail.find(coat.sewn) is none {
+    if hung_coats.rail.find(coat.sewn) is none {
       <button class="small primary" on.click={keep(coat)}>"Keep this coat"</button>
     }
     <button class="small" on.click={links.copy_coat(coat)}>
@@ -72,8 +72,8 @@ pub view SewnCoat(coat: Named) {
 }
 
 fn keep(coat: Named) {
-  _ = hangers.hang(coat) catch refusal {
-    toasts.show(hangers.explanation(refusal), kind: :error)
+  _ = hung_coats.hang(coat) catch refusal {
+    toasts.show(hung_coats.explanation(refusal), kind: :error)
     return
   }
 
@@ -91,7 +91,7 @@ pub action ask_to_take_down(coat: Named) {
     is_destructive: true,
   )
 
-  if is_sure and not hangers.take_down(coat.sewn) {
+  if is_sure and not hung_coats.take_down(coat.sewn) {
     toasts.show("This browser wouldn't remove the coat.", kind: :error)
   }
 }

@@ -9,7 +9,7 @@ import ../rules/rink { Rink }
 import ../rules/sewn { Cut }
 import ../rules/vector { Vector }
 import ./easel { Easel }
-import ./finishing { Hanging, HungCoats, Slipping }
+import ./slip_and_hang { Hanging, HungCoats, Slipping }
 
 pub view Workshop() {
   var draft = Draft(game.course.pattern(), game.course.par())

@@ -1,4 +1,4 @@
-// The coats that there are to mend, from the easiest to the hardest.
+// The eight coats that come with the game, from the easiest to the hardest.
 import ./pattern { Pattern }
 
 // `slips` is how many strips have slipped, which is also the par for shoves.

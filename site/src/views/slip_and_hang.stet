@@ -2,7 +2,7 @@
 import icons { Icon }
 import widgets/toasts
 import ../game
-import ../hangers
+import ../hung_coats
 import ../links
 import ../picture/diamonds { Diamonds, Swatch }
 import ../rules/course { Course }
@@ -69,11 +69,11 @@ pub view Hanging(sewn: Sewn?) {
   var refused: (Sewn, Refusal)? = none
 
   live coat = sewn.map(ready => Named { sewn: ready, name: name_for(@typed) })
-  live has_room = hangers.rail.coats.size < most_hung
+  live has_room = hung_coats.rail.coats.size < most_hung
 
   fn hang() {
     ready = @coat else return
-    is_new = hangers.hang(ready) catch refusal {
+    is_new = hung_coats.hang(ready) catch refusal {
       @refused = (ready.sewn, refusal)
       Window.scroll_into_view("hanging")
       return
@@ -102,7 +102,7 @@ pub view Hanging(sewn: Sewn?) {
         and @coat is some(ready)
         and ready.sewn == turned_away {
       if refusal != :full or not @has_room {
-        <p class="trouble" role="alert">{hangers.explanation(refusal)}</p>
+        <p class="trouble" role="alert">{hung_coats.explanation(refusal)}</p>
         <button class="small" on.click={links.copy_coat(ready)}>
           <Icon name={icons.link}/>"Copy its link"
         </button>
@@ -112,7 +112,7 @@ pub view Hanging(sewn: Sewn?) {
 }
 
 pub view HungCoats() {
-  live coats = hangers.rail.coats
+  live coats = hung_coats.rail.coats
 
   <section class="hung" aria-label="Sewn coats" tabindex="-1">
     <h3>"Sewn coats "<small>"{@coats.size} of {most_hung}"</small></h3>

@@ -1,5 +1,5 @@
-// The sewn coats that are kept in the browser. Each has a key of its own, so that one tab can't
-// save over another's coat, and damage to one can't reach the rest.
+// The wardrobe's sewn coats, as they're kept in the browser. Each has a key of its own, so that one
+// tab can't save over another's coat, and damage to one can't reach the rest.
 import json
 import storage
 import widgets/toasts
@@ -27,7 +27,7 @@ pub fn hang(coat: Named) -> Bool fails Refusal {
   read_again()
   tag = @rail.tag_for(coat) else return false
   set_damage_aside()
-  is_saved = Storage.set(:local, storage_key(coat.sewn), json.encode(tag))
+  is_saved = Storage.set(:local, storage_key(Course.sewn(coat.sewn).key()), json.encode(tag))
   read_again()
   if not is_saved { fail Refusal.unsaved }
   true
@@ -35,7 +35,7 @@ pub fn hang(coat: Named) -> Bool fails Refusal {
 
 // Returns false if the browser wouldn't let the coat go.
 pub fn take_down(sewn: Sewn) -> Bool {
-  is_gone = Storage.set(:local, storage_key(sewn), none)
+  is_gone = Storage.set(:local, storage_key(Course.sewn(sewn).key()), none)
   read_again()
   set_damage_aside()
   is_gone
@@ -57,19 +57,21 @@ task mention_damage {
   )
 }
 
-fn storage_key(sewn: Sewn) -> Text { "{prefix}{Course.sewn(sewn).key()}" }
+fn storage_key(course_key: Str) -> Text { "{prefix}{course_key}" }
 
 fn read_again() { @rail = read_rail() }
 
 fn read_rail() -> Rail {
-  Rail(hung_keys().filter_map(key => Entry { key, text: try Storage.get(:local, "{prefix}{key}") }))
+  Rail(hung_keys()
+    .filter_map(key => Entry { key, text: try Storage.get(:local, storage_key(key)) }))
 }
 
 // A text that there's no room to copy stays where it is, and is mentioned again.
 fn set_damage_aside() {
   for entry in @rail.unread {
-    if Storage.set(:local, "{prefix}{entry.key}{set_aside_suffix}", entry.text) {
-      _ = Storage.set(:local, "{prefix}{entry.key}", none)
+    key = storage_key(entry.key)
+    if Storage.set(:local, "{key}{set_aside_suffix}", entry.text) {
+      _ = Storage.set(:local, key, none)
     }
   }
 }
