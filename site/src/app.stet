@@ -5,6 +5,7 @@ import widgets/dialog
 import widgets/shortcuts { Command }
 import widgets/toasts
 import widgets/tooltips
+import ./chosen
 import ./controls
 import ./game
 import ./rules/draft { Draft }
@@ -58,7 +59,7 @@ view Page() {
     <div class="wing right">
       <Scoreboard/>
       <Goal/>
-      if game.sewn_coat is some(coat) { <SewnCoat coat={coat}/> }
+      if chosen.sewn_coat is some(coat) { <SewnCoat coat={coat}/> }
       <Rivals/>
       <RunTools/>
       <Tools on.help={open_help()}/>

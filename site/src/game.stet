@@ -1,11 +1,10 @@
 // The game that's on the stage, and the loop that moves it on.
+import ./chosen
 import ./controls
-import ./hung_coats
 import ./rules/challenge { Challenge }
+import ./rules/choice { Choice }
 import ./rules/course { Course }
-import ./rules/designs { Design }
 import ./rules/link { Link }
-import ./rules/named { Named, default_name }
 import ./rules/race { Race }
 import ./rules/records { Feats, Record }
 import ./rules/skater { tick_seconds }
@@ -29,11 +28,7 @@ pub table Rival | label: Str    | mention: Str {
   friend        | "Your friend" | "your friend"
 }
 
-// The day on which the page was loaded.
-pub var today = day_now()
-
-pub var course = opening_course()
-pub var race = Race(@course.slipped_coat())
+pub var race = Race(chosen.course.slipped_coat())
 pub var thread = Thread(@race.run.skater.position)
 pub var rival = Rival.nobody
 pub var phase = Phase.ready
@@ -48,7 +43,7 @@ pub var lead = 0.0
 pub var is_new_best = false
 
 // The chalk marks the next strip on the way home.
-pub var shows_chalk = starts_with_chalk(@course)
+pub var shows_chalk = starts_with_chalk(chosen.course)
 
 // The workshop covers the stage, and even the Tailor waits for it.
 pub var is_sewing = false
@@ -59,18 +54,7 @@ var lesson = Playback(Tape())
 var last_tape: Tape? = none
 var challenge: Challenge? = none
 
-// The name that the latest sewn coat had when it was chosen.
-var sewn_name = default_name
-
-// The coat on the stage, if it's a sewn one. One that's hung goes by the name on its hanger.
-pub live sewn_coat: Named? = match @course {
-  :sewn(sewn) => hung_coats.rail.find(sewn) else Named { sewn, name: @sewn_name }
-  else => none
-}
-
-pub live title: Text = @sewn_coat?.name else @course.title(@today)
-
-live tailor_tape = tailors_tape(@course.slipped_coat())
+live tailor_tape = tailors_tape(chosen.course.slipped_coat())
 
 live is_moving = @phase is :skating | :watching and not @race.run.is_finished() and not @is_sewing
 
@@ -81,54 +65,44 @@ pub live can_undo = @phase is :skating | :paused and @race.run.can_undo() and no
 
 pub live tailor_ticks = @tailor_tape.map(tape => tape.ticks())
 
-pub live feats = Feats.earned_by(@race.run, @course.par(), @tailor_ticks)
+pub live feats = Feats.earned_by(@race.run, chosen.course.par(), @tailor_ticks)
 
 // A rival's run on this course, if there is one.
 pub fn tape_of(whose: Rival) -> Tape? {
   match whose {
     :nobody => none
     :tailor => @tailor_tape
-    :best => Tape.from_text((try saved.records.get(@course)).tape)
+    :best => Tape.from_text((try saved.records.get(chosen.course)).tape)
     :last => @last_tape
-    :friend => if @challenge is some(sent) and sent.course == @course { sent.tape } else { none }
+    :friend => if @challenge is some(sent) and sent.course == chosen.course {
+      sent.tape
+    } else {
+      none
+    }
   }
 }
 
-pub fn choose(chosen: Course) {
-  if chosen != @course { @last_tape = none }
-  @course = chosen
-  @shows_chalk = starts_with_chalk(chosen)
+pub fn choose(coat: Choice) {
+  if coat.course() != chosen.course { @last_tape = none }
+  chosen.set(coat)
+  @shows_chalk = starts_with_chalk(chosen.course)
   race_against(usual_rival())
 }
 
-pub fn choose_sewn(coat: Named) {
-  @sewn_name = coat.name
-  choose(:sewn(coat.sewn))
-}
-
 pub fn accept(link: Link) {
-  match link {
-    :coat(coat) => {
-      @challenge = none
-      choose_sewn(coat)
-    }
-    :ghost(sent, name) => {
-      @challenge = sent
-      if name is some(given) { @sewn_name = given }
-      choose(sent.course)
-    }
-  }
+  @challenge = if link is :ghost(sent, _) { sent } else { none }
+  choose(link.choice())
 }
 
-pub fn race_against(chosen: Rival) {
-  @rival = chosen
+pub fn race_against(whose: Rival) {
+  @rival = whose
   restart()
 }
 
 // A run that's under way goes on.
-pub fn set_rival(chosen: Rival) {
-  @rival = chosen
-  if @phase is :finished | :watching { restart() } else { @race.set_ghost(tape_of(chosen)) }
+pub fn set_rival(whose: Rival) {
+  @rival = whose
+  if @phase is :finished | :watching { restart() } else { @race.set_ghost(tape_of(whose)) }
 }
 
 pub fn restart() {
@@ -138,7 +112,7 @@ pub fn restart() {
 }
 
 fn set_up_race() {
-  @race = Race(@course.slipped_coat())
+  @race = Race(chosen.course.slipped_coat())
   @race.set_ghost(tape_of(@rival))
   @thread = Thread(@race.run.skater.position)
   @phase = :ready
@@ -247,22 +221,17 @@ fn finish() {
   @lead = 0.0
   @last_tape = @race.tape
   ticks = u32(@race.run.ticks)
-  @is_new_best = saved.records.get(@course) is some(best) and ticks < best.ticks
-  saved.add_run(@course, Record { ticks, tape: @race.tape.text(), feats: @feats }, day_now())
-}
-
-// The day changes at midnight UTC, so that friends anywhere have the same coat.
-fn day_now() -> u32 { u32(Clock.now().ms() / 24h.ms()) }
-
-// The first coat that hasn't been mended, or else the coat of the day.
-fn opening_course() -> Course {
-  design = Design.all.first_where(design => saved.records.get(:wardrobe(design)) is none)
-  if design is some(unmended) { :wardrobe(unmended) } else { :daily(@today) }
+  @is_new_best = saved.records.get(chosen.course) is some(best) and ticks < best.ticks
+  saved.add_run(
+    chosen.course,
+    Record { ticks, tape: @race.tape.text(), feats: @feats },
+    chosen.day_now(),
+  )
 }
 
 // The first two coats are lessons, until they've been mended.
-fn starts_with_chalk(chosen: Course) -> Bool {
-  chosen is :wardrobe(:understudy | :arlecchino) and saved.records.get(chosen) is none
+fn starts_with_chalk(course: Course) -> Bool {
+  course is :wardrobe(:understudy | :arlecchino) and saved.records.get(course) is none
 }
 
 // There's no ghost on a first attempt, since it would give the puzzle away.

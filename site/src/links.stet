@@ -2,6 +2,7 @@
 import browser
 import router
 import widgets/toasts
+import ./chosen
 import ./game
 import ./rules/challenge { Challenge, Flaw }
 import ./rules/course { Course }
@@ -17,26 +18,26 @@ live sent_text = router.fragment()
 // The coat that was on the stage once the link in the address had been read.
 var linked_course: Course? = none
 
-live own_challenge = Challenge.from_race(game.course, game.race)
+live own_challenge = Challenge.from_race(chosen.course, game.race)
 
 pub live can_challenge = @own_challenge is not none
 
 pub action copy_challenge() {
   skip if running
 
-  await copy_link(:ghost(@own_challenge else return, game.sewn_coat?.name))
+  await copy_link(:ghost(@own_challenge else return, chosen.sewn_coat?.name))
 }
 
 pub action copy_best() {
   skip if running
 
-  best = saved.records.get(game.course) else return
-  challenge = Challenge.from_saved(game.course, best.tape) catch flaw {
+  best = saved.records.get(chosen.course) else return
+  challenge = Challenge.from_saved(chosen.course, best.tape) catch flaw {
     toasts.show(explanation(flaw), kind: :error)
     return
   }
 
-  await copy_link(:ghost(challenge, game.sewn_coat?.name))
+  await copy_link(:ghost(challenge, chosen.sewn_coat?.name))
 }
 
 pub action copy_coat(coat: Named) {
@@ -77,12 +78,12 @@ task take_up_link {
   }
 
   if found is some(link) { game.accept(link) }
-  @linked_course = if @sent_text.is_empty() { none } else { game.course }
+  @linked_course = if @sent_text.is_empty() { none } else { chosen.course }
 }
 
 // Otherwise a reload would go back to the link's coat.
 task drop_link {
-  run while @linked_course is some(linked) and linked != game.course
+  run while @linked_course is some(linked) and linked != chosen.course
 
   router.replace(Href.on_this_site(bare_address()) else panic("the page is on its own site"))
 }

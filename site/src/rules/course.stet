@@ -38,21 +38,6 @@ pub fn Course.note(self) -> Str {
   }
 }
 
-// A link can lead to the coat of some other day, which then goes by its number. A sewn coat's name
-// is no part of its course.
-pub fn Course.title(self, today: Int) -> Text {
-  match self {
-    :wardrobe(design) => design.title
-    :daily(day) => if day == today { "Coat of the day" } else { "Daily coat {day}" }
-    :sewn(_) => "A sewn coat"
-  }
-}
-
-pub fn Course.next(self) -> Course? {
-  :wardrobe(design) = self else return none
-  :wardrobe(try design.next())
-}
-
 // The coat as the player first finds it. It starts whole, and only shifts are made to it.
 pub fn Course.slipped_coat(self) -> Coat {
   claim result.wanted == @pattern()

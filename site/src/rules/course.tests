@@ -59,8 +59,3 @@ test "Arlecchino's two strips only go back in one order, as its note says" {
   for shift in coat.way_home.reversed() { coat.shove(shift) }
   expect not coat.is_mended()
 }
-
-test "the next coat is the next in the wardrobe, and there's none after the last or a daily one" {
-  expect Course.wardrobe(:columbine).next() == Course.wardrobe(:pierrot)
-  expect Course.wardrobe(:finale).next() is none and Course.daily(20_827).next() is none
-}

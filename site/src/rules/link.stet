@@ -1,6 +1,7 @@
 // What follows the # in a link.
 import codec
 import ./challenge { Challenge }
+import ./choice { Choice }
 import ./named { Name, Named }
 import ./sewn { Sewn }
 
@@ -18,6 +19,18 @@ pub fn Link.text(self) -> Text {
     :coat(named) => "{coat_marker}{written(named.name)}.{named.sewn.text()}"
     :ghost(challenge, some(name)) => "{ghost_marker}{written(name)}.{challenge.text()}"
     :ghost(challenge, none) => "{ghost_marker}{challenge.text()}"
+  }
+}
+
+// The coat that a link leads to.
+pub fn Link.choice(self) -> Choice {
+  match self {
+    :coat(named) => :sewn(named)
+    :ghost(sent, name) => match sent.course {
+      :wardrobe(design) => :wardrobe(design)
+      :daily(day) => :daily(day)
+      :sewn(sewn) => :sewn(Named { sewn, name: name else panic("a sewn coat's link has a name") })
+    }
   }
 }
 

@@ -1,4 +1,5 @@
 // The card that comes up when a coat is mended. It isn't a dialog, which would hide the coat.
+import ../chosen
 import ../game { Rival }
 import ../links
 import ../rules/clock { stopwatch }
@@ -14,7 +15,7 @@ pub view CurtainCall() {
       <Feat is_earned={true} label="Mended"/>
       <Feat
         is_earned={game.feats.made_par}
-        label="Par of {game.course.par().with_noun("shove", "shoves")}"
+        label="Par of {chosen.course.par().with_noun("shove", "shoves")}"
       />
       if game.tailor_ticks is some(to_beat) {
         <Feat is_earned={game.feats.beat_tailor} label="Under the Tailor's {stopwatch(to_beat)}"/>
@@ -28,7 +29,7 @@ pub view CurtainCall() {
       if links.can_challenge {
         <button on.click={links.copy_challenge()}>"Copy a challenge"</button>
       }
-      if game.course.next() is some(next) {
+      if chosen.coat.next() is some(next) {
         <button class="primary" on.click={game.choose(next)}>"Next coat"</button>
       }
     </footer>

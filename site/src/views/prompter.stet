@@ -1,4 +1,5 @@
 // The line under the stage that says what to do next, and the pedal beside it.
+import ../chosen
 import ../controls
 import ../game
 
@@ -7,7 +8,7 @@ pub view Prompter() {
     <p role="status">
       match game.phase {
         :ready => {
-          <strong>{game.course.note()}</strong>
+          <strong>{chosen.course.note()}</strong>
           <span class="with-keys">"Skate with the arrow keys, two for a diagonal, or drag."</span>
           <span class="with-touch">"Drag anywhere on the stage to skate."</span>
         }

@@ -1,5 +1,6 @@
 // Whose ghost is being raced, and how it's getting on.
 import icons { Icon }
+import ../chosen
 import ../game { Rival }
 import ../links
 import ../picture/diamonds { Swatch }
@@ -19,7 +20,7 @@ pub view Rivals() {
       }
     </div>
     if game.race.ghost is some(ghost) { <GhostProgress ghost={ghost}/> }
-    if saved.records.get(game.course) is not none {
+    if saved.records.get(chosen.course) is not none {
       <button class="small" on.click={links.copy_best()}>
         <Icon name={icons.link}/>"Copy my best"
       </button>

@@ -1,5 +1,6 @@
 // How the run is going, and the buttons that control it.
 import icons { Icon }
+import ../chosen
 import ../game
 import ../picture/diamonds { Swatch }
 import ../rules/clock { stopwatch }
@@ -10,12 +11,12 @@ pub view Scoreboard() {
 
   <section class="scoreboard" aria-label="Score">
     // A name in a link that's written by hand could otherwise take 24 lines.
-    <h2><bdi>{game.title.replace("\n", " ")}</bdi></h2>
+    <h2><bdi>{chosen.title.replace("\n", " ")}</bdi></h2>
     <p class="clock" role="timer">{stopwatch(game.race.run.ticks)}</p>
     <dl>
       <div><dt>"Astray"</dt><dd id="astray">"{@coat.astray_count()}"</dd></div>
       <div><dt>"Shoves"</dt><dd id="shoves">"{game.race.run.shoves}"</dd></div>
-      <div><dt>"Par"</dt><dd id="par">"{game.course.par()}"</dd></div>
+      <div><dt>"Par"</dt><dd id="par">"{chosen.course.par()}"</dd></div>
     </dl>
   </section>
 }

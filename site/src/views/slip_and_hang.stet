@@ -83,7 +83,7 @@ pub view Hanging(sewn: Sewn?) {
 
     // Where the wardrobe is below the stage, choosing the coat scrolls back up.
     Window.scroll_into_view("coat-{Course.sewn(ready.sewn).key()}")
-    game.choose_sewn(ready)
+    game.choose(:sewn(ready))
     if not is_new { toasts.show("That coat was already in the wardrobe.") }
   }
 

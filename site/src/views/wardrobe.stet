@@ -2,21 +2,22 @@
 import icons { Icon }
 import widgets/dialog
 import widgets/toasts
+import ../chosen
 import ../game
 import ../hung_coats
 import ../links
 import ../picture/diamonds { Swatch }
+import ../rules/choice { Choice }
 import ../rules/clock { stopwatch }
-import ../rules/course { Course }
 import ../rules/designs { Design }
 import ../rules/named { Named }
 import ../saved
 
 pub view Wardrobe() {
   <nav class="wardrobe" aria-label="Wardrobe" tabindex="-1">
-    for course in Design.all.map(design => Course.wardrobe(design)) + [:daily(game.today)]
-        key course.key() {
-      <Hanger course={course} name={course.title(game.today)} on.choose={game.choose(course)}/>
+    for coat in Design.all.map(design => Choice.wardrobe(design)) + [:daily(chosen.today)]
+        key coat.course().key() {
+      <Hanger coat={coat}/>
     }
     for hung in hung_coats.rail.coats key hung.sewn.text() { <SewnHanger coat={hung.named()}/> }
   </nav>
@@ -24,7 +25,7 @@ pub view Wardrobe() {
 
 view SewnHanger(coat: Named) {
   <div class="sewn-hanger">
-    <Hanger course={:sewn(coat.sewn)} name={coat.name} on.choose={game.choose_sewn(coat)}/>
+    <Hanger coat={:sewn(coat)}/>
     <button
       class="plain take-down"
       data-tip="Take down"
@@ -36,24 +37,26 @@ view SewnHanger(coat: Named) {
   </div>
 }
 
-view Hanger(course: Course, name: Str, on.choose) {
+view Hanger(coat: Choice) {
+  live course = coat.course()
+
   <button
     class="plain hanger"
-    id="coat-{course.key()}"
-    aria-current={course == game.course}
-    on.click={on.choose()}
+    id="coat-{@course.key()}"
+    aria-current={@course == chosen.course}
+    on.click={game.choose(coat)}
   >
-    <Swatch pattern={course.pattern()} aria-hidden="true"/>
-    <span class="name"><bdi>{name}</bdi></span>
+    <Swatch pattern={@course.pattern()} aria-hidden="true"/>
+    <span class="name"><bdi>{coat.title(chosen.today)}</bdi></span>
     <small>
-      if saved.records.get(course) is some(best) {
+      if saved.records.get(@course) is some(best) {
         stars = best.feats.stars()
         <span class="stars" role="img" aria-label="{stars} of 3 stars">
           "{"★".repeat(stars)}{"☆".repeat(3 - stars)}"
         </span>
         " {stopwatch(best.ticks)}"
       } else {
-        {course.par().with_noun("slip", "slips")}
+        {@course.par().with_noun("slip", "slips")}
       }
     </small>
   </button>

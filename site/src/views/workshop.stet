@@ -1,6 +1,7 @@
 // Where a player sews a coat. The draft lasts for as long as the workshop is open.
 import icons { Icon }
 import widgets/dialog
+import ../chosen
 import ../game
 import ../picture/diamonds { Diamond }
 import ../rules/cloth { Color, Fabric }
@@ -12,7 +13,7 @@ import ./easel { Easel }
 import ./slip_and_hang { Hanging, HungCoats, Slipping }
 
 pub view Workshop() {
-  var draft = Draft(game.course.pattern(), game.course.par())
+  var draft = Draft(chosen.course.pattern(), chosen.course.par())
   var brush = Color.crimson
 
   action leave() {
