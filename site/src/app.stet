@@ -10,6 +10,7 @@ import ./controls
 import ./game
 import ./rules/draft { Draft }
 import ./saved
+import ./sewing
 import ./views/curtain_call { CurtainCall }
 import ./views/help { Help }
 import ./views/prompter { Prompter }
@@ -52,7 +53,7 @@ view Page() {
   <main
     class="theater dark"
     class.scrolled={@is_scrolled}
-    class.sewing={game.is_sewing}
+    class.sewing={sewing.is_in_workshop}
     on.keydown={press(event)}
     on.keyup={release(event)}
   >
@@ -71,7 +72,7 @@ view Page() {
     </div>
     <div class="wing left">
       <h1><small>"Running on "</small>"Harlequin"</h1>
-      <button class="sew" on.click={game.enter_workshop()}>
+      <button class="sew" on.click={sewing.enter_workshop()}>
         <Icon name={icons.scissors}/>"Sew a coat"
       </button>
       <Wardrobe/>
@@ -79,7 +80,7 @@ view Page() {
     if @shows_help {
       <Help on.close={@shows_help = false}><shortcuts.Sheet commands={commands}/></Help>
     }
-    if game.is_sewing { <Workshop/> }
+    if sewing.is_in_workshop { <Workshop/> }
     <dialog.ConfirmDialog/>
     <toasts.ToastList/>
     <tooltips.Tooltips/>
@@ -92,7 +93,7 @@ fn open_help() {
 }
 
 fn press(event: KeyEvent) {
-  if event.ctrl or event.meta or event.alt or game.is_sewing { return }
+  if event.ctrl or event.meta or event.alt or sewing.is_in_workshop { return }
   if controls.is_steering_key(event.code) {
     event.prevent_default()
     controls.press_key(event.code)

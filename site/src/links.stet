@@ -4,6 +4,7 @@ import router
 import widgets/toasts
 import ./chosen
 import ./game
+import ./ghosts
 import ./rules/challenge { Challenge, Flaw }
 import ./rules/course { Course }
 import ./rules/link { Broken, Link }
@@ -77,7 +78,11 @@ task take_up_link {
     none
   }
 
-  if found is some(link) { game.accept(link) }
+  if found is some(link) {
+    ghosts.set_friend_from(link)
+    game.choose(link.choice())
+  }
+
   @linked_course = if @sent_text.is_empty() { none } else { chosen.course }
 }
 

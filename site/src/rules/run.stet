@@ -16,7 +16,7 @@ const stirring_speed = 30.0
 const turn_carry = 0.7
 
 // The button has come off the collar.
-const starting_point = Vector { x: rink.side / 2.0, y: 40.0 }
+pub const starting_point = Vector { x: rink.side / 2.0, y: 40.0 }
 
 pub type Run {
   pub readonly coat: Coat,

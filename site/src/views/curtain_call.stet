@@ -1,6 +1,7 @@
 // The card that comes up when a coat is mended. It isn't a dialog, which would hide the coat.
 import ../chosen
-import ../game { Rival }
+import ../game
+import ../ghosts { Rival }
 import ../links
 import ../rules/clock { stopwatch }
 
@@ -17,7 +18,7 @@ pub view CurtainCall() {
         is_earned={game.feats.made_par}
         label="Par of {chosen.course.par().with_noun("shove", "shoves")}"
       />
-      if game.tailor_ticks is some(to_beat) {
+      if ghosts.tailor_ticks is some(to_beat) {
         <Feat is_earned={game.feats.beat_tailor} label="Under the Tailor's {stopwatch(to_beat)}"/>
       }
     </ul>
@@ -25,7 +26,7 @@ pub view CurtainCall() {
       <p>{verdict(game.rival, ghost.final_ticks - @ticks)}</p>
     }
     <footer>
-      <button on.click={game.race_against(:last)}>"Race this run"</button>
+      <button on.click={game.restart_against(:last)}>"Race this run"</button>
       if links.can_challenge {
         <button on.click={links.copy_challenge()}>"Copy a challenge"</button>
       }

@@ -1,7 +1,8 @@
 // Whose ghost is being raced, and how it's getting on.
 import icons { Icon }
 import ../chosen
-import ../game { Rival }
+import ../game
+import ../ghosts { Rival }
 import ../links
 import ../picture/diamonds { Swatch }
 import ../rules/clock { stopwatch }
@@ -13,8 +14,12 @@ pub view Rivals() {
     <h3 id="rivals-title">"Race a ghost"</h3>
     <div class="choices" role="group" aria-labelledby="rivals-title">
       for rival in Rival.all {
-        if rival != :nobody and game.tape_of(rival) is none { continue }
-        <button class="small" aria-pressed={rival == game.rival} on.click={game.set_rival(rival)}>
+        if rival != :nobody and ghosts.tape_of(rival) is none { continue }
+        <button
+          class="small"
+          aria-pressed={rival == game.rival}
+          on.click={game.carry_on_against(rival)}
+        >
           {rival.label}
         </button>
       }

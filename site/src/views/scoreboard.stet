@@ -2,6 +2,7 @@
 import icons { Icon }
 import ../chosen
 import ../game
+import ../lesson
 import ../picture/diamonds { Swatch }
 import ../rules/clock { stopwatch }
 import ../saved
@@ -53,7 +54,7 @@ pub view Tools(on.help) {
     <button aria-pressed={game.shows_chalk} on.click={game.toggle_chalk()}>
       <Icon name={icons.pencil}/>"Chalk hint"
     </button>
-    <button aria-pressed={game.phase == :watching} on.click={game.toggle_watching()}>
+    <button aria-pressed={game.phase == :watching} on.click={lesson.toggle()}>
       <Icon name={icons.eye}/>"Show me"
     </button>
     <button on.click={saved.toggle_sound()}>

@@ -11,6 +11,7 @@ import ../rules/named { Named, default_name, name_for, shortened }
 import ../rules/rail { Refusal, most_hung }
 import ../rules/rink { Rink }
 import ../rules/sewn { Sewn }
+import ../sewing
 import ./wardrobe
 
 pub view Slipping(edit draft: Draft) {
@@ -79,7 +80,7 @@ pub view Hanging(sewn: Sewn?) {
       return
     }
 
-    game.leave_workshop()
+    sewing.leave_workshop()
 
     // Where the wardrobe is below the stage, choosing the coat scrolls back up.
     Window.scroll_into_view("coat-{Course.sewn(ready.sewn).key()}")

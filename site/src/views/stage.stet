@@ -1,5 +1,6 @@
 // The stage, where the coat is shown and dragged on.
 import ../controls { Stick }
+import ../frames
 import ../game
 import ../picture/scene { Scene }
 
@@ -20,8 +21,8 @@ pub view Stage() {
     <Scene
       run={game.race.run}
       ghost={game.race.ghost?.run}
-      thread={game.thread}
-      lead={game.lead}
+      thread={frames.thread}
+      lead={frames.lead}
       shows_chalk={game.shows_chalk}
     />
     if controls.stick is some(stick) and stick.has_moved { <Joystick stick={stick}/> }

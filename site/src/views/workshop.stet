@@ -2,13 +2,13 @@
 import icons { Icon }
 import widgets/dialog
 import ../chosen
-import ../game
 import ../picture/diamonds { Diamond }
 import ../rules/cloth { Color, Fabric }
 import ../rules/draft { Draft }
 import ../rules/rink { Rink }
 import ../rules/sewn { Cut }
 import ../rules/vector { Vector }
+import ../sewing
 import ./easel { Easel }
 import ./slip_and_hang { Hanging, HungCoats, Slipping }
 
@@ -22,7 +22,7 @@ pub view Workshop() {
     is_sure = @draft.pattern == @draft.opened_with
       or await agrees_to_lose_pattern("Leave the workshop?", "Leave it")
 
-    if is_sure { game.leave_workshop() }
+    if is_sure { sewing.leave_workshop() }
   }
 
   action resize(cut: Cut) {
