@@ -4,5 +4,6 @@
 @import "./styles/theater.css";
 @import "./styles/cards.css";
 @import "./styles/workshop.css";
+@import "./styles/screens.css";
 
 @palette { color: #f0b93c }

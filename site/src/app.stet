@@ -1,18 +1,18 @@
 // Running on Harlequin. This file lays the page out and listens to the keyboard.
-import browser
 import icons { Icon }
 import widgets/dialog
 import widgets/shortcuts { Command }
-import widgets/toasts
 import widgets/tooltips
 import ./chosen
 import ./controls
 import ./game
+import ./picture/frame
 import ./rules/draft { Draft }
 import ./saved
 import ./sewing
 import ./views/curtain_call { CurtainCall }
 import ./views/help { Help }
+import ./views/messages { Messages }
 import ./views/prompter { Prompter }
 import ./views/rivals { Rivals }
 import ./views/scoreboard { Goal, RunTools, Scoreboard, Tools }
@@ -39,21 +39,10 @@ const commands: List<Command<Shortcut>> = [
 var listener = shortcuts.Listener()
 var shows_help = false
 
-// Whether there's room for a phone's tallest pile of messages under its buttons (theater.css).
-var is_scrolled = false
-
-task follow_scrolling {
-  loop {
-    await Window.wait_for(["scroll"])
-    @is_scrolled = window.scroll_y > 190.0
-  }
-}
-
 view Page() {
   <main
     class="theater dark"
-    class.scrolled={@is_scrolled}
-    class.sewing={sewing.is_in_workshop}
+    style.--frame-height-at-full-width="{frame.height_percent}vw"
     on.keydown={press(event)}
     on.keyup={release(event)}
   >
@@ -82,7 +71,7 @@ view Page() {
     }
     if sewing.is_in_workshop { <Workshop/> }
     <dialog.ConfirmDialog/>
-    <toasts.ToastList/>
+    <Messages/>
     <tooltips.Tooltips/>
   </main>
 }

@@ -9,7 +9,7 @@ h3 { margin: 0; font-size: 1.05rem; color: var(--gilt); }
 .scoreboard dd { margin: 0; font-size: 1.35rem; font-weight: 600; line-height: 1.2; }
 .clock { margin: 0; font-size: 3rem; font-weight: 700; line-height: 1.1; font-variant-numeric: tabular-nums; }
 
-.wing.right > section + section { padding-top: 1.1rem; border-top: 1px solid var(--rule); }
+.wing.right > section + section:where(:not(.other-tools)) { padding-top: 1.1rem; border-top: 1px solid var(--rule); }
 
 .goal { display: grid; grid-template-columns: 6.5rem 1fr; gap: 0.8rem; align-items: center; }
 .goal p { margin: 0.2rem 0 0; font-size: 0.8rem; line-height: 1.35; color: var(--faint); }
@@ -19,7 +19,9 @@ button:where(:not(.primary, .danger, .plain, .pedal):enabled:hover) { background
 
 .tools { display: grid; grid-template-columns: repeat(2, minmax(0, 1fr)); gap: 0.5rem; }
 .tools button { padding-inline: 0.4rem; }
-.wing.right > .run-tools + .tools { padding: 0; border: 0; }
+
+/* The other tools follow the run's own as one block of buttons, with no line between. */
+.other-tools { margin-top: -0.6rem; }
 
 /* Quick taps on Undo, or a second finger, mustn't zoom the page. */
 .undo { grid-column: 1 / -1; touch-action: pan-y; }
@@ -109,27 +111,3 @@ dialog.help { width: 40rem; }
 .fabrics { display: grid; grid-template-columns: 1fr 1fr; gap: 1.25rem; }
 .fabrics svg { height: 3.5rem; }
 .fabrics p { margin: 0.3rem 0 0; font-size: 0.9rem; }
-
-/* A phone, held either way. */
-@media (max-width: 48rem) and (orientation: portrait), (max-height: 32rem) and (orientation: landscape) {
-  .scoreboard { grid-template-columns: 1fr auto; gap: 0; align-items: center; }
-  .scoreboard h2 { grid-column: 1 / -1; font-size: 1rem; }
-  .scoreboard dl { gap: 0.75rem; }
-  .clock { font-size: 2rem; }
-  .wing.right > .run-tools { grid-template-columns: repeat(3, 1fr); padding: 0; border: 0; }
-  .run-tools button { grid-column: auto; gap: 0.3rem; font-size: min(1rem, 4.4vw); }
-}
-
-@media (max-width: 48rem) and (orientation: portrait) {
-  .curtain-call { inset: auto 0.5rem 0; padding: 0.75rem 0.5rem; }
-  .curtain-call button { padding-inline: 0.6rem; }
-}
-
-@media (max-height: 32rem) and (orientation: landscape) {
-  .wing.right > .run-tools { gap: 0.3rem; }
-  .run-tools button { gap: 0.2rem; padding-inline: 0.2rem; font-size: 0.85rem; }
-  .clock { font-size: 1.75rem; }
-
-  /* The name is under the clock, so that however many lines it takes, it pushes nothing that's needed. */
-  .scoreboard h2 { order: 1; }
-}

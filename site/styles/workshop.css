@@ -45,15 +45,13 @@ dialog.workshop {
 .fitting strong { color: var(--gilt); }
 .fitting span { font-size: 0.9rem; }
 
-/* The diamonds have a drawing of their own, over the rink, so that a finger elsewhere can scroll. */
+/* The diamonds have a drawing of their own, over the rink, so that a finger elsewhere can scroll.
+   views/easel.stet sizes and places both, by the frame. */
 .mirror { container-type: size; display: grid; place-items: center; overflow: hidden; }
-.dummy { position: relative; width: min(100cqw, 100cqh * 688 / 940); }
+.dummy { position: relative; }
 .dummy > svg { display: block; width: 100%; max-width: none; overflow: visible; }
 .dummy > .easel {
   position: absolute;
-  top: calc(100% * 232 / 940);
-  left: calc(100% * 44 / 688);
-  width: calc(100% * 600 / 688);
   cursor: crosshair;
   touch-action: none;
   user-select: none;
@@ -89,22 +87,4 @@ dialog.workshop {
   .bolt svg { height: 2.4rem; }
 }
 
-/* On a tablet, the corner that messages have on the stage would be over Leave. */
-@media (min-width: 48rem) { .sewing .toasts { --toasts-inset: auto 0.75rem 0.75rem auto; } }
-
 @media (max-height: 28rem) { .fitting > p { display: none; } }
-
-@media (max-width: 48rem) and (orientation: portrait) {
-  dialog.workshop { display: block; overflow-y: auto; }
-  .bench { padding: 1rem; overflow: visible; }
-  .paints { display: grid; grid-template-columns: 1fr 1fr; gap: 0.6rem 0.75rem; padding-block: 0.6rem; }
-  .paints > section { padding: 0; border: 0; }
-  .paints header, .cuts { grid-column: 1 / -1; }
-  .cuts { grid-template-columns: auto repeat(3, minmax(0, 1fr)); align-items: center; gap: 0.2rem 0.3rem; }
-  .cuts h3 { grid-column: auto; margin-right: 0.5rem; }
-  .bolts { gap: 0.2rem 0; }
-  .bolt { font-size: 0.7rem; }
-  .start { width: 15rem; }
-  .fitting { grid-template-rows: min(137vw, 85svh) auto; border: 0; }
-  .fitting > p { padding-inline: 1rem; }
-}

@@ -5,10 +5,10 @@ import ../rules/run { Run }
 import ../rules/thread { Thread }
 import ./button { Button, LooseThread, Sparks }
 import ./diamonds { Diamonds, Dyes, Quilting }
+import ./frame
 import ./harlequin { Mood }
 import ./strips { SlidingStrip, StripMark }
 
-// The view box holds only the coat and the head. The arms show if the window has room for them.
 pub view Scene(run: Run, ghost: Run?, thread: Thread, lead: F64, shows_chalk: Bool) {
   // These change far less often than the run does, and only a change redraws what uses them.
   live coat = run.coat
@@ -23,7 +23,7 @@ pub view Scene(run: Run, ghost: Run?, thread: Thread, lead: F64, shows_chalk: Bo
   <svg
     class="scene"
     class.mended={run.is_finished()}
-    viewBox="-44 -232 688 940"
+    viewBox={frame.view_box}
     role="img"
     aria-label="The Harlequin's coat"
   >

@@ -1,6 +1,7 @@
 // The Harlequin wearing a pattern that can be painted, by a pointer or by the keyboard.
 import widgets/list_keys
 import ../picture/diamonds { Diamond, Quilting }
+import ../picture/frame
 import ../picture/harlequin
 import ../picture/scene { commonest }
 import ../picture/shapes
@@ -66,14 +67,17 @@ pub view Easel(pattern: Pattern, is_cheering: Bool, on.paint: Size) {
     event.prevent_default()
   }
 
-  <div class="dummy">
-    <svg viewBox="-44 -232 688 940" aria-hidden="true">
+  <div class="dummy" style.width="min(100cqw, 100cqh * {frame.width} / {frame.height})">
+    <svg viewBox={frame.view_box} aria-hidden="true">
       <harlequin.Body id="easel-motley" silk={@silk} velvet={@velvet} is_cheering={is_cheering}/>
       <Quilting id="easel-quilting" rink={@rink}/>
       <harlequin.Head silk={@silk} velvet={@velvet} mood={:delighted} watching={@cursor_at}/>
     </svg>
     <svg
       class="easel"
+      style.top="calc(100% * {frame.top} / {frame.height})"
+      style.left="calc(100% * {frame.left} / {frame.width})"
+      style.width="calc(100% * {side} / {frame.width})"
       viewBox="0 0 {side} {side}"
       role="group"
       aria-label="Diamonds to paint"

@@ -50,7 +50,7 @@ pub view RunTools() {
 }
 
 pub view Tools(on.help) {
-  <section class="tools" aria-label="Tools">
+  <section class="tools other-tools" aria-label="Tools">
     <button aria-pressed={game.shows_chalk} on.click={game.toggle_chalk()}>
       <Icon name={icons.pencil}/>"Chalk hint"
     </button>
