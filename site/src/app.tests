@@ -1,5 +1,8 @@
 import test_tabs { BrowserTab, css, open_blank_tab, open_tab, role, wait }
-import ./helpers { button_place, clock, coat_letters, dig_in, figures, hold, run_up, slipped }
+import ./helpers {
+  button_place, clock, coat_letters, dig_in, figures, hold, open_on_touch_screen, run_up,
+  shove_wrongly, slipped, title,
+}
 
 with test_tabs
 
@@ -18,8 +21,7 @@ test "the clock waits for the first move, and stops when the coat is mended" {
 
 test "a wrong shove is counted, and so are the diamonds that it puts astray" {
   tab = open_tab("/")
-  hold(tab, ["down", "left"], 700ms)
-  dig_in(tab)
+  shove_wrongly(tab)
   expect figures(tab) == ["6", "1", "1"]
 }
 
@@ -72,7 +74,7 @@ test "a brake that's held through the finish doesn't press anything, or start th
   tab.key_repeat("space")
   tab.key_up("space")
   tab.click("Next coat")
-  expect tab.texts(css(".scoreboard h2")) == ["Arlecchino"] and clock(tab) == 0.0
+  expect title(tab) == "Arlecchino" and clock(tab) == 0.0
 }
 
 test "the pedal digs in" {
@@ -189,10 +191,7 @@ test "on a phone, Undo, Restart and Pause are in view with the stage, even after
   (width, height) = each((390, 800), (390, 664), (320, 568))
   buttons = ["Undo", "Restart", "Pause"].map(label => role(:button, label))
   targets = buttons + [css(".clock"), css("#stage")]
-  tab = open_blank_tab()
-  tab.add_touch_screen()
-  tab.visit("/")
-  tab.resize(width, height)
+  tab = open_on_touch_screen("/", width, height)
   expect_in_view(tab, targets, height)
   tab.click(css("#coat-finale"))
   wait(1s)

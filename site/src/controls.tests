@@ -1,6 +1,7 @@
-import test_tabs { BrowserTab, css, open_blank_tab, open_tab, wait }
+import test_tabs { BrowserTab, css, open_tab, wait }
 import ./helpers {
-  button_place, coat_letters, dig_in, figures, hold, mended, play, points, run_up, slipped,
+  button_place, coat_letters, dig_in, figures, hold, mended, open_on_touch_screen, play, points,
+  run_up, slipped,
 }
 
 with test_tabs
@@ -87,9 +88,7 @@ test "a drag steers, and a click digs in" {
 }
 
 test "a second finger digs in while the first steers" {
-  tab = open_blank_tab()
-  tab.add_touch_screen()
-  tab.visit("/")
+  tab = open_on_touch_screen("/", 1280, 800)
   tab.finger_down(stage, 100.0, 100.0)
   tab.finger_move(stage, 130.0, 140.0)
   wait(700ms)
@@ -100,9 +99,7 @@ test "a second finger digs in while the first steers" {
 }
 
 test "a touch that's interrupted stops steering, and isn't taken for a tap" {
-  tab = open_blank_tab()
-  tab.add_touch_screen()
-  tab.visit("/")
+  tab = open_on_touch_screen("/", 1280, 800)
   tab.finger_down(stage, 100.0, 100.0)
   tab.finger_move(stage, 130.0, 140.0)
   wait(700ms)

@@ -1,5 +1,7 @@
 import test_tabs { BrowserTab, css, open_tab, wait }
-import ./helpers { clock, coat_letters, dig_in, figures, hold, mend_after, mended, run_up, slipped }
+import ./helpers {
+  clock, coat_letters, dig_in, figures, mend_after, mended, run_up, shove_wrongly, slipped,
+}
 
 with test_tabs
 
@@ -16,8 +18,7 @@ test "the chalk outlines the slipped strip of the first coat" {
 
 test "after a wrong shove, the chalk points back along that strip" {
   tab = open_tab("/")
-  hold(tab, ["down", "left"], 700ms)
-  dig_in(tab)
+  shove_wrongly(tab)
   expect chalked_way(tab) == "up_right"
 }
 

@@ -1,6 +1,6 @@
 // Ways to play the page and to read it back, for the page tests.
 import json
-import test_tabs { BrowserTab, css, open_blank_tab, wait }
+import test_tabs { BrowserTab, css, open_blank_tab, open_tab, wait }
 import ./rules/cloth { Color }
 import ./rules/link { Link }
 import ./rules/named { Name, Named }
@@ -29,6 +29,11 @@ pub fn address_of(sewn: Sewn, name: Name) -> Text { "/#{Link.coat(Named { sewn, 
 // The link that's been copied, as an address on this site.
 pub fn copied_address(tab: BrowserTab) -> Text {
   "/#{(tab.copied() else "").cut('#').1 else panic("a link was copied")}"
+}
+
+// Opens the link that this tab has copied, in a browser that has nothing saved.
+pub fn open_as_friend(tab: BrowserTab) -> BrowserTab {
+  open_tab(copied_address(tab), browser: "friend")
 }
 
 pub fn storage_key_of(sewn: Sewn) -> Text { "harlequin.coat.sewn{sewn.text()}" }
@@ -70,21 +75,39 @@ pub fn hanger_of(sewn: Sewn) -> Text { css("#coat-sewn{sewn.text()}") }
 
 pub fn confirm_take_down(tab: BrowserTab) { tab.click(css(".confirm button", text: "Take down")) }
 
-pub fn title(tab: BrowserTab) -> Text { tab.texts(css(".scoreboard h2"))[0] }
+pub fn title(tab: BrowserTab) -> Text {
+  [only] = tab.texts(css(".scoreboard h2")) else panic("the scoreboard has one title")
+  only
+}
 
 pub fn rivals(tab: BrowserTab) -> List<Text> { tab.texts(css(".choices button")) }
 
-pub fn coat_letters(tab: BrowserTab) -> Text { letters_of(tab, "#stage .diamonds > .diamond", "") }
+// The ghost's time, and how its coat is getting on.
+pub fn ghost_progress(tab: BrowserTab) -> List<Text> { tab.texts(css(".ghost-progress p > *")) }
 
-pub fn easel_letters(tab: BrowserTab) -> Text { letters_of(tab, ".easel > [role=button]", " > g") }
+pub fn coat_letters(tab: BrowserTab) -> Text { letters_of(tab, "#stage .diamonds > .diamond") }
 
-pub fn start_letters(tab: BrowserTab) -> Text { letters_of(tab, ".start .diamonds > .diamond", "") }
+pub fn easel_letters(tab: BrowserTab) -> Text {
+  letters_of(tab, ".easel > [role=button]", inner: " > g")
+}
+
+pub fn start_letters(tab: BrowserTab) -> Text { letters_of(tab, ".start .diamonds > .diamond") }
+
+// The small picture that has this label.
+pub fn swatch_letters(tab: BrowserTab, label: Str) -> Text {
+  letters_of(tab, `.swatch[aria-label="` + label + `"] > path`, attribute: "class")
+}
 
 // The colors of some diamonds as their letters, in reading order.
-fn letters_of(tab: BrowserTab, places: Str, inner: Str) -> Text {
+fn letters_of(
+  tab: BrowserTab,
+  places: Str,
+  inner: Str = "",
+  attribute: Str = "data-color",
+) -> Text {
   var letters = ""
   for place in 1..=tab.count(css(places)) {
-    name = tab.attribute(css("{places}:nth-child({place}){inner}"), "data-color") else ""
+    name = tab.attribute(css("{places}:nth-child({place}){inner}"), attribute) else ""
     color = Color.from_name(name) else panic("a diamond has a color")
     letters.add("{Char(color.letter)}")
   }
@@ -118,6 +141,14 @@ pub fn run_up(tab: BrowserTab) { hold(tab, ["down", "right"], 700ms) }
 pub fn dig_in(tab: BrowserTab) {
   tab.press("space")
   wait(500ms)
+}
+
+// This runs up the strip that crosses the slipped one, and shoving that leaves 6 astray.
+pub fn run_up_wrongly(tab: BrowserTab) { hold(tab, ["down", "left"], 700ms) }
+
+pub fn shove_wrongly(tab: BrowserTab) {
+  run_up_wrongly(tab)
+  dig_in(tab)
 }
 
 // The stopwatch, in seconds.

@@ -1,7 +1,9 @@
 // What a player needs during a run stays in view, and no message covers it.
 import random
 import test_tabs { BoundingBox, BrowserTab, css, role, wait }
-import ./helpers { clock, figures, hold, mend_after, notices, open_on_touch_screen, title }
+import ./helpers {
+  clock, figures, hold, mend_after, notices, open_on_touch_screen, run_up_wrongly, title,
+}
 import ./rules/challenge { Challenge }
 import ./rules/link { Link }
 import ./rules/named { Name, name_for }
@@ -44,7 +46,7 @@ test "on a phone that's held sideways, Undo, Pause and Restart are tapped withou
   (width, height) = each((667, 375), (800, 390), (844, 390))
   tab = open_on_touch_screen("/", width, height)
   expect_run_in_view(tab, width, height)
-  hold(tab, ["left", "down"], 700ms)
+  run_up_wrongly(tab)
   tab.tap("Dig in")
   wait(500ms)
   expect figures(tab) == ["6", "1", "1"]
@@ -133,7 +135,7 @@ test "the warning of a failed save leaves the next run's buttons clear" {
   tab.set_storage_full(true)
   mend_after(tab, 0s)
   tab.press("r")
-  hold(tab, ["left", "down"], 700ms)
+  run_up_wrongly(tab)
   expect_buttons_clear(tab)
   tab.tap("Dig in")
   wait(500ms)

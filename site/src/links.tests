@@ -1,7 +1,7 @@
 import test_tabs { BrowserTab, css, open_tab, wait }
 import ./helpers {
-  address_of, copied_address, rivals, title, button_place, clock, coat_letters, figures, hold,
-  mend_after, notices, open_with_records, play, slipped,
+  address_of, button_place, clock, coat_letters, copied_address, figures, ghost_progress, hold,
+  mend_after, notices, open_as_friend, open_with_records, play, rivals, slipped, title,
 }
 import ./rules/course { Course }
 import ./rules/first_version { old_links }
@@ -16,10 +16,9 @@ test "a friend who opens the copied link races the run" {
   mend_after(tab, 1s)
   time = clock(tab)
   tab.click("Copy a challenge")
-  (site, run) = (tab.copied() else "").cut('#')
-  expect site.starts_with("http")
+  expect (tab.copied() else "").starts_with("http")
 
-  friend = open_tab("/#{run else ""}", browser: "friend")
+  friend = open_as_friend(tab)
   expect friend.texts(css(".choices [aria-pressed=true]")) == ["Your friend"]
   expect friend.is_visible("{time.to_fixed(2)} to beat")
   expect friend.texts(css("#coat-understudy small")) == ["1 slip"]
@@ -41,9 +40,9 @@ test "a reload goes back to a link's coat, but only until another is chosen" {
   tab.reload()
   expect tab.is_visible("3.11 to beat")
   tab.click(css("#coat-pierrot"))
-  expect tab.address() == "/?from=chat" and tab.texts(css(".scoreboard h2")) == ["Pierrot"]
+  expect tab.address() == "/?from=chat" and title(tab) == "Pierrot"
   tab.reload()
-  expect tab.texts(css(".scoreboard h2")) == ["Understudy"] and tab.count(css("#ghost")) == 0
+  expect title(tab) == "Understudy" and tab.count(css("#ghost")) == 0
 }
 
 test "a link that's been left can be opened again, and a second link takes the first's place" {
@@ -75,7 +74,7 @@ test "a link can lead to the coat of another day" {
   course = Course.daily(20_000)
   tape = tailors_tape(course.slipped_coat()) else panic("the Tailor mends every coat")
   tab = open_tab("/#ghost={Challenge { course, tape }.text()}")
-  expect tab.texts(css(".scoreboard h2")) == ["Daily coat 20000"] and tab.is_visible("Your friend")
+  expect title(tab) == "Daily coat 20000" and tab.is_visible("Your friend")
 }
 
 // The rules' own tests run as native code, and this runs the same links through the page's.
@@ -108,7 +107,7 @@ test "an old link whose first shove came from a bounce plays as it did" {
   tab = open_tab("/#ghost={text}")
   tab.set_frame_rate(10)
   hold(tab, ["up"], 8s)
-  expect tab.texts(css(".ghost-progress p > *")) == ["7.35 to beat", "Its coat is mended"]
+  expect ghost_progress(tab) == ["7.35 to beat", "Its coat is mended"]
 }
 
 test "a run that glided on from a bounce is sent with its time, and its ghost glides on too" {
@@ -120,20 +119,15 @@ test "a run that glided on from a bounce is sent with its time, and its ghost gl
   tab.click("Copy a challenge")
 
   // The first shove that the player made began at 3.42.
-  friend = open_as_friend(tab.copied())
+  friend = open_as_friend(tab)
   friend.set_frame_rate(10)
   hold(friend, ["up"], 3300ms)
-  expect friend.texts(css(".ghost-progress p > *")) == ["6.65 to beat", "8 astray on its coat"]
+  expect ghost_progress(friend) == ["6.65 to beat", "8 astray on its coat"]
   wait(4s)
   expect friend.is_visible("Its coat is mended")
 }
 
 const copied_notice = "Link copied. Whoever opens it races your ghost."
-
-fn open_as_friend(link: Text?) -> BrowserTab {
-  (_, run) = (link else panic("a link was copied")).cut('#')
-  open_tab("/#{run else ""}", browser: "friend")
-}
 
 test "a best is copied later as the same link that its card gave" {
   set_time_limit(120s)
@@ -154,7 +148,7 @@ test "a best is copied later as the same link that its card gave" {
   tab.click(css("#coat-understudy"))
   tab.click("Copy my best")
   expect tab.copied() == from_card and notices(tab) == [copied_notice]
-  expect open_as_friend(tab.copied()).is_visible("0.72 to beat")
+  expect open_as_friend(tab).is_visible("0.72 to beat")
   tab.click(css("#coat-columbine"))
   expect not tab.is_visible("Copy my best")
 }
@@ -171,7 +165,7 @@ test "a best of just half an hour can be sent" {
   set_time_limit(120s)
   tab = open_with_best("q179899c70Q1q30")
   tab.click("Copy my best")
-  expect open_as_friend(tab.copied()).is_visible("30:00.00 to beat")
+  expect open_as_friend(tab).is_visible("30:00.00 to beat")
 }
 
 test "a best that a friend's page would refuse isn't copied, and the page says why" {

@@ -1,9 +1,9 @@
 import json
 import random
-import test_tabs { BrowserTab, css, open_blank_tab, open_tab, wait }
+import test_tabs { BrowserTab, css, open_tab, wait }
 import ./helpers {
-  clock, coat_letters, copied_address, dig_in, hold, mend_after, notices, open_with_records, play,
-  run_up, slipped,
+  clock, coat_letters, copied_address, dig_in, ghost_progress, hold, mend_after, notices,
+  open_with_records, play, run_up, run_up_wrongly, slipped, title,
 }
 import ./rules/designs { Design }
 import ./rules/records { Feats }
@@ -25,7 +25,7 @@ test "a best run outlasts a reload, and is the ghost when its coat is next chose
   expect earned(tab) == ["★ Mended", "★ Par of 1 shove", "★ Under the Tailor's 2.62"]
   tab.reload()
   expect first_hanger(tab) == "★★★ {time}"
-  expect tab.texts(css(".scoreboard h2")) == ["Arlecchino"]
+  expect title(tab) == "Arlecchino"
   tab.click(css("#coat-understudy"))
   expect tab.texts(css(".choices [aria-pressed=true]")) == ["Your best"]
   expect tab.is_visible("{time} to beat")
@@ -81,7 +81,7 @@ test "hints and pauses cost no time and no star" {
 
 test "spare shoves cost the star for par" {
   tab = open_tab("/")
-  hold(tab, ["down", "left"], 700ms)
+  run_up_wrongly(tab)
   hold(tab, ["up", "right"], 400ms)
   dig_in(tab)
   hold(tab, ["down", "right"], 450ms)
@@ -118,9 +118,7 @@ test "a run that's abandoned isn't saved" {
 }
 
 test "the game goes on when its storage is damaged or full" {
-  tab = open_blank_tab()
-  tab.store(:local, "harlequin.records", "[oops")
-  tab.visit("/")
+  tab = open_with_records("[oops")
   tab.set_storage_full(true)
   expect coat_letters(tab) == slipped
   mend_after(tab, 0s)
@@ -144,22 +142,18 @@ test "once the wardrobe is mended, the page opens on the coat of the day" {
     all.enter(:wardrobe(design), Record { ticks: 6_205, tape: "q6205", feats }, first_day, [])
   }
 
-  tab = open_blank_tab()
-  tab.store(:local, "harlequin.records", json.encode(all))
-  tab.visit("/")
-  expect tab.texts(css(".scoreboard h2")) == ["Coat of the day"]
+  tab = open_with_records(json.encode(all))
+  expect title(tab) == "Coat of the day"
   expect first_hanger(tab) == "★☆☆ 1:02.05"
 }
 
 test "a best run that the first version saved still shows, and its ghost mends the coat" {
-  tab = open_blank_tab()
   record = `{"ticks":72,"tape":"e40c1m31","feats":{"made_par":true,"beat_tailor":false}}`
-  tab.store(:local, "harlequin.records", `{"by_course":{"understudy":` + record + `}}`)
-  tab.visit("/")
+  tab = open_with_records(`{"by_course":{"understudy":` + record + `}}`)
   expect first_hanger(tab) == "★★☆ 0.72"
   tab.click(css("#coat-understudy"))
   hold(tab, ["up"], 1s)
-  expect tab.texts(css(".ghost-progress p > *")) == ["0.72 to beat", "Its coat is mended"]
+  expect ghost_progress(tab) == ["0.72 to beat", "Its coat is mended"]
 }
 
 test "finishing a run drops a daily coat's record after 30 days, and no sooner" {
@@ -170,9 +164,7 @@ test "finishing a run drops a daily coat's record after 30 days, and no sooner" 
     before.enter(:daily(day), Record { ticks: 900, tape: "q900", feats }, day, [])
   }
 
-  tab = open_blank_tab()
-  tab.store(:local, "harlequin.records", json.encode(before))
-  tab.visit("/")
+  tab = open_with_records(json.encode(before))
   expect tab.texts(css("#coat-day20878 small")) == ["★★☆ 9.00"]
   mend_after(tab, 0s)
   after = json.decode<Records>(tab.stored(:local, "harlequin.records") else "")
@@ -196,7 +188,7 @@ test "a best on an old daily coat from a link outlasts a run on another coat" {
   expect first_hanger(tab).starts_with("★")
   tab.reload()
   tab.visit("/#ghost=day20879-{tape}")
-  expect tab.texts(css(".scoreboard h2")) == ["Daily coat 20879"] and tab.is_visible("Your best")
+  expect title(tab) == "Daily coat 20879" and tab.is_visible("Your best")
 }
 
 test "two tabs that run at the same time both keep the faster run" {
@@ -219,7 +211,7 @@ test "a record that can't be read costs only itself, and the page says so until 
   good = `{"ticks":72,"tape":"e40c1m31","feats":{"made_par":true,"beat_tailor":true}}`
   stored = `{"by_course":{"understudy":` + good + `,"arlecchino":{"ticks":"x"}}}`
   tab = open_with_records(stored)
-  expect tab.texts(css(".scoreboard h2")) == ["Arlecchino"] and notices(tab) == [notice]
+  expect title(tab) == "Arlecchino" and notices(tab) == [notice]
   expect first_hanger(tab) == "★★★ 0.72" and tab.texts(css("#coat-arlecchino small")) == ["2 slips"]
   tab.reload()
   expect notices(tab) == [notice]
@@ -235,7 +227,7 @@ test "a record that can't be read costs only itself, and the page says so until 
 test "if none of the records can be read, the game says so and starts afresh" {
   set_time_limit(120s)
   tab = open_with_records("[oops")
-  expect tab.texts(css(".scoreboard h2")) == ["Understudy"] and notices(tab) == [notice]
+  expect title(tab) == "Understudy" and notices(tab) == [notice]
   expect tab.count(css(".stars")) == 0
   mend_in(tab, 401)
   tab.reload()

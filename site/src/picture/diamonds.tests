@@ -1,19 +1,7 @@
-import test_tabs { BrowserTab, css, open_tab, wait }
-import ../helpers { hold, mended, slipped }
+import test_tabs { css, open_tab }
+import ../helpers { hold, mended, slipped, swatch_letters }
 
 with test_tabs
-
-// The colors of the diamonds in the small picture that has this label, in reading order.
-fn swatch_letters(tab: BrowserTab, label: Str) -> Text {
-  diamonds = `.swatch[aria-label="` + label + `"] > path`
-  var letters = ""
-  for place in 1..=tab.count(css(diamonds)) {
-    name = tab.attribute(css("{diamonds}:nth-child({place})"), "class") else ""
-    letters.add("{Char((Color.from_name(name) else panic("a diamond has a color")).letter)}")
-  }
-
-  letters
-}
 
 test "a patch shows the color that belongs there, on just the diamonds that are astray" {
   tab = open_tab("/")

@@ -1,5 +1,5 @@
 import test_tabs { BrowserTab, becomes_true, css, open_tab, wait }
-import ../helpers { coat_letters, dig_in, hold, play, points }
+import ../helpers { coat_letters, dig_in, play, points, run_up_wrongly }
 import ../rules/course { Course }
 import ../rules/designs { Design }
 import ../rules/shift { Spot, Way }
@@ -65,7 +65,7 @@ test "the strip that lights up is the one that a brake then moves, and not the c
   coat = Course.wardrobe(:understudy).slipped_coat()
   shift = Shift.through(Spot { column: 3, row: 0 }, :down_left)
   tab = open_tab("/")
-  hold(tab, ["down", "left"], 700ms)
+  run_up_wrongly(tab)
   expect_marked(tab, ".aim", coat.worn, shift)
   expect_marked(tab, ".chalk", coat.worn, coat.way_home[0])
   dig_in(tab)

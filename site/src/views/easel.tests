@@ -1,5 +1,5 @@
-import test_tabs { BrowserTab, css, open_blank_tab, open_tab }
-import ../helpers { easel_letters, mended }
+import test_tabs { BrowserTab, css, open_tab }
+import ../helpers { easel_letters, mended, open_on_touch_screen }
 
 with test_tabs
 
@@ -41,10 +41,7 @@ test "a quick drag paints every diamond that it crosses, and ends when it's let 
 
 test "on a phone a tap paints, and two fingers each paint their own line without scrolling" {
   set_time_limit(120s)
-  tab = open_blank_tab()
-  tab.add_touch_screen()
-  tab.visit("/")
-  tab.resize(390, 800)
+  tab = open_on_touch_screen("/", 390, 800)
   tab.tap("Sew a coat")
   tab.tap("midnight")
   tab.tap("Row 1, diamond 2: gold")

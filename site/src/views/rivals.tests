@@ -1,11 +1,9 @@
-import test_tabs { BrowserTab, css, open_tab, wait }
+import test_tabs { css, open_tab, wait }
 import ../helpers {
-  button_place, clock, coat_letters, dig_in, hold, mend_after, play, run_up, slipped,
+  button_place, clock, coat_letters, ghost_progress, hold, mend_after, play, slipped,
 }
 
 with test_tabs
-
-fn progress(tab: BrowserTab) -> List<Text> { tab.texts(css(".ghost-progress p > *")) }
 
 test "a finished run is raced as a ghost, which ends where and when it did" {
   set_time_limit(120s)
@@ -15,12 +13,13 @@ test "a finished run is raced as a ghost, which ends where and when it did" {
   (time, end) = (clock(tab).to_fixed(2), button_place(tab))
   tab.click("Race this run")
   wait(5s)
-  expect progress(tab) == ["{time} to beat", "4 astray on its coat"] and tab.is_visible("Last run")
+  expect ghost_progress(tab) == ["{time} to beat", "4 astray on its coat"]
+    and tab.is_visible("Last run")
 
   hold(tab, ["left"], 1900ms)
-  expect progress(tab)[1] == "4 astray on its coat"
+  expect ghost_progress(tab)[1] == "4 astray on its coat"
   wait(200ms)
-  expect progress(tab)[1] == "Its coat is mended" and coat_letters(tab) == slipped
+  expect ghost_progress(tab)[1] == "Its coat is mended" and coat_letters(tab) == slipped
   expect tab.attribute(css("#ghost"), "transform") == end
 }
 
@@ -42,7 +41,7 @@ test "the Tailor can be called in halfway, and sent away again" {
   tab = open_tab("/")
   hold(tab, ["left"], 3s)
   tab.click("The Tailor")
-  expect progress(tab) == ["2.62 to beat", "Its coat is mended"] and clock(tab) > 2.9
+  expect ghost_progress(tab) == ["2.62 to beat", "Its coat is mended"] and clock(tab) > 2.9
   tab.click("Nobody")
   expect tab.count(css("#ghost")) == 0
 }
@@ -58,7 +57,7 @@ test "P does nothing before the first move, and a run stays paused when its riva
   tab.click("The Tailor")
   wait(2s)
   expect tab.is_visible("Paused") and clock(tab) == 1.0
-  expect progress(tab) == ["2.62 to beat", "4 astray on its coat"]
+  expect ghost_progress(tab) == ["2.62 to beat", "4 astray on its coat"]
 }
 
 test "a run on one coat doesn't haunt another" {
@@ -85,11 +84,11 @@ test "each rival is its own run, and the best isn't a slower one that came later
     ("Your best", fast),
   ] {
     tab.click(rival)
-    expect progress(tab) == ["{time} to beat", "4 astray on its coat"]
+    expect ghost_progress(tab) == ["{time} to beat", "4 astray on its coat"]
   }
 
   hold(tab, ["left"], 1500ms)
-  expect progress(tab)[1] == "Its coat is mended"
+  expect ghost_progress(tab)[1] == "Its coat is mended"
   expect tab.attribute(css("#ghost"), "transform") == fast_end
 }
 

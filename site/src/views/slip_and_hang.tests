@@ -1,8 +1,8 @@
-import test_tabs { BrowserTab, becomes_true, css, open_blank_tab, open_tab, role, wait }
+import test_tabs { BrowserTab, becomes_true, css, open_tab, role, wait }
 import ../helpers {
   address_of, button_place, clock, coat_letters, confirm_take_down, copied_address, easel_letters,
-  figures, hanger_of, hold, mended, notices, numbered_hangers, open_with_coats, play, rivals,
-  sewn_hangers, slipped, start_letters, store_coat, title,
+  figures, hanger_of, hold, mended, notices, numbered_hangers, open_as_friend, open_on_touch_screen,
+  open_with_coats, play, rivals, sewn_hangers, slipped, start_letters, store_coat, title,
 }
 import ../rules/sewn { twin, twin_tape }
 
@@ -130,7 +130,7 @@ test "typing a name leaves the run alone, and the name shows just as it was type
   tab.click("Hang it")
   expect sewn_hangers(tab) == ["{name} 1 slip"]
   tab.click("Copy this coat")
-  expect title(open_tab(copied_address(tab), browser: "friend")) == name
+  expect title(open_as_friend(tab)) == name
 }
 
 test "a name stops at 24 characters, however many bytes they take" {
@@ -234,7 +234,7 @@ test "a draft that the browser won't save stays open, and can be copied or hung 
   tab.click("Hang it")
   expect alerts(tab) == ["This browser wouldn't save the coat. Copy its link to keep it."]
   tab.click("Copy its link")
-  expect coat_letters(open_tab(copied_address(tab), browser: "friend")) == start
+  expect coat_letters(open_as_friend(tab)) == start
   tab.set_storage_full(false)
   tab.click("Hang it")
   expect sewn_hangers(tab) == ["My coat 1 slip"] and coat_letters(tab) == start
@@ -257,10 +257,7 @@ test "a refusal comes into view, even if Hang it was at the foot of the screen" 
 test "the workshop fits any screen, and hanging a coat brings the stage into view" {
   set_time_limit(120s)
   (width, height) = each((320, 568), (390, 800), (667, 375), (820, 1180), (1280, 640))
-  tab = open_blank_tab()
-  tab.add_touch_screen()
-  tab.visit("/")
-  tab.resize(width, height)
+  tab = open_on_touch_screen("/", width, height)
   tab.click("Sew a coat")
   tab.click("Slip it")
   tab.type("Name", "W".repeat(24))

@@ -1,7 +1,7 @@
 import test_tabs { BrowserTab, css, open_tab, wait }
 import ../helpers {
-  address_of, button_place, clock, coat_letters, dig_in, easel_letters, figures, hold, mended,
-  slipped, start_letters,
+  address_of, button_place, clock, coat_letters, easel_letters, figures, hold, mended,
+  shove_wrongly, slipped, start_letters,
 }
 import ../rules/cloth { Color }
 import ../rules/sewn { Cut, random_sewn }
@@ -42,8 +42,7 @@ fn is_asking(tab: BrowserTab) -> Bool { tab.is_visible("Leave the workshop?") }
 test "a name undoes no shove and is left without a question, but a painted diamond is asked about" {
   set_time_limit(120s)
   tab = open_tab("/")
-  hold(tab, ["left", "down"], 700ms)
-  dig_in(tab)
+  shove_wrongly(tab)
   tab.click("Sew a coat")
   tab.press("u")
   tab.type("Name", "Undo us")
@@ -68,7 +67,7 @@ test "a name undoes no shove and is left without a question, but a painted diamo
   expect tab.count(css("dialog")) == 0 and figures(tab) == ["6", "1", "1"]
 }
 
-// Resizing moves this to Chromium, where an Escape that follows others can reach both dialogs.
+// In Chromium, an Escape that follows others can reach both dialogs.
 test "no number of stray Escapes loses a painted pattern, and nor does an Enter after one" {
   set_time_limit(120s)
   tab = open_tab("/")
@@ -118,11 +117,9 @@ fn open_on_finale() -> BrowserTab {
   tab
 }
 
-// Resizing the window moves this to Chromium, as above.
 test "another size asks before it wipes a painted pattern, and saying no keeps the whole draft" {
   set_time_limit(120s)
   tab = open_on_finale()
-  tab.resize(1280, 800)
   tab.click(css("[aria-label^='Row 9, diamond 2:']"))
   tab.type("Name", "Mine")
   tab.click("Slip it")

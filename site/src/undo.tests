@@ -1,17 +1,14 @@
+// Undo, by its key and by its button.
 import sim { always }
-import test_tabs { BrowserTab, becomes_true, css, open_blank_tab, open_tab, wait }
-import ../helpers {
-  address_of, button_place, clock, coat_letters, copied_address, dig_in, figures, hold, mended,
-  play, points, run_up, slipped,
+import test_tabs { BrowserTab, becomes_true, css, open_tab, wait }
+import ./helpers {
+  address_of, button_place, clock, coat_letters, copied_address, dig_in, figures, ghost_progress,
+  hold, mended, open_as_friend, open_on_touch_screen, play, points, run_up, run_up_wrongly,
+  shove_wrongly, slipped,
 }
-import ../rules/sewn { twin }
+import ./rules/sewn { twin }
 
 with test_tabs
-
-fn shove_wrongly(tab: BrowserTab) {
-  hold(tab, ["left", "down"], 700ms)
-  dig_in(tab)
-}
 
 fn chalk(tab: BrowserTab) -> (Text?, Text?) {
   (tab.attribute(css(".chalk .edge"), "d"), tab.attribute(css(".chalk"), "data-way"))
@@ -101,7 +98,7 @@ test "a paused run is undone at once, and stays paused" {
 test "U does nothing while a strip slides, even if that's paused, and isn't saved up" {
   set_time_limit(120s)
   tab = open_tab("/")
-  hold(tab, ["left", "down"], 700ms)
+  run_up_wrongly(tab)
   tab.press("space")
   wait(100ms)
   for key in each("u", "p u p").words() { tab.press(key) }
@@ -177,10 +174,10 @@ test "a run with an undo is saved and sent, and its ghost takes the shove back t
   tab.click("Copy my best")
   expect copied_address(tab) == link
 
-  friend = open_tab(link, browser: "friend")
+  friend = open_as_friend(tab)
   friend.set_frame_rate(100)
   hold(friend, ["up"], 1060ms)
-  expect friend.texts(css(".ghost-progress p > *")) == ["3.63 to beat", "6 astray on its coat"]
+  expect ghost_progress(friend) == ["3.63 to beat", "6 astray on its coat"]
   wait(100ms)
   expect friend.is_visible("4 astray on its coat")
   wait(3s)
@@ -198,10 +195,7 @@ const stage = css("#stage")
 
 // A phone on which Arlecchino has had three shoves, so that a press which counts twice would show.
 fn phone_after_long_skid() -> BrowserTab {
-  tab = open_blank_tab()
-  tab.add_touch_screen()
-  tab.visit("/")
-  tab.resize(390, 800)
+  tab = open_on_touch_screen("/", 390, 800)
   tab.click(css("#coat-arlecchino"))
   wait(1s)
   hold(tab, ["left", "down"], 1s)
