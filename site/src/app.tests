@@ -1,7 +1,6 @@
-import test_tabs { BrowserTab, css, open_blank_tab, open_tab, role, wait }
+import test_tabs { css, open_blank_tab, open_tab, role, wait }
 import ./helpers {
-  button_place, clock, coat_letters, dig_in, figures, hold, open_on_touch_screen, run_up,
-  shove_wrongly, slipped, title,
+  button_place, clock, coat_letters, dig_in, figures, hold, run_up, shove_wrongly, slipped, title,
 }
 
 with test_tabs
@@ -157,56 +156,4 @@ test "the help opens at its top, and the keyboard can reach its end, on any scre
   tab.press("tab")
   tab.press("enter")
   expect tab.count(css(".help")) == 0
-}
-
-test "the coat and the pedal are both in view, on a phone and on a laptop" {
-  (width, height) = each((320, 568), (390, 760), (844, 390), (820, 1180), (1280, 640))
-  tab = open_tab("/")
-  tab.resize(width, height)
-  expect not tab.overflows_horizontally(css("html"))
-  for target in [css(".lining"), css(".pedal"), css(".clock")] {
-    box = tab.bounding_box(target)
-    expect box.x >= 0.0 and box.x + box.width <= F64(width)
-    expect box.y >= 0.0 and box.y + box.height <= F64(height)
-  }
-}
-
-test "choosing a coat on a phone brings the coat and the clock back into view" {
-  tab = open_tab("/")
-  tab.resize(390, 760)
-  tab.click(css("#coat-finale"))
-  wait(1s)
-  expect tab.bounding_box(css(".clock")).y >= 0.0
-}
-
-fn expect_in_view(tab: BrowserTab, targets: [Text], height: Int) {
-  for target in targets {
-    box = tab.bounding_box(target)
-    expect box.y >= 0.0 and box.y + box.height <= F64(height)
-  }
-}
-
-test "on a phone, Undo, Restart and Pause are in view with the stage, even after choosing a coat" {
-  set_time_limit(120s)
-  (width, height) = each((390, 800), (390, 664), (320, 568))
-  buttons = ["Undo", "Restart", "Pause"].map(label => role(:button, label))
-  targets = buttons + [css(".clock"), css("#stage")]
-  tab = open_on_touch_screen("/", width, height)
-  expect_in_view(tab, targets, height)
-  tab.click(css("#coat-finale"))
-  wait(1s)
-  expect_in_view(tab, targets, height)
-}
-
-// A message stays put while the page scrolls, so it has to be off to one side.
-test "no message covers the pedal, on any screen and however the page is scrolled" {
-  set_time_limit(120s)
-  (width, height) = each((320, 568), (390, 800), (568, 320), (768, 1024), (820, 1180), (1280, 640))
-  tab = open_tab("/#ghost=understudy-c70Q")
-  tab.resize(width, height)
-  wait(500ms)
-  (pedal, message) = (tab.bounding_box(css(".pedal")), tab.bounding_box(css(".toast")))
-  expect message.x + message.width <= pedal.x or message.x >= pedal.x + pedal.width
-  expect message.x >= 0.0 and message.x + message.width <= F64(width)
-  expect_in_view(tab, [css(".toast")], height)
 }

@@ -1,7 +1,7 @@
 import test_tabs { BrowserTab, css, open_tab, wait }
 import ./helpers {
-  button_place, coat_letters, dig_in, figures, hold, mended, open_on_touch_screen, play, points,
-  run_up, slipped,
+  button_place, coat_letters, dig_in, figures, hold, is_in_view, mended, open_on_touch_screen, play,
+  points, run_up, slipped,
 }
 
 with test_tabs
@@ -222,7 +222,7 @@ test "a drag steers true on a phone that was scrolled down to the tools" {
 
   // The first move brought the coat back into view, and the button went level to the right.
   place = points(tab, "#player", "transform")[0]
-  expect tab.bounding_box(stage).y >= 0.0
+  expect is_in_view(tab.bounding_box(stage), 390, 760)
   expect place.x > 350.0 and place.y == 40.0
 }
 

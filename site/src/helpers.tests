@@ -1,6 +1,6 @@
 // Ways to play the page and to read it back, for the page tests.
 import json
-import test_tabs { BrowserTab, css, open_blank_tab, open_tab, wait }
+import test_tabs { BoundingBox, BrowserTab, css, open_blank_tab, open_tab, wait }
 import ./rules/cloth { Color }
 import ./rules/link { Link }
 import ./rules/named { Name, Named }
@@ -123,6 +123,18 @@ pub fn points(tab: BrowserTab, selector: Str, attribute: Str) -> List<Vector> {
   spaced = text.replace("(", " ").replace(")", " ")
   numbers = spaced.words().list().filter_map(word => word.to_float())
   List.filled_by(numbers.size / 2, at => Vector { x: numbers[2 * at], y: numbers[2 * at + 1] })
+}
+
+pub fn is_inside(box: BoundingBox, frame: BoundingBox) -> Bool {
+  box.x >= frame.x
+    and box.y >= frame.y
+    and box.x + box.width <= frame.x + frame.width
+    and box.y + box.height <= frame.y + frame.height
+}
+
+// Whether the whole box is in a window of this size.
+pub fn is_in_view(box: BoundingBox, width: Int, height: Int) -> Bool {
+  is_inside(box, BoundingBox { x: 0.0, y: 0.0, width: F64(width), height: F64(height) })
 }
 
 pub fn hold(tab: BrowserTab, keys: [Str], time: Duration) {

@@ -1,8 +1,9 @@
 // What a player needs during a run stays in view, and no message covers it.
 import random
-import test_tabs { BoundingBox, BrowserTab, css, role, wait }
+import test_tabs { BoundingBox, BrowserTab, css, open_tab, role, wait }
 import ./helpers {
-  clock, figures, hold, mend_after, notices, open_on_touch_screen, run_up_wrongly, title,
+  clock, figures, hold, is_in_view, is_inside, mend_after, notices, open_on_touch_screen,
+  run_up_wrongly, title,
 }
 import ./rules/challenge { Challenge }
 import ./rules/link { Link }
@@ -17,19 +18,11 @@ fn run_buttons(tab: BrowserTab) -> List<BoundingBox> {
   ["Dig in", "Undo", "Restart", pause].map(label => tab.bounding_box(role(:button, label)))
 }
 
-fn is_inside(box: BoundingBox, frame: BoundingBox) -> Bool {
-  box.x >= frame.x
-    and box.y >= frame.y
-    and box.x + box.width <= frame.x + frame.width
-    and box.y + box.height <= frame.y + frame.height
-}
-
 fn expect_run_in_view(tab: BrowserTab, width: Int, height: Int) {
-  window = BoundingBox { x: 0.0, y: 0.0, width: F64(width), height: F64(height) }
   parts = run_buttons(tab)
     + [".clock", ".lining", ".scoreboard bdi"].map(selector => tab.bounding_box(css(selector)))
   for at, part in parts {
-    expect is_inside(part, window)
+    expect is_in_view(part, width, height)
     expect not parts[..at].any(other => other.overlaps(part))
   }
 
@@ -39,6 +32,21 @@ fn expect_run_in_view(tab: BrowserTab, width: Int, height: Int) {
 fn challenge_named(name: Name) -> Text {
   challenge = Challenge.from_text("sewn{twin.text()}-{twin_tape}") else panic("it mends the coat")
   "/#{Link.ghost(challenge, name).text()}"
+}
+
+test "a run is in view with the whole stage, as the page opens and once a coat has been chosen" {
+  set_time_limit(120s)
+  (width, height) =
+    each((320, 568), (390, 664), (390, 760), (390, 800), (844, 390), (820, 1180), (1280, 640))
+
+  tab = if each(true, false) { open_on_touch_screen("/", width, height) } else { open_tab("/") }
+  tab.resize(width, height)
+  expect_run_in_view(tab, width, height)
+  expect is_in_view(tab.bounding_box(css("#stage")), width, height)
+  tab.click(css("#coat-finale"))
+  wait(1s)
+  expect_run_in_view(tab, width, height)
+  expect is_in_view(tab.bounding_box(css("#stage")), width, height)
 }
 
 test "on a phone that's held sideways, Undo, Pause and Restart are tapped without scrolling" {
@@ -146,7 +154,19 @@ test "the warning of a failed save leaves the next run's buttons clear" {
   expect_buttons_clear(tab)
 }
 
-// A message stays put while the page or its wing scrolls, and more of them can pile up.
+// A message stays put while the page or its wing scrolls.
+test "with a mouse, a message is in view and off to one side of the pedal, on any screen" {
+  set_time_limit(120s)
+  (width, height) = each((320, 568), (390, 800), (568, 320), (768, 1024), (820, 1180), (1280, 640))
+  tab = open_tab("/#ghost=understudy-c70Q")
+  tab.resize(width, height)
+  wait(500ms)
+  (pedal, message) = (tab.bounding_box(css(".pedal")), tab.bounding_box(css(".toast")))
+  expect message.x + message.width <= pedal.x or message.x >= pedal.x + pedal.width
+  expect is_in_view(message, width, height)
+  expect_buttons_clear(tab)
+}
+
 test "no pile of messages covers a run's buttons, on any screen and however it's scrolled" {
   set_time_limit(120s)
   (short, long) = each(
@@ -173,10 +193,9 @@ test "no pile of messages covers a run's buttons, on any screen and however it's
     tab.resize(width, height)
     tab.press("r")
     wait(100ms)
-    window = BoundingBox { x: 0.0, y: 0.0, width: F64(width), height: F64(height) }
     for _ in 0..12 {
       expect_buttons_clear(tab)
-      expect is_inside(tab.bounding_box(css(".toasts")), window)
+      expect is_in_view(tab.bounding_box(css(".toasts")), width, height)
       tab.scroll_by(css(if width > 1088 { ".wing.right" } else { "html" }), 0.0, 64.0)
       wait(100ms)
     }

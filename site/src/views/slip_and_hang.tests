@@ -1,8 +1,9 @@
 import test_tabs { BrowserTab, becomes_true, css, open_tab, role, wait }
 import ../helpers {
   address_of, button_place, clock, coat_letters, confirm_take_down, copied_address, easel_letters,
-  figures, hanger_of, hold, mended, notices, numbered_hangers, open_as_friend, open_on_touch_screen,
-  open_with_coats, play, rivals, sewn_hangers, slipped, start_letters, store_coat, title,
+  figures, hanger_of, hold, is_in_view, mended, notices, numbered_hangers, open_as_friend,
+  open_on_touch_screen, open_with_coats, play, rivals, sewn_hangers, slipped, start_letters,
+  store_coat, title,
 }
 import ../rules/sewn { twin, twin_tape }
 
@@ -250,8 +251,7 @@ test "a refusal comes into view, even if Hang it was at the foot of the screen" 
   tab.click("Slip it")
   tab.click("Hang it")
   wait(1s)
-  box = tab.bounding_box(css(".hanging [role=alert]"))
-  expect box.y >= 0.0 and box.y + box.height <= F64(height)
+  expect is_in_view(tab.bounding_box(css(".hanging [role=alert]")), width, height)
 }
 
 test "the workshop fits any screen, and hanging a coat brings the stage into view" {
@@ -268,10 +268,7 @@ test "the workshop fits any screen, and hanging a coat brings the stage into vie
   var targets: List<Text> = [css(".clock"), css(".pedal")]
   if width == 390 { targets.push(role(:button, "Restart")) }
   if width == 1280 { targets.push(css(".sewn-hanger .name")) }
-  for target in targets {
-    box = tab.bounding_box(target)
-    expect box.y >= 0.0 and box.y + box.height <= F64(height)
-  }
+  for target in targets { expect is_in_view(tab.bounding_box(target), width, height) }
 }
 
 test "random work in the workshop breaks nothing" {
