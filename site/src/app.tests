@@ -5,6 +5,22 @@ import ./helpers {
 
 with test_tabs
 
+test "README.md's first coat is mended as it says, by a quick player or a slow one" {
+  set_time_limit(120s)
+  tab = open_tab("/")
+  expect title(tab) == "Understudy" and tab.count(css(".patch")) == 4
+  expect tab.attribute(css(".chalk"), "data-way") == "down_right"
+  tab.key_down("down")
+  tab.key_down("right")
+  wait(each(500ms, 1s, 1500ms))
+  expect tab.count(css(".aim")) == 1
+  dig_in(tab)
+  wait(1s)
+  expect tab.count(css(".feats .earned")) == 3
+  tab.click("Next coat")
+  expect title(tab) == "Arlecchino"
+}
+
 test "the clock waits for the first move, and stops when the coat is mended" {
   tab = open_tab("/")
   wait(5s)
